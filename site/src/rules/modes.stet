@@ -1,0 +1,82 @@
+// The ways in which a glass likes to vibrate, worked out from its own masses and springs.
+import shading { Vec2, vec2 }
+import ./eigen
+import ./lattice { Lattice }
+import ./matrix { Matrix }
+import ./pitch
+
+// The speed of sound in this glass is chosen so that a goblet's notes suit the singer.
+const hertz_per_radian = 130_000.0
+
+// Every speck is tied to its home this weakly, so that even a very floppy glass can be factored.
+const tether = 1e-7
+
+pub const most_modes = 8
+
+// `shape` is how far each speck swings, and `stretches` is how far that stretches each bond.
+pub data Mode { pitch: F32, shape: List<Vec2>, stretches: List<F32> }
+
+// The lowest modes in the singer's range, which all hold the same energy. `masses` has each speck's
+// mass, where that of a bare one is 1.
+pub fn find(lattice: Lattice, masses: [F32]) -> List<Mode> {
+  mobilities = List.filled_by(masses.size, i => {
+    if lattice.specks[i].is_gripped {
+      0.0
+    } else {
+      1.0 / F64(masses[i].sqrt() * lattice.grid.spacing)
+    }
+  })
+
+  var modes = List<Mode>()
+  for pair in eigen.smallest(stiffness(lattice, mobilities).factor(), 2 * most_modes) {
+    radians = max(pair.value - tether, 1e-15).sqrt()
+    note = pitch.from_hertz(radians * hertz_per_radian)
+    if modes.size == most_modes or not (pitch.lowest <= note <= pitch.highest) { continue }
+    shape = List.filled_by(masses.size, i => {
+      vec2(F32(pair.vector[2 * i]), F32(pair.vector[2 * i + 1])) * F32(mobilities[i] / radians)
+    })
+
+    modes.push(Mode {
+      pitch: note,
+      stretches: lattice.bonds.map(bond => bond.stretch(shape)),
+      shape,
+    })
+  }
+
+  modes
+}
+
+// Rows 2i and 2i + 1 are for speck i's x and y. A speck's mobility is one over the root of its
+// mass, and scaling by that makes each eigenvalue the square of a frequency.
+fn stiffness(lattice: Lattice, mobilities: [F64]) -> Matrix {
+  var system = Matrix.zeros(first_columns(lattice))
+  for row in 0..2 * lattice.specks.size {
+    system.add(row, row, if lattice.specks[row / 2].is_gripped { 1.0 } else { tether })
+  }
+
+  for bond in lattice.bonds {
+    along = bond.gauge.to_f64().normalize_or_zero()
+    (pull_a, pull_b) = (along * -mobilities[bond.a], along * mobilities[bond.b])
+    rows = [2 * bond.a, 2 * bond.a + 1, 2 * bond.b, 2 * bond.b + 1]
+    pulls = [pull_a.x, pull_a.y, pull_b.x, pull_b.y]
+    for i in 0..4 {
+      for j in 0..4 { system.add(rows[i], rows[j], pulls[i] * pulls[j]) }
+    }
+  }
+
+  system
+}
+
+fn first_columns(lattice: Lattice) -> List<Size> {
+  var earliest: List<Size> = List.filled_by(lattice.specks.size, speck => speck)
+  for bond in lattice.bonds { earliest[bond.b] = min(earliest[bond.b], bond.a) }
+  List.filled_by(2 * earliest.size, row => 2 * earliest[row / 2])
+}
+
+pub fn Mode.widest_swing(self) -> F32 { @shape.map(offset => offset.length()).max() else 0 }
+pub fn Mode.worst_stretch(self) -> F32 { @stretches.map(stretch => stretch.abs()).max() else 0 }
+
+pub fn Mode.scale(edit self, by: F32) {
+  for edit offset in @shape { offset *= by }
+  for edit stretch in @stretches { stretch *= by }
+}
