@@ -1,0 +1,127 @@
+// A piece of glass as it stands on the bench, with whatever has been done to it.
+import shading { Vec2, exp }
+import ./damage { Strength, full_strength }
+import ./lattice { Lattice }
+import ./modes { Mode }
+import ./outline { Outline }
+
+// At full voice, the most dangerous note loads sound glass this many times past its strength, and
+// the mildest loads it to this share of it. But no note swings it further than `widest_swing`.
+const worst_load: F32 = 1.3
+const mildest_load: F32 = 0.6
+const widest_swing: F32 = 10
+
+// Each scratch across a bond leaves it this much of its strength, down to a floor.
+const scratched_percent = 45
+const least_strength = full_strength / 10
+
+// A dab weighs as much as this area of glass, and more can be pressed onto it.
+const dab_area: F32 = 18
+const dab_reach: F32 = 2.5
+const largest_dab = 6
+
+// A nick is where a scratch crossed a bond. It's carried by `speck`.
+pub data Nick { speck: Size, at: Vec2, along: Vec2 }
+pub data Dab { speck: Size, amount: Int = 1 }
+
+pub type Piece {
+  pub readonly outline: Outline,
+  pub readonly lattice: Lattice,
+  pub readonly strengths: List<Strength> = [],
+  pub readonly modes: List<Mode> = [],
+  pub readonly nicks: List<Nick> = [],
+  pub readonly dabs: List<Dab> = [],
+}
+
+pub fn Piece.new(take outline: Outline) -> Piece {
+  var piece = Piece { lattice: Lattice.of(outline), outline }
+  piece.polish()
+  piece
+}
+
+// Takes off all scratches and putty.
+pub fn Piece.polish(edit self) {
+  @strengths = List.filled(@lattice.bonds.size, full_strength)
+  @nicks.clear()
+  @dabs.clear()
+  @tune()
+}
+
+// Weakens each bond that the line crosses, but breaks none.
+pub fn Piece.scratch(edit self, from: Vec2, to: Vec2) {
+  for i, bond in @lattice.bonds {
+    if @strengths[i] <= least_strength { continue }
+    at = crossing(from, to, @lattice.specks[bond.a].home, @lattice.specks[bond.b].home)
+      else continue
+    @strengths[i] = max(@strengths[i] * scratched_percent / 100, least_strength)
+    @nicks.push(Nick { speck: bond.a, at, along: (to - from).normalize_or_zero() })
+  }
+}
+
+// Where two segments cross. The first one's end is left out, since the next stroke starts there.
+fn crossing(from: Vec2, to: Vec2, a: Vec2, b: Vec2) -> Vec2? {
+  slant = (to - from).cross(b - a)
+  if slant == 0 { return none }
+  (along, across) = ((a - from).cross(b - a) / slant, (a - from).cross(to - from) / slant)
+  if 0 <= along < 1 and 0 <= across <= 1 { from.mix(to, along) } else { none }
+}
+
+// Returns false if there's no glass there, or no room for more putty.
+pub fn Piece.add_putty(edit self, at: Vec2) -> Bool {
+  speck = @specks_near(at).min_by(near => @distance(near, at)) else return false
+  if @dabs.find_where(dab => @distance(dab.speck, at) < dab_reach) is some(index) {
+    if @dabs[index].amount == largest_dab { return false }
+    @dabs[index].amount += 1
+  } else {
+    @dabs.push(Dab { speck })
+  }
+
+  @tune()
+  true
+}
+
+fn Piece.distance(self, speck: Size, to: Vec2) -> F32 {
+  (@lattice.specks[speck].home - to).length()
+}
+
+fn Piece.specks_near(self, at: Vec2) -> List<Size> {
+  var near = List<Size>()
+  for speck in 0..@lattice.specks.size {
+    if @distance(speck, at) < dab_reach { near.push(speck) }
+  }
+
+  near
+}
+
+// Each speck's mass, with its share of the putty. A bare speck's is 1.
+pub fn Piece.masses(self) -> List<F32> {
+  var masses = List.filled(@lattice.specks.size, F32(1))
+  for dab in @dabs {
+    under = @specks_near(@lattice.specks[dab.speck].home)
+    mass = F32(dab.amount) * dab_area / @lattice.grid.spacing.powi(2)
+    for speck in under { masses[speck] += mass / F32(under.size) }
+  }
+
+  masses
+}
+
+// Finds the modes, and scales each to the swing that the singer's full voice gives it.
+fn Piece.tune(edit self) {
+  @modes = modes.find(@lattice, @masses())
+  worst = @modes.map(mode => danger(mode)).max() else return
+  for edit mode in @modes {
+    load = max(worst_load * (danger(mode) / worst).powi(2), mildest_load)
+    mode.scale(min(scale_for(mode, load), widest_swing / mode.widest_swing()))
+  }
+}
+
+fn scale_for(mode: Mode, load: F32) -> F32 {
+  load * F32(full_strength) / 1e6 / mode.worst_stretch()
+}
+
+// A mode is dangerous if it gathers its strain in one place, needs little swing to do so, and lies
+// where the singer's voice is strong.
+fn danger(mode: Mode) -> F32 {
+  room = min(widest_swing / (mode.widest_swing() * scale_for(mode, worst_load)), 1)
+  mode.worst_stretch() * room * room * exp(-((mode.pitch - 78) / 28).powi(2))
+}

@@ -1,0 +1,43 @@
+import shading { vec2 }
+import ./shapes { Shape }
+
+test "a scratch weakens just the bonds that it crosses, and leaves the pitches alone" {
+  clean = Piece.new(Shape.goblet.outline())
+  var piece = copy clean
+  piece.scratch(vec2(-9, -10), vec2(0, -10))
+  piece.scratch(vec2(0, -10), vec2(9, -10))
+  for i, bond in piece.lattice.bonds {
+    (a, b) = (piece.lattice.specks[bond.a].home, piece.lattice.specks[bond.b].home)
+    expect piece.strengths[i] == if (a.y < -10) != (b.y < -10) { 18_000 } else { 40_000 }
+  }
+
+  expect piece.nicks.size > 4 and piece.modes == clean.modes
+}
+
+test "scratching on and on leaves a tenth of the strength" {
+  var piece = Piece.new(Shape.fork.outline())
+  for _ in 0..50 { piece.scratch(vec2(-9, -14), vec2(9, -14)) }
+  expect piece.strengths.min() == 4000
+  expect piece.nicks.size == 3 * piece.strengths.count(strength => strength == 4000)
+}
+
+test "putty lowers pitches, and does so most where the glass swings most" {
+  clean = Piece.new(Shape.goblet.outline())
+  var on_rim = copy clean, on_foot = copy clean
+  expect on_rim.add_putty(vec2(15.5, -67)) and on_foot.add_putty(vec2(8, -4))
+  for i, mode in clean.modes {
+    expect on_rim.modes[i].pitch < mode.pitch
+    expect (on_foot.modes[i].pitch - mode.pitch).abs() < 0.01
+  }
+
+  expect on_rim.modes[1].pitch < clean.modes[1].pitch - 1
+  on_rim.polish()
+  expect on_rim == clean
+}
+
+test "putty only sticks to glass, and a dab only grows so large" {
+  var piece = Piece.new(Shape.goblet.outline())
+  expect not piece.add_putty(vec2(0, -55))
+  for i in 0..8 { expect piece.add_putty(vec2(0, -18)) == (i < 6) }
+  expect piece.dabs.map(dab => dab.amount) == [6]
+}
