@@ -2,6 +2,7 @@
 // only way to break a bond is to have `inspect` measure it.
 import shading { Vec2 }
 import ./lattice { Bond, Strain }
+import ./shards { Link, Shards }
 
 // The most strain that a bond can bear.
 pub type Strength = Int where 1 <= it <= 1_000_000
@@ -87,4 +88,23 @@ fn Damage.most_overloaded(self, bonds: [Bond], offsets: [Vec2], strengths: [Stre
   }
 
   worst
+}
+
+// The shards that the whole bonds hold together.
+pub fn Damage.shards(self, bonds: [Bond], speck_count: Size) -> Shards {
+  require bonds.size == @is_broken.size
+  require bonds.all(bond => bond.a < speck_count and bond.b < speck_count)
+  claim result.shard_of.size == speck_count
+
+  // Glass never comes apart at a bond that didn't break.
+  claim every i, bond in bonds {
+    @is_broken[i] or result.shard_of[bond.a] == result.shard_of[bond.b]
+  }
+
+  // A broken bond only links a speck to itself.
+  links = List.filled_by(bonds.size, i => {
+    Link { a: bonds[i].a, b: if @is_broken[i] { bonds[i].a } else { bonds[i].b } }
+  })
+
+  Shards.new(speck_count, links)
 }
