@@ -57,11 +57,6 @@ pub fn Body.carry(self, home: Vec2) -> Vec2 {
   @center + @shift + (home - @center).rotate(direction(@angle))
 }
 
-// The reverse of `carry`.
-pub fn Body.home_of(self, at: Vec2) -> Vec2 {
-  @center + (at - @center - @shift).rotate(direction(-@angle))
-}
-
 pub fn Body.fall(edit self, seconds: F32) {
   x = @center.x + @shift.x
   if x.abs() > reach and x * @velocity.x > 0 { @velocity.x -= sign(x) * 150 * seconds }

@@ -7,7 +7,6 @@ test "a body takes on its specks' shift, turn and speed" {
   expect (body.velocity - vec2(-3, 0)).length() < 0.001 and (body.spin - 2).abs() < 0.1
   for i, home in stick {
     expect (body.carry(home) - home - offsets[i]).length() < 0.02
-    expect (body.home_of(body.carry(home)) - home).length() < 0.001
   }
 }
 
