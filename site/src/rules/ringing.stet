@@ -21,7 +21,7 @@ pub fn Ringing.new(modes: [Mode]) -> Ringing { Ringing { swings: modes.map(_ => 
 
 // Hundreds of swings a second would be a blur, so they're shown slowed down, as by a strobe.
 // This is in radians a second.
-fn shown_rate(pitch: F32) -> F32 { tau * ((pitch - 40) / 36).exp2() }
+pub fn shown_rate(pitch: F32) -> F32 { tau * ((pitch - 40) / 36).exp2() }
 
 // The swing that a mode settles into if the voice is held.
 pub fn settled_swing(mode: Mode, voice: Voice) -> Vec2 {

@@ -1,0 +1,18 @@
+// The part of the stage that the window shows.
+import shading { Camera2d, Vec2, vec2 }
+
+// The camera always takes in this much, unless it has zoomed.
+const stage_size = vec2(98, 116)
+const stage_center = vec2(0, -31)
+
+// `aspect` is the window's width over its height.
+pub data Camera { aspect: F32 = 1.6, center: Vec2 = stage_center, zoom: F32 = 1 }
+
+pub fn Camera.view(self) -> Camera2d {
+  height = max(stage_size.y, stage_size.x / @aspect) / @zoom
+  size = vec2(height * @aspect, height)
+  Camera2d { top_left: @center - size / 2, size }
+}
+
+// `place` runs from (0, 0) to (1, 1) across the window.
+pub fn Camera.point_under(self, place: Vec2) -> Vec2 { @view().top_left + @view().size * place }

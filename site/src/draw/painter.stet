@@ -1,0 +1,43 @@
+// Draws the world, from far to near.
+import browser
+import graphics { Frame }
+import shading { black, transparent }
+import ../world { World }
+import ./finish
+import ./hall
+import ./ink { Lens }
+import ./portrait { Portrait }
+
+// What's kept on the GPU from one frame to the next.
+pub type Painter { portrait: Portrait }
+
+pub fn Painter.new() -> Painter { Painter { portrait: Portrait.new() } }
+
+pub fn Painter.draw(edit self, world: World, canvas: HTMLCanvasElement) {
+  var frame = Frame.new(canvas)
+  (width, height, view) = (frame.width, frame.height, world.camera.view())
+  lens = Lens { view, pixel: view.size.y / F32(height), time: world.time }
+
+  // The hall is out of focus, so half of the pixels each way are enough.
+  backdrop = frame.render_to_texture(
+    width.ceil_div(2),
+    height.ceil_div(2),
+    transparent,
+    (edit pass) => {
+      pass.camera = view
+      hall.draw(edit pass, lens, world.singer.song)
+    },
+  )
+
+  scene = frame.render_to_texture(width, height, transparent, (edit pass) => {
+    pass.camera = view
+    pass.fill(pixel => backdrop.sample(pixel.uv).rgb())
+    @portrait.draw(edit pass, lens, world.singer.voice)
+  })
+
+  glow = finish.glow_of(edit frame, scene)
+  frame.render_to_screen(black, (edit pass) => {
+    pass.camera = view
+    pass.fill(pixel => finish.expose(finish.light_at(pixel.position_2d(), lens, scene, glow)))
+  })
+}
