@@ -1,6 +1,9 @@
 import shading { Vec2, vec2 }
 import test_tabs { BrowserTab, css, open_blank_tab, open_tab, wait }
 import ./camera { Camera }
+import ./rules/piece { Piece }
+import ./rules/pitch
+import ./rules/shapes { Shape }
 
 with test_tabs
 
@@ -54,4 +57,65 @@ test "the singer is dark against a red glow, and her song crosses the air" {
   look(tab)
   gains = List.filled_by(12, i => color_at(tab, F32(i) - 52, -45).r - silent[i])
   expect gains.any(gain => gain > 25) and gains.any(gain => gain < 12)
+}
+
+fn point_at(tab: BrowserTab, place: Vec2) {
+  tab.point_at(css("canvas"), F64(place.x), F64(place.y))
+}
+
+fn slide_to(tab: BrowserTab, note: F32) { point_at(tab, vec2(pitch.share_of(note), 0.6) * window) }
+
+fn breaking_note() -> F32 {
+  modes = Piece.new(Shape.goblet.outline()).modes
+  modes.max_by(mode => mode.worst_stretch())?.pitch else panic("a goblet has modes")
+}
+
+// The colors at even steps from one point on the stage to another.
+fn colors_along(tab: BrowserTab, from: Vec2, to: Vec2) -> List<Color> {
+  List.filled_by(16, i => pixel(tab, on_screen(from.mix(to, F32(i) / 15))))
+}
+
+// Nothing in the hall has as much green in it as glass does.
+fn is_glassy(color: Color) -> Bool { color.g > 70 and color.b > color.r }
+
+fn is_vivid(color: Color) -> Bool { max(color.r, color.b) > color.g + 60 }
+
+test "the goblet stands on brass, is mirrored in the lid, and shows colors when it rings" {
+  set_time_limit(120s)
+  tab = open_stage()
+  slide_to(tab, 56)
+  wait(2s)
+  look(tab)
+  (stem, bowl) =
+    (colors_along(tab, vec2(1, -8), vec2(1, -28)), colors_along(tab, vec2(-8, -48), vec2(8, -48)))
+  expect stem.count(is_glassy) > 10 and not stem.any(is_vivid)
+  expect not bowl.any(is_glassy)
+  expect color_at(tab, 7, -0.8).r > color_at(tab, 7, -0.8).b + 60
+  expect color_at(tab, 8, 4).g > color_at(tab, 28, 4).g + 10
+
+  slide_to(tab, breaking_note())
+  wait(3s)
+  look(tab)
+  expect colors_along(tab, vec2(1, -6), vec2(1, -14)).any(is_vivid)
+}
+
+fn shatter(tab: BrowserTab) {
+  slide_to(tab, breaking_note())
+  tab.pointer_down()
+  wait(3s)
+  tab.pointer_up()
+  wait(15s)
+}
+
+test "singing out on the right note leaves the goblet in shards on the lid" {
+  set_time_limit(120s)
+  tab = open_stage()
+  look(tab)
+  expect colors_along(tab, vec2(14, -48), vec2(24, -48)).any(is_glassy)
+  expect not colors_along(tab, vec2(19, -1.2), vec2(42, -1.2)).any(is_glassy)
+
+  shatter(tab)
+  look(tab)
+  expect not colors_along(tab, vec2(14, -48), vec2(24, -48)).any(is_glassy)
+  expect colors_along(tab, vec2(19, -1.2), vec2(42, -1.2)).any(is_glassy)
 }

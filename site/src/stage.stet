@@ -52,7 +52,7 @@ task play {
       unspent -= step_seconds
     }
 
-    if painter is none { painter = Painter.new() }
+    if painter is none { painter = Painter.new(world) }
     if edit painter is some(ready) { ready.draw(world, canvas) }
   }
 }

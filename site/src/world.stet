@@ -13,8 +13,10 @@ pub const step_seconds = 1.0 / 60.0
 // The pointer's places run from (0, 0) to (1, 1) across the window.
 pub type Input = press(Vec2) | move(Vec2) | release
 
+// `glass_number` goes up whenever the glass is replaced.
 pub type World {
   pub readonly glass: Glass,
+  pub readonly glass_number: Int = 0,
   pub readonly singer: Singer,
   pub camera: Camera = Camera {},
   pub readonly time: F32 = 0,

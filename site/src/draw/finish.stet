@@ -27,7 +27,7 @@ fn blur(edit frame: Frame, source: Texture, width: Int, stride: Vec2) -> Texture
 
 pub fn light_at(at: Vec2, lens: Lens, scene: Texture, glow: Texture) -> Rgb {
   uv = lens.uv_of(at)
-  direct = scene.sample(uv).rgb() + glow.sample(uv).rgb() * 0.45
+  direct = scene.sample(uv).rgb() + glow.sample(uv).rgb() * 0.35
   light = direct.mix(lid(at, lens, scene, glow), lens.cover(at.y))
   light * (1 - 0.5 * smoothstep(0.35, 0.8, (uv - 0.5).length()))
 }

@@ -3,17 +3,21 @@ import browser
 import graphics { Frame }
 import shading { black, transparent }
 import ../world { World }
+import ./exhibit { Exhibit }
 import ./finish
 import ./hall
 import ./ink { Lens }
 import ./portrait { Portrait }
 
 // What's kept on the GPU from one frame to the next.
-pub type Painter { portrait: Portrait }
+pub type Painter { portrait: Portrait, exhibit: Exhibit }
 
-pub fn Painter.new() -> Painter { Painter { portrait: Portrait.new() } }
+pub fn Painter.new(world: World) -> Painter {
+  Painter { portrait: Portrait.new(), exhibit: Exhibit.of(world) }
+}
 
 pub fn Painter.draw(edit self, world: World, canvas: HTMLCanvasElement) {
+  @exhibit.keep_up(world)
   var frame = Frame.new(canvas)
   (width, height, view) = (frame.width, frame.height, world.camera.view())
   lens = Lens { view, pixel: view.size.y / F32(height), time: world.time }
@@ -33,6 +37,7 @@ pub fn Painter.draw(edit self, world: World, canvas: HTMLCanvasElement) {
     pass.camera = view
     pass.fill(pixel => backdrop.sample(pixel.uv).rgb())
     @portrait.draw(edit pass, lens, world.singer.voice)
+    @exhibit.draw(edit pass, lens, backdrop, world)
   })
 
   glow = finish.glow_of(edit frame, scene)

@@ -6,7 +6,7 @@ import ./lattice { Bond }
 import ./piece { Piece }
 
 // Time is counted here in ticks. Sound takes about five of them to cross a bond.
-pub const total_ticks = 1200
+const total_ticks = 1200
 const tick: F32 = 0.2
 
 // Friction in the springs calms the finest ripples, which would grind the glass to dust.
@@ -23,17 +23,14 @@ const shocked_share: F32 = 0.055
 // this speed.
 const recoil: F32 = 0.006
 
-pub type Cracking {
-  pub readonly velocities: List<Vec2>,
-  masses: List<F32>,
-  pub readonly ticks: Int = 0,
-}
+pub type Cracking { pub readonly velocities: List<Vec2>, masses: List<F32>, ticks: Int = 0 }
 
 // A bond fails near the end of a swing, when the glass is almost still.
 pub fn Cracking.new(piece: Piece) -> Cracking {
   Cracking { velocities: piece.lattice.at_rest(), masses: piece.masses() }
 }
 
+pub fn Cracking.progress(self) -> F32 { F32(@ticks) / F32(total_ticks) }
 pub fn Cracking.is_over(self) -> Bool { @ticks >= total_ticks }
 
 pub fn Cracking.step(edit self, piece: Piece, edit damage: Damage, edit offsets: [Vec2]) {
@@ -64,7 +61,7 @@ fn Cracking.pull(edit self, piece: Piece, damage: Damage, offsets: [Vec2]) {
 }
 
 fn Cracking.strengths(self, piece: Piece, damage: Damage) -> List<Strength> {
-  temper = shocked_share.pow((F32(@ticks) / F32(total_ticks)).sqrt())
+  temper = shocked_share.pow(@progress().sqrt())
   var strengths = piece.strengths.map(strength => weakened(strength, temper))
   for triangle in piece.lattice.triangles {
     // A crack has come into this triangle, and hasn't left it.

@@ -1,0 +1,66 @@
+// Draws one glass, and keeps on the GPU the parts of it that seldom change.
+import gpu
+import graphics { RenderPass, Texture }
+import shading { Vec3, exp }
+import ../rules/glass { Glass }
+import ../world { World }
+import ./crystal { Pane }
+import ./ink { Lens }
+import ./marks { Cracks, Spring }
+import ./pose { poses_of }
+import ./skin { Seam, Skin }
+import ./stand { Stand }
+
+pub type Exhibit {
+  glass_number: Int,
+  skin: Skin,
+  panes: gpu.Buffer<Pane>,
+  stand: Stand,
+  wear: Wear,
+}
+
+// The parts that have to be made again when a bond breaks.
+type Wear {
+  break_count: Size,
+  tears: gpu.Buffer<Vec3>,
+  seams: gpu.Buffer<Seam>,
+  springs: gpu.Buffer<Spring>,
+}
+
+fn Wear.of(glass: Glass, skin: Skin) -> Wear {
+  Wear {
+    break_count: glass.damage.breaks.size,
+    tears: gpu.Buffer.of(skin.tears(glass.damage)),
+    seams: gpu.Buffer.of(skin.seams(glass.damage)),
+    springs: gpu.Buffer.of(marks.springs_of(glass)),
+  }
+}
+
+pub fn Exhibit.of(world: World) -> Exhibit {
+  skin = Skin.over(world.glass.piece)
+  Exhibit {
+    glass_number: world.glass_number,
+    panes: gpu.Buffer.of(crystal.panes_of(skin)),
+    stand: Stand.under(world.glass.piece.lattice),
+    wear: Wear.of(world.glass, skin),
+    skin,
+  }
+}
+
+pub fn Exhibit.keep_up(edit self, world: World) {
+  if @glass_number != world.glass_number { self = Exhibit.of(world) }
+  if @wear.break_count != world.glass.damage.breaks.size { @wear = Wear.of(world.glass, @skin) }
+}
+
+pub fn Exhibit.draw(self, edit pass: RenderPass, lens: Lens, backdrop: Texture, world: World) {
+  poses = gpu.Buffer.of(poses_of(world.glass))
+  @stand.draw(edit pass, lens)
+  crystal.draw(edit pass, lens, backdrop, @panes, @wear.tears, poses)
+  marks.draw_springs(edit pass, lens, @wear.springs, poses)
+  marks.draw_seams(edit pass, lens, cracks_of(world), @wear.seams, poses)
+}
+
+fn cracks_of(world: World) -> Cracks {
+  heat: F32 = if world.glass.phase is :shattered(wreck) { exp(-2 * wreck.age) } else { 1 }
+  Cracks { front: F32(world.glass.damage.breaks.size), heat }
+}
