@@ -1,6 +1,6 @@
 // A shard as a rigid body, which falls, bounces and comes to rest on the table.
 import math { pi, tau }
-import shading { Vec2, clamp, direction, modulo, sign, vec2 }
+import shading { Vec2, clamp, direction, modulo, vec2 }
 
 const gravity: F32 = 60
 const bounce: F32 = 0.35
@@ -9,8 +9,8 @@ const table_friction: F32 = 0.5
 // A speck is this far from the table when its glass touches it.
 const speck_radius: F32 = 0.6
 
-// A shard that strays further than this from the stand is turned back, so that it stays in sight.
-const reach: F32 = 42
+// A shard that strays further than this from the stand is slowed, so that it stays in sight.
+const reach: F32 = 29
 
 // `center` is where its center of mass belongs, and `arms` go from there to each of its specks.
 // `shift` and `angle` say how far it has been moved and turned. Its mass counts as 1.
@@ -59,7 +59,7 @@ pub fn Body.carry(self, home: Vec2) -> Vec2 {
 
 pub fn Body.fall(edit self, seconds: F32) {
   x = @center.x + @shift.x
-  if x.abs() > reach and x * @velocity.x > 0 { @velocity.x -= sign(x) * 150 * seconds }
+  if x.abs() > reach and x * @velocity.x > 0 { @velocity.x *= 1 - 2 * seconds }
   @velocity.y += gravity * seconds
   @shift += @velocity * seconds
   @angle += @spin * seconds

@@ -9,7 +9,7 @@ import ./outline { Outline }
 // the mildest loads it to this share of it. But no note swings it further than `widest_swing`.
 const worst_load: F32 = 1.3
 const mildest_load: F32 = 0.6
-const widest_swing: F32 = 10
+const widest_swing: F32 = 13
 
 // Each scratch across a bond leaves it this much of its strength, down to a floor.
 const scratched_percent = 45
@@ -119,9 +119,9 @@ fn scale_for(mode: Mode, load: F32) -> F32 {
   load * F32(full_strength) / 1e6 / mode.worst_stretch()
 }
 
-// A mode is dangerous if it gathers its strain in one place, needs little swing to do so, and lies
-// where the singer's voice is strong.
+// A mode is dangerous if it gathers its strain in one place, lies where the singer's voice is
+// strong, and swings widely enough to catch that voice without needing more room than it has.
 fn danger(mode: Mode) -> F32 {
-  room = min(widest_swing / (mode.widest_swing() * scale_for(mode, worst_load)), 1)
-  mode.worst_stretch() * room * room * exp(-((mode.pitch - 78) / 28).powi(2))
+  room = widest_swing / (mode.widest_swing() * scale_for(mode, worst_load))
+  mode.worst_stretch() * min(room * room, 1 / room.sqrt()) * exp(-((mode.pitch - 78) / 28).powi(2))
 }

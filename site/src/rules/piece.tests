@@ -24,7 +24,7 @@ test "scratching on and on leaves a tenth of the strength" {
 test "putty lowers pitches, and does so most where the glass swings most" {
   clean = Piece.new(Shape.goblet.outline())
   var on_rim = copy clean, on_foot = copy clean
-  expect on_rim.add_putty(vec2(15.5, -67)) and on_foot.add_putty(vec2(8, -4))
+  expect on_rim.add_putty(vec2(17.5, -68)) and on_foot.add_putty(vec2(8, -4))
   for i, mode in clean.modes {
     expect on_rim.modes[i].pitch < mode.pitch
     expect (on_foot.modes[i].pitch - mode.pitch).abs() < 0.01

@@ -53,11 +53,11 @@ fn with_mirror_image(strokes: [Stroke]) -> List<Stroke> {
 
 fn goblet() -> List<Stroke> {
   bowl = rod([
-    (-15.5, 66, 1.7), (-19, 57, 1.8), (-21, 45, 2.1), (-14, 33, 2.6), (0, 29, 3.4),
-    (14, 33, 2.6), (21, 45, 2.1), (19, 57, 1.8), (15.5, 66, 1.7),
+    (-18, 68, 1.4), (-16.5, 62, 1.6), (-19, 53, 1.9), (-20, 42, 2.4), (-12, 32, 3.2), (0, 29, 4.6),
+    (12, 32, 3.2), (20, 42, 2.4), (19, 53, 1.9), (16.5, 62, 1.6), (18, 68, 1.4),
   ])
   stem =
-    rod([(0, 29, 4), (0, 23, 1.8), (0, 19, 2), (0, 16, 4.4), (0, 13, 2), (0, 8, 2), (0, 4, 3.4)])
+    rod([(0, 27, 5), (0, 21, 2.2), (0, 18, 2.2), (0, 15, 5), (0, 12, 2), (0, 8, 2.2), (0, 4, 3.4)])
   foot = rod([(-14, 1.6, 1.6), (0, 2.8, 2.8), (14, 1.6, 1.6)])
   [bowl, stem, foot]
 }
