@@ -119,3 +119,17 @@ test "singing out on the right note leaves the goblet in shards on the lid" {
   expect not colors_along(tab, vec2(14, -48), vec2(24, -48)).any(is_glassy)
   expect colors_along(tab, vec2(19, -1.2), vec2(42, -1.2)).any(is_glassy)
 }
+
+test "her key lights up, and a peak rises above it once she has lingered on a note" {
+  set_time_limit(120s)
+  tab = open_stage()
+  x = pitch.share_of(breaking_note())
+  (key, peak) = (vec2(x, 0.99) * window, vec2(x, 0.9) * window)
+  look(tab)
+  expect pixel(tab, key).b < 110 and pixel(tab, peak + vec2(3, 0)).b < 60
+
+  slide_to(tab, breaking_note())
+  wait(2s)
+  look(tab)
+  expect pixel(tab, key).b > 170 and pixel(tab, peak + vec2(3, 0)).b > 100
+}

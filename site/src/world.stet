@@ -1,5 +1,5 @@
 // Everything on the stage, and what a person can do to it. It knows nothing of the GPU or the page.
-import shading { Vec2 }
+import shading { Vec2, mix }
 import ./camera { Camera }
 import ./rules/glass { Glass }
 import ./rules/piece { Piece }
@@ -7,6 +7,7 @@ import ./rules/pitch
 import ./rules/ringing { humming }
 import ./rules/shapes { Shape }
 import ./singer { Singer }
+import ./survey { Survey }
 
 pub const step_seconds = 1.0 / 60.0
 
@@ -18,13 +19,16 @@ pub type World {
   pub readonly glass: Glass,
   pub readonly glass_number: Int = 0,
   pub readonly singer: Singer,
+  pub readonly survey: Survey,
   pub camera: Camera = Camera {},
   pub readonly time: F32 = 0,
+  pub readonly chart_shown: F32 = 1,
   is_pressed: Bool = false,
 }
 
 pub fn World.new() -> World {
-  World { glass: Glass.new(Piece.new(Shape.goblet.outline())), singer: Singer.new(62) }
+  piece = Piece.new(Shape.goblet.outline())
+  World { survey: Survey.new(piece), glass: Glass.new(piece), singer: Singer.new(62) }
 }
 
 pub fn World.handle(edit self, input: Input) {
@@ -44,8 +48,12 @@ pub fn World.step(edit self) {
   @time += step_seconds
   @singer.step(@loudness(), step_seconds)
   @glass.step(@singer.voice, step_seconds)
+  if @is_hunting() { @survey.listen(@singer.voice, step_seconds) }
+  @chart_shown = mix(@chart_shown, if @is_hunting() { 1 } else { 0 }, 0.1)
 }
 
+pub fn World.is_hunting(self) -> Bool { @glass.phase is :ringing(_) }
+
 fn World.loudness(self) -> F32 {
-  if @glass.phase is not :ringing(_) { 0 } else if @is_pressed { 1 } else { humming }
+  if not @is_hunting() { 0 } else if @is_pressed { 1 } else { humming }
 }

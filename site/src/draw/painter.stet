@@ -7,6 +7,7 @@ import ./exhibit { Exhibit }
 import ./finish
 import ./hall
 import ./ink { Lens }
+import ./keyboard
 import ./portrait { Portrait }
 
 // What's kept on the GPU from one frame to the next.
@@ -44,5 +45,6 @@ pub fn Painter.draw(edit self, world: World, canvas: HTMLCanvasElement) {
   frame.render_to_screen(black, (edit pass) => {
     pass.camera = view
     pass.fill(pixel => finish.expose(finish.light_at(pixel.position_2d(), lens, scene, glow)))
+    keyboard.draw(edit pass, lens, world.survey, world.singer.voice, world.chart_shown)
   })
 }

@@ -105,6 +105,16 @@ pub fn Piece.masses(self) -> List<F32> {
   masses
 }
 
+// The most that a mode's full swing strains any bond, as a share of that bond's strength.
+pub fn Piece.load_from(self, mode: Mode) -> F32 {
+  var load: F32 = 0
+  for i, strength in @strengths {
+    load = max(load, mode.stretches[i].abs() * 1e6 / F32(strength))
+  }
+
+  load
+}
+
 // Finds the modes, and scales each to the swing that the singer's full voice gives it.
 fn Piece.tune(edit self) {
   @modes = modes.find(@lattice, @masses())
