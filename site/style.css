@@ -7,3 +7,56 @@
 html, body { margin: 0; height: 100%; overflow: hidden; background: #07060d; }
 canvas { position: fixed; inset: 0; width: 100%; height: 100%; touch-action: none; }
 .no-gpu { position: fixed; top: 45%; left: 50%; translate: -50%; }
+
+canvas.hunting { cursor: crosshair; }
+canvas.hunting.with-voice { cursor: ew-resize; }
+
+/* The words lie over the stage, and only the controls among them take the pointer. */
+main > header, .caption, .notes { position: fixed; pointer-events: none; user-select: none; }
+.toolbar, .caption button, .caption input { pointer-events: auto; }
+
+main > header {
+  inset: 0 0 auto;
+  display: flex;
+  flex-wrap: wrap;
+  gap: 0.5rem 1rem;
+  align-items: center;
+  justify-content: space-between;
+  padding: 0.9rem 1.4rem;
+}
+
+h1 { margin: 0; font-size: 1.5rem; font-style: italic; font-weight: 400; color: #f3dfc0; }
+
+.toolbar { display: flex; gap: 0.15rem; align-items: center; }
+.toolbar .segmented { margin-right: 0.4rem; background: #ffffff12; }
+.toolbar [aria-pressed="true"] { color: #ffd595; }
+
+.caption {
+  inset: auto 1rem 15.5%;
+  text-align: center;
+  text-shadow: 0 0 0.5rem #000, 0 0 0.2rem #000;
+}
+
+.caption h2 {
+  margin: 0;
+  font-size: clamp(0.95rem, 2.5vh, 1.6rem);
+  font-weight: 400;
+  font-variant-numeric: lining-nums tabular-nums;
+  color: #f3dfc0;
+}
+
+.caption p { margin: 0; font-size: clamp(0.8rem, 1.8vh, 1.1rem); color: #b4bbd4; }
+
+.notes { inset: auto 0 11.2%; margin: 0; padding: 0; list-style: none; }
+.notes li { position: absolute; bottom: 0; translate: -50%; font-size: 0.75rem; color: #b4bbd4; }
+.notes .breaks-it { bottom: 1.8vh; font-weight: 600; color: #ffd595; }
+
+@media (max-width: 1050px) {
+  .toolbar button > span { display: none; }
+}
+
+@media (max-width: 640px) {
+  main > header { justify-content: center; padding-inline: 0.25rem; }
+  .caption p { min-height: 3em; }
+  .notes li { font-size: 0.55rem; }
+}

@@ -1,8 +1,31 @@
 // The page: the stage, with its words and controls on top.
-import ./stage { Stage }
+import widgets/shortcuts
+import widgets/tooltips
+import ./controls { Toolbar, commands }
+import ./stage { Stage, send }
+
+var keys = shortcuts.Listener()
 
 view Page() {
-  <main class="dark">
+  <main class="dark" on.keydown={if @keys.press(event, commands) is some(input) { send(input) }}>
     <Stage/>
+    <header>
+      <h1>"The Note That Breaks It"</h1>
+      <Toolbar/>
+    </header>
+    <Caption/>
+    <ul class="notes" aria-label="Notes found">
+      for label in stage.status.labels key label.name {
+        <li style.left="{label.percent}%" class.breaks-it={label.breaks_it}>{label.name}</li>
+      }
+    </ul>
+    <tooltips.Tooltips/>
   </main>
+}
+
+view Caption() {
+  <section class="caption">
+    <h2>{stage.status.headline}</h2>
+    <p>{stage.status.advice}</p>
+  </section>
 }

@@ -133,3 +133,61 @@ test "her key lights up, and a peak rises above it once she has lingered on a no
   look(tab)
   expect pixel(tab, key).b > 170 and pixel(tab, peak + vec2(3, 0)).b > 100
 }
+
+fn headline(tab: BrowserTab) -> Text { tab.texts(css(".caption h2")).join("") }
+fn advice(tab: BrowserTab) -> Text { tab.texts(css(".caption p")).join("") }
+
+test "the page names her pitch, and the notes that she has found" {
+  set_time_limit(120s)
+  tab = open_stage()
+  slide_to(tab, 54)
+  wait(2s)
+  expect headline(tab) == "F♯3 · 185 Hz · 0 of 8 notes found"
+  expect tab.count(css(".notes li")) == 0
+
+  slide_to(tab, breaking_note())
+  wait(2s)
+  expect headline(tab).ends_with("Hz · 1 of 8 notes found")
+  expect advice(tab) == "This is a note that breaks it. Press and hold, and she'll sing out."
+  expect tab.texts(css(".notes .breaks-it")) == ["E5"]
+}
+
+// Drags the pointer through some points on the stage.
+fn stroke(tab: BrowserTab, points: [Vec2]) {
+  point_at(tab, on_screen(points[0]))
+  tab.pointer_down()
+  for point in points { point_at(tab, on_screen(point)) }
+  tab.pointer_up()
+}
+
+test "a scratch and a dab show where they were put, until they're polished off" {
+  set_time_limit(120s)
+  tab = open_stage()
+  expect tab.is_disabled("Polish")
+  tab.click("Scratch")
+  stroke(tab, [vec2(-9, -31), vec2(9, -31)])
+  tab.press("p")
+  stroke(tab, [vec2(19, -50)])
+  wait(1s)
+  look(tab)
+  expect color_at(tab, 1, -31).r > 150 and color_at(tab, 1, -33).r < 110
+  expect color_at(tab, 19, -50).r > color_at(tab, 19, -50).b + 40
+
+  tab.click("Polish")
+  look(tab)
+  expect color_at(tab, 1, -31).r < 110
+  expect color_at(tab, 19, -50).r < color_at(tab, 19, -50).b
+}
+
+test "a glass from the shelf takes the goblet's place, and outlasts a lost GPU" {
+  set_time_limit(120s)
+  tab = open_stage()
+  tab.click("Shelf")
+  tab.click("Snowflake")
+  wait(200ms)
+  tab.lose_gpu(missing_for: 1s)
+  wait(3s)
+  look(tab)
+  expect colors_along(tab, vec2(-4, -63), vec2(4, -63)).any(is_glassy)
+  expect not colors_along(tab, vec2(13, -66), vec2(21, -66)).any(is_glassy)
+}

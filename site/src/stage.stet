@@ -4,7 +4,10 @@ import gpu
 import graphics
 import shading { Vec2, vec2 }
 import ./draw/painter { Painter }
+import ./status { Status }
 import ./world { Input, World, step_seconds }
+
+pub var status = Status {}
 
 var screen: HTMLCanvasElement? = none
 var has_gpu: Bool? = none
@@ -52,6 +55,8 @@ task play {
       unspent -= step_seconds
     }
 
+    latest = Status.of(world)
+    if latest != @status { @status = latest }
     if painter is none { painter = Painter.new(world) }
     if edit painter is some(ready) { ready.draw(world, canvas) }
   }
@@ -63,6 +68,7 @@ fn place_of(event: PointerEvent) -> Vec2 {
 
 pub view Stage() {
   <canvas
+    class="{@status.act.name} with-{@status.tool.name}"
     role="img"
     aria-label="A singer faces a glass that stands on a piano. Slide left and right to change her pitch, and press to make her sing out."
     on.mount={@screen = element}

@@ -14,3 +14,42 @@ test "the pointer sets the pitch, and pressing it raises the voice" {
   run(edit world, 3)
   expect pitch.name(world.singer.voice.pitch) == "C8" and world.singer.voice.loudness > 0.99
 }
+
+// The pointer's place when it's over this point on the stage.
+fn over(world: World, x: F32, y: F32) -> Vec2 {
+  (vec2(x, y) - world.camera.view().top_left) / world.camera.view().size
+}
+
+test "the scratcher only cuts while it's pressed, and the singer rests meanwhile" {
+  var world = World.new()
+  load_before = world.survey.notes[0].load
+  world.handle(:use(:scratcher))
+  world.handle(:move(over(world, -9, -22)))
+  world.handle(:move(over(world, 9, -22)))
+  expect world.glass.piece.nicks.is_empty()
+
+  world.handle(:press(over(world, -9, -10)))
+  world.handle(:move(over(world, 9, -10)))
+  run(edit world, 1)
+  expect world.glass.piece.nicks.size > 4
+  expect world.glass.piece.nicks.all(nick => (nick.at.y + 10).abs() < 0.01)
+  expect world.singer.voice.loudness == 0 and world.survey.notes[0].load > 1.5 * load_before
+}
+
+test "putty moves the notes on the chart, and polishing moves them back" {
+  var world = World.new()
+  clean = copy world.survey.notes
+  world.handle(:use(:putty))
+  world.handle(:press(over(world, 17.5, -68)))
+  expect world.survey.notes[1].pitch < clean[1].pitch - 1
+  world.handle(:polish)
+  expect world.survey.notes == clean
+}
+
+test "the keyboard leads the singer, whichever tool is in hand" {
+  var world = World.new()
+  world.handle(:use(:putty))
+  world.handle(:move(vec2(0.25, 0.95)))
+  world.handle(:move(vec2(0.75, 0.5)))
+  expect world.singer.wanted_pitch == 54
+}

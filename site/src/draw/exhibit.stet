@@ -5,6 +5,7 @@ import shading { Vec3, exp }
 import ../rules/glass { Glass }
 import ../world { World }
 import ./crystal { Pane }
+import ./handiwork
 import ./ink { Lens }
 import ./marks { Cracks, Spring }
 import ./pose { poses_of }
@@ -53,11 +54,14 @@ pub fn Exhibit.keep_up(edit self, world: World) {
 }
 
 pub fn Exhibit.draw(self, edit pass: RenderPass, lens: Lens, backdrop: Texture, world: World) {
-  poses = gpu.Buffer.of(poses_of(world.glass))
+  posed = poses_of(world.glass)
+  poses = gpu.Buffer.of(posed)
   @stand.draw(edit pass, lens)
   crystal.draw(edit pass, lens, backdrop, @panes, @wear.tears, poses)
   marks.draw_springs(edit pass, lens, @wear.springs, poses)
   marks.draw_seams(edit pass, lens, cracks_of(world), @wear.seams, poses)
+  handiwork.draw_nicks(edit pass, lens, world.glass.piece.nicks, posed)
+  handiwork.draw_dabs(edit pass, lens, world.glass.piece.dabs, posed)
 }
 
 fn cracks_of(world: World) -> Cracks {

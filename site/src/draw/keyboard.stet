@@ -9,7 +9,7 @@ import ../survey { Survey, pitch_of, sample_count }
 import ./finish { expose }
 import ./ink { Lens, bell, color_of_pitch }
 
-// Heights are in hundredths of the window's.
+// Heights are in hundredths of the window's. style.css places the notes' labels to suit them.
 const keys_height: F32 = 4.5
 const breaking_height: F32 = 11
 const total_height: F32 = 16

@@ -38,7 +38,7 @@ fn beads(plans: [Plan]) -> List<Bead> {
 fn rod(plans: [Plan]) -> Stroke { Stroke { beads: beads(plans) }.rounded().rounded().rounded() }
 
 fn solid(plans: [Plan]) -> Stroke {
-  Stroke { beads: beads(plans), is_filled: true }.rounded().rounded()
+  Stroke { beads: beads(plans), is_filled: true }.rounded().rounded().rounded()
 }
 
 fn spike(from: Vec2, to: Vec2, radius: F32) -> Stroke {
@@ -64,7 +64,7 @@ fn goblet() -> List<Stroke> {
 
 fn swan() -> List<Stroke> {
   body =
-    solid([(-21, 2, 2), (0, 2, 2), (20, 2, 2), (33, 20, 2), (14, 14, 2), (-4, 19, 2), (-24, 15, 2)])
+    solid([(-21, 2, 2), (0, 2, 2), (20, 2, 2), (29, 22, 2), (14, 14, 2), (-4, 19, 2), (-26, 18, 2)])
   neck = rod([
     (-18, 10, 5), (-26, 22, 3.4), (-14, 40, 2.5), (-9, 56, 2.2), (-18, 64, 2.2), (-25, 58, 4.2),
     (-28, 54, 1.9), (-33, 50, 1.6),

@@ -1,0 +1,52 @@
+// The buttons, and the keys that do the same.
+import icons { Icon }
+import widgets/menus
+import widgets/shortcuts { Command }
+import ./rules/shapes { Shape }
+import ./stage { send }
+import ./world { Input, Tool }
+
+pub const commands: List<Command<Input>> = [
+  Command { id: :use(:voice), label: "Sing", keys: "v" },
+  Command { id: :use(:scratcher), label: "Scratch", keys: "s" },
+  Command { id: :use(:putty), label: "Putty", keys: "p" },
+]
+
+pub view Toolbar() {
+  <div class="toolbar">
+    <div class="segmented" role="group" aria-label="Tool">
+      <ToolButton tool={:voice} label="Sing"><Icon name={icons.audio_waveform}/></ToolButton>
+      <ToolButton tool={:scratcher} label="Scratch"><Icon name={icons.slice}/></ToolButton>
+      <ToolButton tool={:putty} label="Putty"><Icon name={icons.droplet}/></ToolButton>
+    </div>
+    <button
+      class="ghost"
+      aria-label="Polish"
+      data-tip="Take off the scratches and the putty"
+      disabled={not stage.status.can_polish}
+      on.click={send(:polish)}
+    >
+      <Icon name={icons.sparkles}/><span>"Polish"</span>
+    </button>
+    <menus.Menu class="ghost" aria-label="Shelf">
+      view label() { <Icon name={icons.wine}/><span>"Shelf"</span> }
+      for shape in Shape.all {
+        <menus.MenuItem on.click={send(:choose(shape))}>{shape.label}</menus.MenuItem>
+      }
+    </menus.Menu>
+  </div>
+}
+
+view ToolButton(tool: Tool, label: Str, children: view()) {
+  live can_use = stage.status.act == :hunting
+
+  <button
+    aria-label={label}
+    aria-pressed={@can_use and stage.status.tool == tool}
+    disabled={not @can_use}
+    on.click={send(:use(tool))}
+  >
+    children()
+    <span>{label}</span>
+  </button>
+}

@@ -1,0 +1,84 @@
+// What the page says about the world, in words.
+import ./rules/pitch
+import ./survey { Note }
+import ./world { Tool, World }
+
+pub type Act = hunting | cracking | shattered
+
+// A found note's name, and how far along the keyboard it is.
+pub data Label { name: Text, percent: F64, breaks_it: Bool }
+
+pub data Status {
+  act: Act = :hunting,
+  tool: Tool = :voice,
+  headline: Text = "",
+  advice: Text = "",
+  labels: List<Label> = [],
+  can_polish: Bool = false,
+}
+
+pub fn Status.of(world: World) -> Status {
+  match world.glass.phase {
+    :ringing(_) => of_hunt(world)
+    :cracking(_) => Status {
+      act: :cracking,
+      headline: "{note_text(world.glass.last_pitch)} breaks it",
+      advice: "Slow motion: {world.glass.damage.breaks.size.with_noun("bond", "bonds")} broken so far.",
+    }
+    :shattered(wreck) => Status {
+      act: :shattered,
+      headline: "{wreck.homes.size.with_commas()} specks in {wreck.shards.size.with_noun("shard", "shards")}",
+    }
+  }
+}
+
+fn note_text(note: F32) -> Text { "{pitch.name(note)} · {pitch.hertz(note)} Hz" }
+
+fn of_hunt(world: World) -> Status {
+  (found, piece) = (world.survey.found(), world.glass.piece)
+  Status {
+    tool: world.tool,
+    headline: "{note_text(world.singer.voice.pitch)} · {found.size} of {world.survey.notes.size} notes found",
+    advice: match world.tool {
+      :voice =>
+        advice_for(world.survey.answer_to(world.singer.voice.pitch), world.singer.voice.pitch)
+      :scratcher =>
+        "Drag across the glass to weaken it. A scratch does most where the colors were brightest."
+      :putty => "Press putty onto the glass. Its weight lowers the notes that swing that part."
+    },
+    labels: labels_for(found),
+    can_polish: piece.nicks.size + piece.dabs.size > 0,
+  }
+}
+
+fn advice_for(answer: Note?, sung: F32) -> Str {
+  note = answer else return "This glass has no note in her range. Try another shape."
+  off = note.pitch - sung
+  if off.abs() > 3 {
+    return "Slide left and right to change her pitch, and watch for the glass to answer."
+  }
+
+  if off > 0.4 { return "It's trembling. Try a little higher." }
+  if off < -0.4 { return "It's trembling. Try a little lower." }
+  if note.load > 1 {
+    return "This is a note that breaks it. Press and hold, and she'll sing out."
+  }
+
+  "It rings, but it can bear this note. Hunt on, or give it a scratch."
+}
+
+// Where two labels would overlap, only the stronger note gets one.
+fn labels_for(found: [Note]) -> List<Label> {
+  var kept = List<Note>()
+  for note in found.sorted_by(it => -it.load) {
+    if kept.all(other => (other.pitch - note.pitch).abs() > 2.5) { kept.push(note) }
+  }
+
+  kept.map(note => {
+    Label {
+      name: pitch.name(note.pitch),
+      percent: F64(pitch.share_of(note.pitch)) * 100.0,
+      breaks_it: note.load > 1,
+    }
+  })
+}
