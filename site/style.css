@@ -10,6 +10,7 @@ canvas { position: fixed; inset: 0; width: 100%; height: 100%; touch-action: non
 
 canvas.hunting { cursor: crosshair; }
 canvas.hunting.with-voice { cursor: ew-resize; }
+canvas.shattered { cursor: grab; }
 
 /* The words lie over the stage, and only the controls among them take the pointer. */
 main > header, .caption, .notes { position: fixed; pointer-events: none; user-select: none; }
@@ -46,6 +47,20 @@ h1 { margin: 0; font-size: 1.5rem; font-style: italic; font-weight: 400; color: 
 }
 
 .caption p { margin: 0; font-size: clamp(0.8rem, 1.8vh, 1.1rem); color: #b4bbd4; }
+
+.next-steps {
+  position: absolute;
+  inset: calc(100% + 1.5vh) 0 auto;
+  display: flex;
+  gap: 0.75rem;
+  align-items: center;
+  justify-content: center;
+  white-space: nowrap;
+  text-shadow: none;
+}
+
+.next-steps input { flex: 0 1 18rem; min-width: 0; }
+.next-steps .count { min-width: 8em; font-variant-numeric: tabular-nums; color: #b4bbd4; }
 
 .notes { inset: auto 0 11.2%; margin: 0; padding: 0; list-style: none; }
 .notes li { position: absolute; bottom: 0; translate: -50%; font-size: 0.75rem; color: #b4bbd4; }

@@ -1,7 +1,7 @@
 // The page: the stage, with its words and controls on top.
 import widgets/shortcuts
 import widgets/tooltips
-import ./controls { Toolbar, commands }
+import ./controls { NextSteps, Toolbar, commands }
 import ./stage { Stage, send }
 
 var keys = shortcuts.Listener()
@@ -27,5 +27,6 @@ view Caption() {
   <section class="caption">
     <h2>{stage.status.headline}</h2>
     <p>{stage.status.advice}</p>
+    <NextSteps/>
   </section>
 }

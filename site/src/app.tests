@@ -107,7 +107,7 @@ fn shatter(tab: BrowserTab) {
   wait(15s)
 }
 
-test "singing out on the right note leaves the goblet in shards on the lid" {
+test "singing out on the right note leaves shards on the lid, which can be put back" {
   set_time_limit(120s)
   tab = open_stage()
   look(tab)
@@ -118,6 +118,17 @@ test "singing out on the right note leaves the goblet in shards on the lid" {
   look(tab)
   expect not colors_along(tab, vec2(14, -48), vec2(24, -48)).any(is_glassy)
   expect colors_along(tab, vec2(19, -1.2), vec2(42, -1.2)).any(is_glassy)
+  specks = Piece.new(Shape.goblet.outline()).lattice.specks.size
+  expect headline(tab).starts_with("{specks.with_commas()} specks in ")
+
+  tab.click("Reassemble")
+  wait(4s)
+  look(tab)
+  expect colors_along(tab, vec2(14, -48), vec2(24, -48)).any(is_glassy)
+  expect not colors_along(tab, vec2(19, -1.2), vec2(42, -1.2)).any(is_glassy)
+  expect headline(tab).starts_with("The first crack began in sound glass, on E5")
+  expect advice(tab).starts_with("The marked bond was stretched by 4.")
+  expect advice(tab).ends_with("and could bear 4.00%.")
 }
 
 test "her key lights up, and a peak rises above it once she has lingered on a note" {
@@ -190,4 +201,40 @@ test "a glass from the shelf takes the goblet's place, and outlasts a lost GPU" 
   look(tab)
   expect colors_along(tab, vec2(-4, -63), vec2(4, -63)).any(is_glassy)
   expect not colors_along(tab, vec2(13, -66), vec2(21, -66)).any(is_glassy)
+}
+
+fn is_red(color: Color) -> Bool {
+  color.r > 220 and color.r > color.g + 60 and color.r > color.b + 60
+}
+
+test "the origin is marked on the scratch, and the cracks can be traced from it" {
+  set_time_limit(120s)
+  tab = open_stage()
+  tab.click("Scratch")
+  stroke(tab, [vec2(25, -50), vec2(19.5, -50), vec2(25, -50)])
+  tab.click("Sing")
+  shatter(tab)
+  tab.press("r")
+  wait(4s)
+  expect headline(tab).starts_with("The first crack began at a scratch")
+
+  tab.type("Trace the cracks", "1")
+  look(tab)
+  expect tab.texts(css(".count"))[0].starts_with("Bond 1 of ")
+  expect colors_along(tab, vec2(22.5, -50), vec2(25, -50)).any(is_red)
+  expect not colors_along(tab, vec2(-22.5, -50), vec2(-25, -50)).any(is_red)
+  untraced = colors_along(tab, vec2(0, -6), vec2(0, -14))
+
+  tab.type("Trace the cracks", tab.attribute("Trace the cracks", "max") else "")
+  look(tab)
+  traced = colors_along(tab, vec2(0, -6), vec2(0, -14))
+  expect List
+    .filled_by(16, i => traced[i].r + traced[i].b - untraced[i].r - untraced[i].b)
+    .any(gain => gain > 100)
+
+  tab.click("Melt it whole")
+  slide_to(tab, 56)
+  look(tab)
+  expect headline(tab).ends_with("notes found")
+  expect not colors_along(tab, vec2(22.5, -50), vec2(25, -50)).any(is_red)
 }

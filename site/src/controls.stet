@@ -10,6 +10,8 @@ pub const commands: List<Command<Input>> = [
   Command { id: :use(:voice), label: "Sing", keys: "v" },
   Command { id: :use(:scratcher), label: "Scratch", keys: "s" },
   Command { id: :use(:putty), label: "Putty", keys: "p" },
+  Command { id: :gather, label: "Reassemble", keys: "r" },
+  Command { id: :melt, label: "Melt it whole", keys: "m" },
 ]
 
 pub view Toolbar() {
@@ -49,4 +51,26 @@ view ToolButton(tool: Tool, label: Str, children: view()) {
     children()
     <span>{label}</span>
   </button>
+}
+
+// What can be done with a broken glass.
+pub view NextSteps() {
+  <div class="next-steps">
+    match stage.status.act {
+      :shattered => <button class="primary" on.click={send(:gather)}>"Reassemble"</button>
+      :mended => {
+        <input
+          type="range"
+          aria-label="Trace the cracks"
+          min="1"
+          max={stage.status.break_count}
+          value={stage.status.traced}
+          on.input={send(:trace(value))}
+        />
+        <span class="count">"Bond {stage.status.traced} of {stage.status.break_count}"</span>
+        <button class="primary" on.click={send(:melt)}>"Melt it whole"</button>
+      }
+      else => {}
+    }
+  </div>
 }

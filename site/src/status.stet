@@ -1,9 +1,10 @@
 // What the page says about the world, in words.
+import ./rules/damage { full_strength }
 import ./rules/pitch
 import ./survey { Note }
 import ./world { Tool, World }
 
-pub type Act = hunting | cracking | shattered
+pub type Act = hunting | cracking | shattered | mended
 
 // A found note's name, and how far along the keyboard it is.
 pub data Label { name: Text, percent: F64, breaks_it: Bool }
@@ -15,6 +16,8 @@ pub data Status {
   advice: Text = "",
   labels: List<Label> = [],
   can_polish: Bool = false,
+  traced: Int = 0,
+  break_count: Int = 0,
 }
 
 pub fn Status.of(world: World) -> Status {
@@ -25,12 +28,29 @@ pub fn Status.of(world: World) -> Status {
       headline: "{note_text(world.glass.last_pitch)} breaks it",
       advice: "Slow motion: {world.glass.damage.breaks.size.with_noun("bond", "bonds")} broken so far.",
     }
+    :shattered(wreck) if wreck.is_whole() => of_inquest(world)
     :shattered(wreck) => Status {
       act: :shattered,
       headline: "{wreck.homes.size.with_commas()} specks in {wreck.shards.size.with_noun("shard", "shards")}",
+      advice: "Drag the shards back to their places, or have them all fly home.",
     }
   }
 }
+
+fn of_inquest(world: World) -> Status {
+  first = world.glass.damage.origin() else panic("a glass only shatters once a bond has failed")
+  place = if first.strength < full_strength { "at a scratch" } else { "in sound glass" }
+  Status {
+    act: :mended,
+    headline: "The first crack began {place}, on {note_text(world.glass.last_pitch)}",
+    advice: "The marked bond was stretched by {percent(first.strain)}, and could bear {percent(first.strength)}.",
+    traced: world.replay.front.to_int_clamped(),
+    break_count: world.glass.damage.breaks.size,
+  }
+}
+
+// It rounds up, so that a strain that's only just past a strength doesn't read as equal to it.
+fn percent(strain: Int) -> Text { "{(F64(strain.ceil_div(100)) / 100.0).to_fixed(2)}%" }
 
 fn note_text(note: F32) -> Text { "{pitch.name(note)} · {pitch.hertz(note)} Hz" }
 

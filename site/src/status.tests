@@ -18,3 +18,5 @@ test "of two notes that are close together, the stronger is labeled" {
     Label { name: "F♯3", percent: 25.0, breaks_it: false },
   ]
 }
+
+expect percent(40_000) == "4.00%" and percent(40_001) == "4.01%"

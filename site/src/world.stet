@@ -1,6 +1,7 @@
 // Everything on the stage, and what a person can do to it. It knows nothing of the GPU or the page.
 import shading { Vec2, mix }
 import ./camera { Camera }
+import ./replay { Replay }
 import ./rules/glass { Glass, Touch }
 import ./rules/piece { Piece }
 import ./rules/pitch
@@ -18,7 +19,16 @@ const keyboard_top: F32 = 0.84
 pub type Tool = voice | scratcher | putty
 
 // The pointer's places run from (0, 0) to (1, 1) across the window.
-pub type Input = press(Vec2) | move(Vec2) | release | use(Tool) | polish | choose(Shape)
+pub type Input =
+  | press(Vec2)
+  | move(Vec2)
+  | release
+  | use(Tool)
+  | polish
+  | choose(Shape)
+  | gather
+  | trace(count: Int)
+  | melt
 
 // `glass_number` goes up whenever the glass is replaced.
 pub type World {
@@ -30,6 +40,7 @@ pub type World {
   pub readonly time: F32 = 0,
   pub readonly chart_shown: F32 = 1,
   pub readonly tool: Tool = :voice,
+  pub readonly replay: Replay = Replay.new(),
   pointer: Vec2 = Vec2.zero(),
   is_pressed: Bool = false,
 }
@@ -43,16 +54,20 @@ pub fn World.handle(edit self, input: Input) {
   match input {
     :press(place) => @press(place)
     :move(place) => @move(place)
-    :release => @is_pressed = false
+    :release => @release()
     :use(tool) => @tool = tool
     :polish => @work(:polish)
     :choose(shape) => @set_out(Piece.new(shape.outline()))
+    :gather => @glass.touch(:gather)
+    :trace(count) => @replay.stop_at(count)
+    :melt => @melt()
   }
 }
 
 fn World.press(edit self, place: Vec2) {
   (@pointer, @is_pressed) = (place, true)
   if @tool == :putty { @work(:dab(@camera.point_under(place))) }
+  @glass.touch(:pick_up(@camera.point_under(place)))
   @move(place)
 }
 
@@ -61,6 +76,12 @@ fn World.move(edit self, place: Vec2) {
   @pointer = place
   if @is_leading_singer() { @singer.aim(pitch.at_share(place.x)) }
   if @is_pressed and @tool == :scratcher { @work(:scratch(from, to)) }
+  @glass.touch(:drag(to))
+}
+
+fn World.release(edit self) {
+  @is_pressed = false
+  @glass.touch(:let_go)
 }
 
 fn World.work(edit self, touch: Touch) {
@@ -70,7 +91,17 @@ fn World.work(edit self, touch: Touch) {
 
 fn World.set_out(edit self, take piece: Piece) {
   @survey = Survey.new(piece)
+  @cast(piece)
+}
+
+// The same piece is made whole, so its scratches, its putty and the notes that were found all stay.
+fn World.melt(edit self) {
+  if @is_mended() { @cast(copy @glass.piece) }
+}
+
+fn World.cast(edit self, take piece: Piece) {
   @glass = Glass.new(piece)
+  @replay = Replay.new()
   @glass_number += 1
   @tool = :voice
 }
@@ -80,10 +111,12 @@ pub fn World.step(edit self) {
   @singer.step(@loudness(), step_seconds)
   @glass.step(@singer.voice, step_seconds)
   if @is_hunting() { @survey.listen(@singer.voice, step_seconds) }
+  if @is_mended() { @replay.step(@glass.damage.breaks.size, step_seconds) }
   @chart_shown = mix(@chart_shown, if @is_hunting() { 1 } else { 0 }, 0.1)
 }
 
 pub fn World.is_hunting(self) -> Bool { @glass.phase is :ringing(_) }
+pub fn World.is_mended(self) -> Bool { @glass.phase is :shattered(wreck) and wreck.is_whole() }
 
 fn World.is_leading_singer(self) -> Bool {
   @is_hunting() and (@tool == :voice or @pointer.y > keyboard_top)

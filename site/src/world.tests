@@ -53,3 +53,41 @@ test "the keyboard leads the singer, whichever tool is in hand" {
   world.handle(:move(vec2(0.75, 0.5)))
   expect world.singer.wanted_pitch == 54
 }
+
+fn shattered_world() -> World {
+  var world = World.new()
+  worst = world.survey.notes.max_by(note => note.load)?.pitch else panic("a goblet has notes")
+  world.handle(:press(vec2(pitch.share_of(worst), 0.5)))
+  run(edit world, 20)
+  world.handle(:release)
+  world
+}
+
+test "every shard can be put back by hand" {
+  var world = shattered_world()
+  while world.glass.offsets.find_where(offset => offset != Vec2.zero()) is some(speck) {
+    at = world.glass.piece.lattice.specks[speck].home + world.glass.offsets[speck]
+    expect 0 < over(world, at.x, at.y).x < 1
+    world.handle(:press(over(world, at.x, at.y)))
+    :shattered(wreck) = world.glass.phase else panic("it's in shards")
+    center =
+      wreck.shards.first_where(it => it.state is :held(_))?.body.center else panic("none is held")
+    world.handle(:move(over(world, center.x, center.y)))
+    run(edit world, 1)
+    world.handle(:release)
+  }
+
+  expect world.is_mended()
+}
+
+test "only a reassembled glass can be melted, and the notes that were found stay found" {
+  var world = shattered_world()
+  world.handle(:melt)
+  expect not world.is_hunting()
+
+  world.handle(:gather)
+  run(edit world, 20)
+  expect world.replay.front == F32(world.glass.damage.breaks.size)
+  world.handle(:melt)
+  expect world.is_hunting() and world.glass.origin() is none and world.survey.found().size == 1
+}

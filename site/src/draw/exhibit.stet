@@ -1,10 +1,11 @@
 // Draws one glass, and keeps on the GPU the parts of it that seldom change.
 import gpu
 import graphics { RenderPass, Texture }
-import shading { Vec3, exp }
+import shading { Vec3, exp, smoothstep }
 import ../rules/glass { Glass }
 import ../world { World }
 import ./crystal { Pane }
+import ./guides
 import ./handiwork
 import ./ink { Lens }
 import ./marks { Cracks, Spring }
@@ -62,9 +63,22 @@ pub fn Exhibit.draw(self, edit pass: RenderPass, lens: Lens, backdrop: Texture, 
   marks.draw_seams(edit pass, lens, cracks_of(world), @wear.seams, poses)
   handiwork.draw_nicks(edit pass, lens, world.glass.piece.nicks, posed)
   handiwork.draw_dabs(edit pass, lens, world.glass.piece.dabs, posed)
+  if world.glass.phase is :shattered(wreck) {
+    guides.draw_homes(edit pass, poses, smoothstep(3, 7, wreck.age))
+  }
+
+  if world.is_mended() and world.glass.origin() is some(at) {
+    guides.draw_origin(edit pass, lens, at)
+  }
 }
 
 fn cracks_of(world: World) -> Cracks {
+  count = F32(world.glass.damage.breaks.size)
+  if world.is_mended() {
+    heat = 0.3 * smoothstep(0, 30, count - world.replay.front)
+    return Cracks { front: world.replay.front, heat, traced_count: count }
+  }
+
   heat: F32 = if world.glass.phase is :shattered(wreck) { exp(-2 * wreck.age) } else { 1 }
-  Cracks { front: F32(world.glass.damage.breaks.size), heat }
+  Cracks { front: count, heat }
 }

@@ -39,7 +39,8 @@ pub fn draw_springs(
 }
 
 // `front` counts the breaks that are shown. The latest of them glow as much as `heat` says.
-pub data Cracks { front: F32, heat: F32 }
+// While they're being traced, each is colored by its place among all `traced_count` of them.
+pub data Cracks { front: F32, heat: F32, traced_count: F32 = 0 }
 
 pub fn draw_seams(
   edit pass: RenderPass,
@@ -68,6 +69,12 @@ pub fn draw_seams(
 fn seam_color(seam: Seam, along: Vec2, cracks: Cracks) -> Rgb {
   age = cracks.front - seam.order
   glint = along.normalize_or_zero().dot(Vec2 { x: 0.8, y: 0.6 }).powi(24)
-  ice * (0.4 + 1.6 * glint)
-    + rgb(9, 4, 1.2) * cracks.heat * smoothstep(0, 1, age) * exp(-max(age, 0) / 22)
+  ember = rgb(9, 4, 1.2) * cracks.heat * exp(-max(age, 0) / 22)
+  if cracks.traced_count == 0 { return ice * (0.4 + 1.6 * glint) + ember }
+
+  lateness = seam.order / cracks.traced_count
+  tint = rgb(3, 1.3, 0.1)
+    .mix(rgb(2.2, 0.15, 0.7), smoothstep(0, 0.3, lateness))
+    .mix(rgb(0.1, 0.6, 2.4), smoothstep(0.3, 0.9, lateness))
+  (ice * 0.08).mix(tint + ember, smoothstep(0, 1, age))
 }
