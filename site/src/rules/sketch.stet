@@ -1,0 +1,103 @@
+// A drawing in molten glass, which cools into an outline.
+import shading { Vec2, vec2 }
+import ./outline { Bead, Outline, Stroke }
+import ./shapes { stand_y }
+
+const radius: F32 = 2.1
+
+// The pen stays between these corners.
+pub const top_left = vec2(-42, -70)
+pub const bottom_right = vec2(42, stand_y - radius)
+
+// The pen lays a point each time it has gone this far, until it has run out of glass.
+const point_gap: F32 = 2
+const most_points = 400
+
+// A line is a loop if it ends this near to where it began.
+const closing_gap: F32 = 7
+
+// A drawing that's smaller than `least_size` can't be cooled, and one that's smaller than
+// `blown_size` is blown up to that, so that it has notes in the singer's range.
+const least_size: F32 = 6
+const blown_size: F32 = 45
+
+pub type Sketch { lines: List<List<Vec2>> = [], pub is_mirrored: Bool = false }
+
+pub fn Sketch.new() -> Sketch { Sketch {} }
+
+pub fn Sketch.is_full(self) -> Bool { @lines.sum(line => line.size) >= most_points }
+
+pub fn Sketch.begin(edit self, at: Vec2) {
+  if not @is_full() { @lines.push([at.max(top_left).min(bottom_right)]) }
+}
+
+pub fn Sketch.extend(edit self, to: Vec2) {
+  goal = to.max(top_left).min(bottom_right)
+  while not @is_full()
+      and @lines.last()?.last() is some(tip)
+      and (goal - tip).length() >= point_gap {
+    @lines[@lines.size - 1].push(tip + (goal - tip).normalize_or_zero() * point_gap)
+  }
+}
+
+pub fn Sketch.undo(edit self) { _ = @lines.pop() }
+
+// The strokes as they've been drawn, which may not touch each other.
+pub fn Sketch.strokes(self) -> List<Stroke> {
+  var strokes = List<Stroke>()
+  for line in @lines {
+    image = line.reversed().map(at => at * vec2(-1, 1))
+    if @is_mirrored and is_loop(line + image) and is_loop(image + line) {
+      strokes.push(stroke_along(line + image))
+    } else {
+      strokes.push(stroke_along(line))
+      if @is_mirrored { strokes.push(stroke_along(image)) }
+    }
+  }
+
+  strokes
+}
+
+fn is_loop(line: [Vec2]) -> Bool {
+  line.size > 10 and (line[0] - line[line.size - 1]).length() < closing_gap
+}
+
+fn stroke_along(line: [Vec2]) -> Stroke {
+  Stroke { beads: line.map(at => Bead { at, radius }), is_filled: is_loop(line) }.rounded()
+}
+
+pub fn Sketch.can_cool(self) -> Bool { size_of(Outline { strokes: @strokes() }) >= least_size }
+
+fn size_of(drawn: Outline) -> F32 {
+  span = drawn.bounds().high - drawn.bounds().low
+  max(span.x, span.y) - 2 * radius
+}
+
+// The drawing as one piece of glass, in the middle of the stand.
+pub fn Sketch.cool(self) -> Outline? {
+  if not @can_cool() { return none }
+  var drawn = Outline { strokes: @strokes() }
+  (bounds, scale) = (drawn.bounds(), max(blown_size / size_of(drawn), 1))
+  foot = vec2((bounds.low.x + bounds.high.x) / 2, bounds.high.y - radius)
+  for edit stroke in drawn.strokes {
+    for edit bead in stroke.beads { bead.at = (bead.at - foot) * scale + vec2(0, bottom_right.y) }
+  }
+
+  bridges = List.filled_by(
+    drawn.strokes.size - 1,
+    i => bridge(drawn.strokes[..i + 1], drawn.strokes[i + 1]),
+  )
+  Outline { strokes: drawn.strokes + bridges }
+}
+
+// The shortest rod that joins a stroke to the earlier ones. If they touch, it's hidden inside them.
+fn bridge(earlier: [Stroke], stroke: Stroke) -> Stroke {
+  var from = earlier[0].beads[0], to = stroke.beads[0]
+  for start in earlier.flat_map(other => other.beads) {
+    for end in stroke.beads {
+      if (end.at - start.at).length() < (to.at - from.at).length() { (from, to) = (start, end) }
+    }
+  }
+
+  Stroke { beads: [from, to] }
+}

@@ -1,0 +1,69 @@
+import ./glass { Glass }
+import ./piece { Piece }
+import ./ringing { Voice }
+
+fn Sketch.draw(edit self, points: [Vec2]) {
+  if points.first() is some(first) { @begin(first) }
+  for point in points { @extend(point) }
+}
+
+fn cooled(sketch: Sketch) -> Outline { sketch.cool() else panic("it's large enough to cool") }
+
+test "nothing, or a dot, can't be cooled" {
+  var sketch = Sketch.new()
+  expect sketch.cool() is none
+  sketch.draw([vec2(3, -30)])
+  expect sketch.cool() is none
+}
+
+test "a small loop is filled, blown up, and lowered onto the stand" {
+  var sketch = Sketch.new()
+  sketch.draw([vec2(10, -60), vec2(30, -60), vec2(30, -40), vec2(10, -40), vec2(10, -56)])
+  bounds = cooled(sketch).bounds()
+  expect (bounds.high - vec2(24.6, stand_y)).length() < 0.01
+  expect cooled(sketch).depth_at(vec2(0, -26)) > 20
+}
+
+test "half of a vase, drawn from the mirror and back to it, makes a solid vase" {
+  var sketch = Sketch { is_mirrored: true }
+  sketch.draw([vec2(1, -60), vec2(20, -60), vec2(10, -5), vec2(1, -5)])
+  expect cooled(sketch).depth_at(vec2(-8, -40)) > 5 and cooled(sketch).depth_at(vec2(8, -40)) > 5
+}
+
+test "the pen runs out, and undoing a line gives the glass back" {
+  var sketch = Sketch.new()
+  sketch.draw(List.filled_by(40, i => vec2(F32(i % 2) * 900 - 450, -F32(i))))
+  expect sketch.is_full() and cooled(sketch).bounds().high.x < 45
+  sketch.undo()
+  expect not sketch.is_full() and not sketch.can_cool()
+}
+
+type Scribble = List<(i8, i8)> where it.size <= 5
+
+test "any scribble becomes one glass, which can be sung at and put back" (
+  a: Scribble,
+  b: Scribble,
+  is_mirrored: Bool,
+) {
+  set_time_limit(300s)
+  var sketch = Sketch { is_mirrored }
+  for line in [a, b] {
+    sketch.draw(line.map(((x, y)) => vec2(F32(x), F32(y)) * 0.4 - vec2(0, 37)))
+  }
+
+  drawn = sketch.cool() else return
+  var glass = Glass.new(Piece.new(drawn))
+  lattice = copy glass.piece.lattice
+  for bead in drawn.strokes.flat_map(stroke => stroke.beads) {
+    expect lattice.specks.any(speck => (speck.home - bead.at).length() < lattice.grid.spacing)
+  }
+
+  mode = copy glass.piece.modes.max_by(it => it.worst_stretch()) else return
+  voice = Voice { pitch: mode.pitch, loudness: 1 }
+  for _ in 0..500 { glass.step(voice, 1.0 / 60.0) }
+  expect glass.offsets.all(offset => offset.length() < 150)
+  if glass.phase is not :shattered(_) { return }
+  glass.touch(:gather)
+  for _ in 0..200 { glass.step(voice, 1.0 / 60.0) }
+  expect glass.offsets == lattice.at_rest()
+}
