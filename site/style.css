@@ -8,7 +8,7 @@ html, body { margin: 0; height: 100%; overflow: hidden; background: #07060d; }
 canvas { position: fixed; inset: 0; width: 100%; height: 100%; touch-action: none; }
 .no-gpu { position: fixed; top: 45%; left: 50%; translate: -50%; }
 
-canvas.hunting { cursor: crosshair; }
+canvas.hunting, canvas.drawing { cursor: crosshair; }
 canvas.hunting.with-voice { cursor: ew-resize; }
 canvas.shattered { cursor: grab; }
 
@@ -30,7 +30,7 @@ h1 { margin: 0; font-size: 1.5rem; font-style: italic; font-weight: 400; color: 
 
 .toolbar { display: flex; gap: 0.15rem; align-items: center; }
 .toolbar .segmented { margin-right: 0.4rem; background: #ffffff12; }
-.toolbar [aria-pressed="true"] { color: #ffd595; }
+button[aria-pressed="true"] { color: #ffd595; }
 
 .caption {
   inset: auto 1rem 15.5%;

@@ -234,7 +234,29 @@ test "the origin is marked on the scratch, and the cracks can be traced from it"
 
   tab.click("Melt it whole")
   slide_to(tab, 56)
+  wait(2s)
   look(tab)
   expect headline(tab).ends_with("notes found")
   expect not colors_along(tab, vec2(22.5, -50), vec2(25, -50)).any(is_red)
+}
+
+test "a drawing glows where the pen went and in the mirror, and cools into glass" {
+  set_time_limit(120s)
+  tab = open_stage()
+  tab.click("Draw")
+  wait(200ms)
+  expect headline(tab) == "Draw in molten glass" and tab.is_disabled("Cool it")
+  tab.click("Mirror")
+  stroke(tab, [vec2(0, -66), vec2(36, -66), vec2(0, -4)])
+  look(tab)
+  expect color_at(tab, 18, -35).r > 230 and color_at(tab, -18, -35).r > 230
+  expect not is_glassy(color_at(tab, 2, -16))
+
+  // Solid glass is too clear for `is_glassy`, so it's compared with the air that was there.
+  air = colors_along(tab, vec2(-14, -57), vec2(14, -57))
+  tab.click("Cool it")
+  wait(3s)
+  look(tab)
+  for i, color in colors_along(tab, vec2(-14, -57), vec2(14, -57)) { expect color.g > air[i].g }
+  expect not colors_along(tab, vec2(20, -20), vec2(40, -20)).any(is_glassy)
 }

@@ -12,6 +12,9 @@ pub const commands: List<Command<Input>> = [
   Command { id: :use(:putty), label: "Putty", keys: "p" },
   Command { id: :gather, label: "Reassemble", keys: "r" },
   Command { id: :melt, label: "Melt it whole", keys: "m" },
+  Command { id: :start_drawing, label: "Draw", keys: "d" },
+  Command { id: :undo, label: "Undo a line", keys: "mod+z" },
+  Command { id: :cool, label: "Cool the drawing", keys: "c" },
 ]
 
 pub view Toolbar() {
@@ -29,6 +32,9 @@ pub view Toolbar() {
       on.click={send(:polish)}
     >
       <Icon name={icons.sparkles}/><span>"Polish"</span>
+    </button>
+    <button class="ghost" aria-label="Draw" on.click={send(:start_drawing)}>
+      <Icon name={icons.pencil}/><span>"Draw"</span>
     </button>
     <menus.Menu class="ghost" aria-label="Shelf">
       view label() { <Icon name={icons.wine}/><span>"Shelf"</span> }
@@ -53,10 +59,20 @@ view ToolButton(tool: Tool, label: Str, children: view()) {
   </button>
 }
 
-// What can be done with a broken glass.
+// What can be done with a drawing, or with a broken glass.
 pub view NextSteps() {
   <div class="next-steps">
     match stage.status.act {
+      :drawing => {
+        <button class="ghost" on.click={send(:stop_drawing)}>"Cancel"</button>
+        <button class="ghost" on.click={send(:undo)}>"Undo"</button>
+        <button class="ghost" aria-pressed={stage.status.is_mirrored} on.click={send(:mirror)}>
+          "Mirror"
+        </button>
+        <button class="primary" disabled={not stage.status.can_cool} on.click={send(:cool)}>
+          "Cool it"
+        </button>
+      }
       :shattered => <button class="primary" on.click={send(:gather)}>"Reassemble"</button>
       :mended => {
         <input

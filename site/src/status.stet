@@ -1,10 +1,11 @@
 // What the page says about the world, in words.
 import ./rules/damage { full_strength }
 import ./rules/pitch
+import ./rules/sketch { Sketch }
 import ./survey { Note }
 import ./world { Tool, World }
 
-pub type Act = hunting | cracking | shattered | mended
+pub type Act = drawing | hunting | cracking | shattered | mended
 
 // A found note's name, and how far along the keyboard it is.
 pub data Label { name: Text, percent: F64, breaks_it: Bool }
@@ -16,11 +17,14 @@ pub data Status {
   advice: Text = "",
   labels: List<Label> = [],
   can_polish: Bool = false,
+  is_mirrored: Bool = false,
+  can_cool: Bool = false,
   traced: Int = 0,
   break_count: Int = 0,
 }
 
 pub fn Status.of(world: World) -> Status {
+  if world.sketch is some(drawing) { return of_drawing(drawing) }
   match world.glass.phase {
     :ringing(_) => of_hunt(world)
     :cracking(_) => Status {
@@ -34,6 +38,20 @@ pub fn Status.of(world: World) -> Status {
       headline: "{wreck.homes.size.with_commas()} specks in {wreck.shards.size.with_noun("shard", "shards")}",
       advice: "Drag the shards back to their places, or have them all fly home.",
     }
+  }
+}
+
+fn of_drawing(drawing: Sketch) -> Status {
+  Status {
+    act: :drawing,
+    headline: if drawing.is_full() {
+      "That's all the glass there is"
+    } else {
+      "Draw in molten glass"
+    },
+    advice: "A line becomes a rod, and a closed outline is filled in. Slender shapes flex the most.",
+    is_mirrored: drawing.is_mirrored,
+    can_cool: drawing.can_cool(),
   }
 }
 

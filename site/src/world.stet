@@ -7,6 +7,7 @@ import ./rules/piece { Piece }
 import ./rules/pitch
 import ./rules/ringing { humming }
 import ./rules/shapes { Shape }
+import ./rules/sketch { Sketch }
 import ./singer { Singer }
 import ./survey { Survey }
 
@@ -29,8 +30,14 @@ pub type Input =
   | gather
   | trace(count: Int)
   | melt
+  | start_drawing
+  | mirror
+  | undo
+  | cool
+  | stop_drawing
 
-// `glass_number` goes up whenever the glass is replaced.
+// `glass_number` goes up whenever the glass is replaced, and `heat` then fades from 1. The glass
+// waits out of sight while there's a sketch.
 pub type World {
   pub readonly glass: Glass,
   pub readonly glass_number: Int = 0,
@@ -41,6 +48,8 @@ pub type World {
   pub readonly chart_shown: F32 = 1,
   pub readonly tool: Tool = :voice,
   pub readonly replay: Replay = Replay.new(),
+  pub readonly sketch: Sketch? = none,
+  pub readonly heat: F32 = 0,
   pointer: Vec2 = Vec2.zero(),
   is_pressed: Bool = false,
 }
@@ -51,6 +60,28 @@ pub fn World.new() -> World {
 }
 
 pub fn World.handle(edit self, input: Input) {
+  if @sketch is none { @handle_glass(input) } else { @handle_sketch(input) }
+}
+
+fn World.handle_sketch(edit self, input: Input) {
+  edit drawing = @sketch else return
+  match input {
+    :press(place) => {
+      @is_pressed = true
+      drawing.begin(@camera.point_under(place))
+    }
+    :move(place) if @is_pressed => drawing.extend(@camera.point_under(place))
+    :release => @is_pressed = false
+    :mirror => drawing.is_mirrored = not drawing.is_mirrored
+    :undo => drawing.undo()
+    :cool => if drawing.cool() is some(outline) { @set_out(Piece.new(outline)) }
+    :choose(shape) => @set_out(Piece.new(shape.outline()))
+    :stop_drawing => @sketch = none
+    else => {}
+  }
+}
+
+fn World.handle_glass(edit self, input: Input) {
   match input {
     :press(place) => @press(place)
     :move(place) => @move(place)
@@ -61,6 +92,8 @@ pub fn World.handle(edit self, input: Input) {
     :gather => @glass.touch(:gather)
     :trace(count) => @replay.stop_at(count)
     :melt => @melt()
+    :start_drawing => @sketch = Sketch.new()
+    :mirror | :undo | :cool | :stop_drawing => {}
   }
 }
 
@@ -103,19 +136,20 @@ fn World.cast(edit self, take piece: Piece) {
   @glass = Glass.new(piece)
   @replay = Replay.new()
   @glass_number += 1
-  @tool = :voice
+  (@tool, @sketch, @heat) = (:voice, none, 1)
 }
 
 pub fn World.step(edit self) {
   @time += step_seconds
   @singer.step(@loudness(), step_seconds)
-  @glass.step(@singer.voice, step_seconds)
+  if @sketch is none { @glass.step(@singer.voice, step_seconds) }
+  @heat = max(@heat - step_seconds / 1.5, 0)
   if @is_hunting() { @survey.listen(@singer.voice, step_seconds) }
   if @is_mended() { @replay.step(@glass.damage.breaks.size, step_seconds) }
   @chart_shown = mix(@chart_shown, if @is_hunting() { 1 } else { 0 }, 0.1)
 }
 
-pub fn World.is_hunting(self) -> Bool { @glass.phase is :ringing(_) }
+pub fn World.is_hunting(self) -> Bool { @sketch is none and @glass.phase is :ringing(_) }
 pub fn World.is_mended(self) -> Bool { @glass.phase is :shattered(wreck) and wreck.is_whole() }
 
 fn World.is_leading_singer(self) -> Bool {

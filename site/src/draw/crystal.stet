@@ -31,6 +31,7 @@ pub fn draw(
   panes: gpu.Buffer<Pane>,
   tears: gpu.Buffer<Vec3>,
   poses: gpu.Buffer<Pose>,
+  heat: F32,
 ) {
   pass.draw(
     :triangles,
@@ -41,7 +42,7 @@ pub fn draw(
       surface = corner_of(panes.items()[pane], tears.items()[pane], corner, poses.items())
       (lens.view.project(surface.at), surface)
     },
-    (_, surface, _) => shade(surface, lens, backdrop),
+    (_, surface, _) => shade(surface, lens, backdrop, heat),
   )
 }
 
@@ -77,14 +78,15 @@ fn surface_at(node: Node, pose: Pose) -> Surface {
   }
 }
 
-fn shade(surface: Surface, lens: Lens, backdrop: Texture) -> Rgba {
+fn shade(surface: Surface, lens: Lens, backdrop: Texture, heat: F32) -> Rgba {
   depth = surface.level + surface.slope.dot(surface.home) / 2
 
   // The glass is rounded, so its face tilts outward toward the edge.
   tilt = surface.slope.rotate(surface.turn.normalize_or_zero()) * -exp(-max(depth, 0) * 0.55)
   behind = backdrop.sample(lens.uv_of(surface.at - tilt * 55)).rgb()
   light = behind + shine(tilt, max(depth, 0), surface.at) + fringes(surface.load)
-  light.with_alpha(0.7) * lens.cover(depth)
+  ember = rgb(3, 0.9 * heat, 0.1 * heat) * heat * heat * (0.2 + saturate(depth / 2.5))
+  (light + ember).with_alpha(0.7) * lens.cover(depth)
 }
 
 fn shine(tilt: Vec2, depth: F32, at: Vec2) -> Rgb {

@@ -58,7 +58,7 @@ pub fn Exhibit.draw(self, edit pass: RenderPass, lens: Lens, backdrop: Texture, 
   posed = poses_of(world.glass)
   poses = gpu.Buffer.of(posed)
   @stand.draw(edit pass, lens)
-  crystal.draw(edit pass, lens, backdrop, @panes, @wear.tears, poses)
+  crystal.draw(edit pass, lens, backdrop, @panes, @wear.tears, poses, world.heat)
   marks.draw_springs(edit pass, lens, @wear.springs, poses)
   marks.draw_seams(edit pass, lens, cracks_of(world), @wear.seams, poses)
   handiwork.draw_nicks(edit pass, lens, world.glass.piece.nicks, posed)

@@ -39,7 +39,9 @@ fn lid(at: Vec2, lens: Lens, scene: Texture, glow: Texture) -> Rgb {
   mirrored = lens.uv_of(vec2(at.x + (grain - 0.5) * below * 0.04, -below - 0.3))
   image = scene.sample(mirrored).rgb().mix(glow.sample(mirrored).rgb(), smoothstep(-2, 12, below))
   pool = bell(at.x, 48) * (exp(-below / 5) * (0.85 + 0.3 * grain) + 3 * exp(-below * 5))
-  rgb(0.002, 0.002, 0.005) + image * 0.45 * exp(-below / 9) + rgb(0.014, 0.022, 0.045) * pool
+  rgb(0.002, 0.002, 0.005)
+    + image / (image * 5 + 1) * 0.5 * exp(-below / 9)
+    + rgb(0.014, 0.022, 0.045) * pool
 }
 
 // Brings any amount of light into the screen's range, as film does.

@@ -8,6 +8,7 @@ import ./finish
 import ./hall
 import ./ink { Lens }
 import ./keyboard
+import ./molten
 import ./portrait { Portrait }
 
 // What's kept on the GPU from one frame to the next.
@@ -38,7 +39,11 @@ pub fn Painter.draw(edit self, world: World, canvas: HTMLCanvasElement) {
     pass.camera = view
     pass.fill(pixel => backdrop.sample(pixel.uv).rgb())
     @portrait.draw(edit pass, lens, world.singer.voice)
-    @exhibit.draw(edit pass, lens, backdrop, world)
+    if world.sketch is some(drawing) {
+      molten.draw(edit pass, lens, drawing)
+    } else {
+      @exhibit.draw(edit pass, lens, backdrop, world)
+    }
   })
 
   glow = finish.glow_of(edit frame, scene)

@@ -27,7 +27,7 @@ pub fn distance_to_segment(point: Vec2, from: Vec2, to: Vec2) -> F32 {
   (point - from.mix(to, share_along(point, from, to))).length()
 }
 
-fn Stroke.segment_count(self) -> Int {
+pub fn Stroke.segment_count(self) -> Int {
   if @is_filled { @beads.size } else { @beads.size - 1 }
 }
 
