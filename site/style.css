@@ -38,6 +38,15 @@ button[aria-pressed="true"] { color: #ffd595; }
   text-shadow: 0 0 0.5rem #000, 0 0 0.2rem #000;
 }
 
+/* Shade keeps the words readable when the camera brings the glass behind them. */
+.caption::before {
+  content: "";
+  position: absolute;
+  inset: -1.2rem calc(50% - 22rem);
+  z-index: -1;
+  background: radial-gradient(closest-side, #07060dcc 30%, transparent);
+}
+
 .caption h2 {
   margin: 0;
   font-size: clamp(0.95rem, 2.5vh, 1.6rem);

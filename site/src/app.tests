@@ -1,5 +1,5 @@
 import shading { Vec2, vec2 }
-import test_tabs { BrowserTab, css, open_blank_tab, open_tab, wait }
+import test_tabs { BrowserTab, becomes_true, css, open_blank_tab, open_tab, wait }
 import ./camera { Camera }
 import ./rules/piece { Piece }
 import ./rules/pitch
@@ -259,4 +259,17 @@ test "a drawing glows where the pen went and in the mirror, and cools into glass
   look(tab)
   for i, color in colors_along(tab, vec2(-14, -57), vec2(14, -57)) { expect color.g > air[i].g }
   expect not colors_along(tab, vec2(20, -20), vec2(40, -20)).any(is_glassy)
+}
+
+test "the first crack flares, and the page counts the bonds that break" {
+  set_time_limit(120s)
+  tab = open_stage()
+  tab.click("Scratch")
+  stroke(tab, [vec2(-9, -22), vec2(9, -22), vec2(-9, -22), vec2(9, -22)])
+  tab.click("Sing")
+  slide_to(tab, breaking_note())
+  expect becomes_true(5s, () => headline(tab).ends_with("Hz breaks it"))
+  look(tab)
+  expect advice(tab).starts_with("Slow motion: ") and advice(tab).ends_with("bonds broken so far.")
+  expect colors_along(tab, vec2(0, -19), vec2(0, -29)).count(color => color.g > 200) >= 3
 }

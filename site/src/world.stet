@@ -1,6 +1,7 @@
 // Everything on the stage, and what a person can do to it. It knows nothing of the GPU or the page.
 import shading { Vec2, mix }
 import ./camera { Camera }
+import ./glitter { Glitter }
 import ./replay { Replay }
 import ./rules/glass { Glass, Touch }
 import ./rules/piece { Piece }
@@ -8,6 +9,7 @@ import ./rules/pitch
 import ./rules/ringing { humming }
 import ./rules/shapes { Shape }
 import ./rules/sketch { Sketch }
+import ./rules/wreck { slowest_pace }
 import ./singer { Singer }
 import ./survey { Survey }
 
@@ -50,6 +52,7 @@ pub type World {
   pub readonly replay: Replay = Replay.new(),
   pub readonly sketch: Sketch? = none,
   pub readonly heat: F32 = 0,
+  pub readonly glitter: Glitter = Glitter.new(),
   pointer: Vec2 = Vec2.zero(),
   is_pressed: Bool = false,
 }
@@ -134,7 +137,7 @@ fn World.melt(edit self) {
 
 fn World.cast(edit self, take piece: Piece) {
   @glass = Glass.new(piece)
-  @replay = Replay.new()
+  (@replay, @glitter) = (Replay.new(), Glitter.new())
   @glass_number += 1
   (@tool, @sketch, @heat) = (:voice, none, 1)
 }
@@ -142,11 +145,29 @@ fn World.cast(edit self, take piece: Piece) {
 pub fn World.step(edit self) {
   @time += step_seconds
   @singer.step(@loudness(), step_seconds)
-  if @sketch is none { @glass.step(@singer.voice, step_seconds) }
+  if @sketch is none { @step_glass() }
+  @camera.follow(@subject(), step_seconds)
   @heat = max(@heat - step_seconds / 1.5, 0)
   if @is_hunting() { @survey.listen(@singer.voice, step_seconds) }
   if @is_mended() { @replay.step(@glass.damage.breaks.size, step_seconds) }
   @chart_shown = mix(@chart_shown, if @is_hunting() { 1 } else { 0 }, 0.1)
+}
+
+fn World.step_glass(edit self) {
+  known = @glass.damage.breaks.size
+  @glass.step(@singer.voice, step_seconds)
+  for failure in @glass.damage.breaks[known..] {
+    @glitter.burst(@glass.place_of(failure.bond), failure.bond)
+  }
+
+  pace = if @glass.phase is :shattered(shards) { shards.pace() } else { slowest_pace }
+  @glitter.step(pace * step_seconds)
+}
+
+// The camera leans in to watch the first cracks.
+fn World.subject(self) -> Vec2? {
+  :cracking(cracking) = @glass.phase else return none
+  if @sketch is none and cracking.progress() < 0.3 { @glass.origin() } else { none }
 }
 
 pub fn World.is_hunting(self) -> Bool { @sketch is none and @glass.phase is :ringing(_) }

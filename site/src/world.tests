@@ -91,3 +91,14 @@ test "only a reassembled glass can be melted, and the notes that were found stay
   world.handle(:melt)
   expect world.is_hunting() and world.glass.origin() is none and world.survey.found().size == 1
 }
+
+test "the camera leans in on the first crack, and then draws back" {
+  var world = World.new()
+  world.handle(:press(vec2(pitch.share_of(world.survey.notes[2].pitch), 0.5)))
+  run(edit world, 3)
+  origin = world.glass.origin() else panic("that note breaks it")
+  expect world.camera.zoom > 1.8 and world.glitter.glints.size > 30
+  expect (over(world, origin.x, origin.y) - 0.5).length() < 0.2
+  run(edit world, 12)
+  expect world.camera.zoom < 1.01
+}

@@ -9,8 +9,9 @@ import ./guides
 import ./handiwork
 import ./ink { Lens }
 import ./marks { Cracks, Spring }
-import ./pose { poses_of }
+import ./pose { Pose, poses_of }
 import ./skin { Seam, Skin }
+import ./sparkle
 import ./stand { Stand }
 
 pub type Exhibit {
@@ -63,6 +64,15 @@ pub fn Exhibit.draw(self, edit pass: RenderPass, lens: Lens, backdrop: Texture, 
   marks.draw_seams(edit pass, lens, cracks_of(world), @wear.seams, poses)
   handiwork.draw_nicks(edit pass, lens, world.glass.piece.nicks, posed)
   handiwork.draw_dabs(edit pass, lens, world.glass.piece.dabs, posed)
+  draw_overlays(edit pass, lens, world, poses)
+}
+
+fn draw_overlays(edit pass: RenderPass, lens: Lens, world: World, poses: gpu.Buffer<Pose>) {
+  sparkle.draw_glints(edit pass, lens, world.glitter.glints)
+  if world.glass.phase is :cracking(cracking) and world.glass.damage.origin() is some(first) {
+    sparkle.draw_snap(edit pass, world.glass.place_of(first.bond), cracking.progress())
+  }
+
   if world.glass.phase is :shattered(wreck) {
     guides.draw_homes(edit pass, poses, smoothstep(3, 7, wreck.age))
   }

@@ -16,7 +16,7 @@ pub fn draw_homes(edit pass: RenderPass, poses: gpu.Buffer<Pose>, strength: F32)
     (pixel, pose) => {
       absence = smoothstep(0, 4, (pose.at - pose.home).length())
       ice.with_alpha(
-        bell((pixel.position_2d() - pose.home).length(), 0.2) * absence * strength * 0.2
+        bell((pixel.position_2d() - pose.home).length(), 0.2) * absence * strength * 0.12
       )
     },
   )

@@ -33,6 +33,9 @@ pub fn Cracking.new(piece: Piece) -> Cracking {
 pub fn Cracking.progress(self) -> F32 { F32(@ticks) / F32(total_ticks) }
 pub fn Cracking.is_over(self) -> Bool { @ticks >= total_ticks }
 
+// The first crack is shown more slowly than the rest.
+pub fn Cracking.ticks_per_step(self) -> Int { min(1 + @ticks / 60, 4) }
+
 pub fn Cracking.step(edit self, piece: Piece, edit damage: Damage, edit offsets: [Vec2]) {
   @ticks += 1
   @pull(piece, damage, offsets)
@@ -61,7 +64,7 @@ fn Cracking.pull(edit self, piece: Piece, damage: Damage, offsets: [Vec2]) {
 }
 
 fn Cracking.strengths(self, piece: Piece, damage: Damage) -> List<Strength> {
-  temper = shocked_share.pow(@progress().sqrt())
+  temper = shocked_share.pow(@progress().pow(0.7))
   var strengths = piece.strengths.map(strength => weakened(strength, temper))
   for triangle in piece.lattice.triangles {
     // A crack has come into this triangle, and hasn't left it.

@@ -6,8 +6,6 @@ import ./piece { Piece }
 import ./ringing { Ringing, Voice }
 import ./wreck { Wreck }
 
-const ticks_per_step = 4
-
 pub type Phase = ringing(Ringing) | cracking(Cracking) | shattered(Wreck)
 
 // What a hand can do to a glass.
@@ -43,6 +41,12 @@ pub fn Glass.new(take piece: Piece) -> Glass {
 // Where the first bond that failed belongs.
 pub fn Glass.origin(self) -> Vec2? { @piece.lattice.middle_of((try @damage.origin()).bond) }
 
+// Where the middle of a bond is now.
+pub fn Glass.place_of(self, bond: Size) -> Vec2 {
+  ends = @piece.lattice.bonds[bond]
+  @piece.lattice.middle_of(bond) + @offsets[ends.a].mix(@offsets[ends.b], 0.5)
+}
+
 pub fn Glass.step(edit self, voice: Voice, seconds: F32) {
   claim if old @damage.origin() is some(first) { @damage.origin() == first }
   claim identical(@piece, old @piece)
@@ -57,7 +61,7 @@ pub fn Glass.step(edit self, voice: Voice, seconds: F32) {
       }
     }
     :cracking(cracking) => {
-      for _ in 0..ticks_per_step { cracking.step(@piece, edit @damage, edit @offsets) }
+      for _ in 0..cracking.ticks_per_step() { cracking.step(@piece, edit @damage, edit @offsets) }
       if cracking.is_over() { @phase = :shattered(@fall_apart(cracking.velocities)) }
     }
     :shattered(wreck) => {

@@ -8,6 +8,8 @@ import ./shards { Shards }
 // Turns a speck's speed while the glass cracked into its speed as it tumbles.
 const speedup: F32 = 900
 
+pub const slowest_pace: F32 = 0.12
+
 // A hand picks up a shard from this far away.
 const hand_reach: F32 = 4
 
@@ -77,15 +79,17 @@ pub fn Wreck.place_of(self, speck: Size) -> Vec2 {
   shard.body.carry(@homes[speck]) + @bends[speck] * shard.bend
 }
 
+// The slow motion wears off as the shards fall.
+pub fn Wreck.pace(self) -> F32 { mix(slowest_pace, 0.7, smoothstep(0, 6, @age)) }
+
 pub fn Wreck.step(edit self, seconds: F32) {
   claim identical(@homes, old @homes) and @partition == old @partition
   claim every steps in 0..=longest_return {
     if old @is_whole_within(steps) { @is_whole_within(max(steps - 1, 0)) }
   }
 
-  // The slow motion wears off as the shards fall.
   @age += seconds
-  pace = mix(0.12, 0.7, smoothstep(0, 6, @age)) * smoothstep(0, 0.4, @age)
+  pace = @pace() * smoothstep(0, 0.4, @age)
   for edit shard in @shards { shard.step(seconds * pace) }
 }
 
