@@ -273,3 +273,18 @@ test "the first crack flares, and the page counts the bonds that break" {
   expect advice(tab).starts_with("Slow motion: ") and advice(tab).ends_with("bonds broken so far.")
   expect colors_along(tab, vec2(0, -19), vec2(0, -29)).count(color => color.g > 200) >= 3
 }
+
+test "the keys that Help lists can break the goblet" {
+  set_time_limit(120s)
+  tab = open_stage()
+  slide_to(tab, 74)
+  tab.click("Help")
+  expect tab.is_visible("Sing higher")
+  tab.click("Close")
+  for _ in 0..4 { tab.press("right") }
+  wait(2s)
+  expect headline(tab).starts_with("E5 · 659 Hz · ")
+  tab.press("up")
+  wait(3s)
+  expect headline(tab) == "E5 · 659 Hz breaks it"
+}

@@ -2,11 +2,16 @@
 import icons { Icon }
 import widgets/menus
 import widgets/shortcuts { Command }
+import ./help { Help }
 import ./rules/shapes { Shape }
 import ./stage { send }
 import ./world { Input, Tool }
 
 pub const commands: List<Command<Input>> = [
+  Command { id: :slide(0.5), label: "Sing higher", keys: "right" },
+  Command { id: :slide(-0.5), label: "Sing lower", keys: "left" },
+  Command { id: :sing_out(true), label: "Sing out", keys: "up" },
+  Command { id: :sing_out(false), label: "Hum", keys: "down" },
   Command { id: :use(:voice), label: "Sing", keys: "v" },
   Command { id: :use(:scratcher), label: "Scratch", keys: "s" },
   Command { id: :use(:putty), label: "Putty", keys: "p" },
@@ -42,6 +47,7 @@ pub view Toolbar() {
         <menus.MenuItem on.click={send(:choose(shape))}>{shape.label}</menus.MenuItem>
       }
     </menus.Menu>
+    <Help/>
   </div>
 }
 
@@ -81,6 +87,7 @@ pub view NextSteps() {
           min="1"
           max={stage.status.break_count}
           value={stage.status.traced}
+          on.keydown={if event.key.starts_with("Arrow") { event.stop_propagation() }}
           on.input={send(:trace(value))}
         />
         <span class="count">"Bond {stage.status.traced} of {stage.status.break_count}"</span>

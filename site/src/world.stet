@@ -26,6 +26,8 @@ pub type Input =
   | press(Vec2)
   | move(Vec2)
   | release
+  | slide(semitones: F32)
+  | sing_out(Bool)
   | use(Tool)
   | polish
   | choose(Shape)
@@ -55,6 +57,7 @@ pub type World {
   pub readonly glitter: Glitter = Glitter.new(),
   pointer: Vec2 = Vec2.zero(),
   is_pressed: Bool = false,
+  is_singing_out: Bool = false,
 }
 
 pub fn World.new() -> World {
@@ -89,13 +92,18 @@ fn World.handle_glass(edit self, input: Input) {
     :press(place) => @press(place)
     :move(place) => @move(place)
     :release => @release()
+    :slide(semitones) => @singer.aim(@singer.wanted_pitch + semitones)
+    :sing_out(is_loud) => @is_singing_out = is_loud
     :use(tool) => @tool = tool
     :polish => @work(:polish)
     :choose(shape) => @set_out(Piece.new(shape.outline()))
     :gather => @glass.touch(:gather)
     :trace(count) => @replay.stop_at(count)
     :melt => @melt()
-    :start_drawing => @sketch = Sketch.new()
+    :start_drawing => {
+      @release()
+      @sketch = Sketch.new()
+    }
     :mirror | :undo | :cool | :stop_drawing => {}
   }
 }
@@ -116,7 +124,7 @@ fn World.move(edit self, place: Vec2) {
 }
 
 fn World.release(edit self) {
-  @is_pressed = false
+  (@is_pressed, @is_singing_out) = (false, false)
   @glass.touch(:let_go)
 }
 
@@ -140,6 +148,7 @@ fn World.cast(edit self, take piece: Piece) {
   (@replay, @glitter) = (Replay.new(), Glitter.new())
   @glass_number += 1
   (@tool, @sketch, @heat) = (:voice, none, 1)
+  @release()
 }
 
 pub fn World.step(edit self) {
@@ -179,5 +188,5 @@ fn World.is_leading_singer(self) -> Bool {
 
 // She rests while the glass is being worked on, so that it holds still.
 fn World.loudness(self) -> F32 {
-  if not @is_leading_singer() { 0 } else if @is_pressed { 1 } else { humming }
+  if not @is_leading_singer() { 0 } else if @is_pressed or @is_singing_out { 1 } else { humming }
 }
