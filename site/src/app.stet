@@ -26,7 +26,13 @@ view Page() {
 view Caption() {
   <section class="caption">
     <h2>{stage.status.headline}</h2>
-    <p>{stage.status.advice}</p>
+    if stage.lead == :person or stage.status.act != :hunting {
+      <p>{stage.status.advice}</p>
+    } else if stage.lead == :opening {
+      <p>"She's warming up. Slide left and right to lead her, or draw a glass of your own."</p>
+    } else {
+      <p>"She's hunting by herself. Press anywhere to take over."</p>
+    }
     <NextSteps/>
   </section>
 }

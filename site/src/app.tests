@@ -288,3 +288,19 @@ test "the keys that Help lists can break the goblet" {
   wait(3s)
   expect headline(tab) == "E5 · 659 Hz breaks it"
 }
+
+test "she sings by herself until the pointer moves, and again when she's asked to" {
+  set_time_limit(120s)
+  tab = open_stage()
+  wait(4s)
+  expect headline(tab).ends_with("1 of 8 notes found")
+    and advice(tab).starts_with("She's warming up.")
+  slide_to(tab, 54)
+  wait(1s)
+  expect headline(tab).starts_with("F♯3")
+
+  tab.click("Watch")
+  slide_to(tab, 100)
+  wait(3s)
+  expect headline(tab).starts_with("A♭2") and advice(tab).starts_with("She's hunting by herself.")
+}

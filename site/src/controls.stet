@@ -47,6 +47,15 @@ pub view Toolbar() {
         <menus.MenuItem on.click={send(:choose(shape))}>{shape.label}</menus.MenuItem>
       }
     </menus.Menu>
+    <button
+      class="ghost"
+      aria-label="Watch"
+      aria-pressed={stage.lead != :person}
+      data-tip="Let her work through the shelf by herself"
+      on.click={stage.toggle_recital()}
+    >
+      <Icon name={icons.play}/><span>"Watch"</span>
+    </button>
     <Help/>
   </div>
 }

@@ -4,9 +4,15 @@ import gpu
 import graphics
 import shading { Vec2, vec2 }
 import ./draw/painter { Painter }
+import ./recital { Recital }
 import ./status { Status }
 import ./world { Input, World, step_seconds }
 
+// The page opens with a recital that any input ends. One that was asked for carries on while the
+// pointer only moves.
+pub type Lead = opening | recital | person
+
+pub var lead = Lead.opening
 pub var status = Status {}
 
 var screen: HTMLCanvasElement? = none
@@ -14,7 +20,13 @@ var has_gpu: Bool? = none
 var inputs: List<Input> = []
 
 pub fn send(input: Input) {
-  if @has_gpu == true { @inputs.push(input) }
+  if @has_gpu != true or (@lead == :recital and input is :move(_)) { return }
+  @lead = :person
+  @inputs.push(input)
+}
+
+pub fn toggle_recital() {
+  @lead = if @lead == :person { :recital } else { :person }
 }
 
 // A browser may take its GPU away, as after a long sleep, and then have none for a while.
@@ -34,7 +46,7 @@ task find_gpu {
 task play {
   run while @screen is some(canvas)
 
-  var world = World.new(), painter: Painter? = none
+  var world = World.new(), recital: Recital? = none, painter: Painter? = none
   var last_frame = await Window.next_frame(), unspent = step_seconds / 4.0
   loop {
     now = await Window.next_frame()
@@ -49,8 +61,13 @@ task play {
 
     graphics.resize_to_display(canvas)
     world.camera.aspect = F32(max(canvas.width, 1)) / F32(max(canvas.height, 1))
+    hand_over(edit world, edit recital)
     for input in replace(edit @inputs, []) { world.handle(input) }
     while unspent >= step_seconds {
+      if edit recital is some(show) and show.next_input(world) is some(input) {
+        world.handle(input)
+      }
+
       world.step()
       unspent -= step_seconds
     }
@@ -59,6 +76,15 @@ task play {
     if latest != @status { @status = latest }
     if painter is none { painter = Painter.new(world) }
     if edit painter is some(ready) { ready.draw(world, canvas) }
+  }
+}
+
+// When a person takes over, she drops back to a hum, so that the glass is still theirs to break.
+fn hand_over(edit world: World, edit recital: Recital?) {
+  if @lead != :person {
+    if recital is none { recital = Recital.new() }
+  } else if recital.take() is not none {
+    world.handle(:sing_out(false))
   }
 }
 
