@@ -49,7 +49,8 @@ button[aria-pressed="true"] { color: #ffd595; }
 
 .caption h2 {
   margin: 0;
-  font-size: clamp(0.95rem, 2.5vh, 1.6rem);
+  font-family: var(--font-heading);
+  font-size: clamp(0.95rem, 2.8vh, 1.8rem);
   font-weight: 400;
   font-variant-numeric: lining-nums tabular-nums;
   color: #f3dfc0;
@@ -74,6 +75,8 @@ button[aria-pressed="true"] { color: #ffd595; }
 .notes { inset: auto 0 11.2%; margin: 0; padding: 0; list-style: none; }
 .notes li { position: absolute; bottom: 0; translate: -50%; font-size: 0.75rem; color: #b4bbd4; }
 .notes .breaks-it { bottom: 1.8vh; font-weight: 600; color: #ffd595; }
+
+dialog p { color: inherit; }
 
 @media (max-width: 1050px) {
   .toolbar button > span { display: none; }

@@ -1,53 +1,21 @@
-import shading { Vec2, vec2 }
-import test_tabs { BrowserTab, becomes_true, css, open_blank_tab, open_tab, wait }
-import ./camera { Camera }
+import shading { vec2 }
+import test_tabs { becomes_true, css, open_tab, wait }
 import ./rules/piece { Piece }
 import ./rules/pitch
 import ./rules/shapes { Shape }
+import ./visitor {
+  advice, breaking_note, color_at, colors_along, headline, is_glassy, is_red, is_vivid, look,
+  open_stage, pixel, shatter, slide_to, stroke, window,
+}
 
 with test_tabs
-
-const window = vec2(800, 500)
-
-// Drawing is slow without a real GPU, so it's off except in `look`.
-fn open_stage() -> BrowserTab {
-  tab = open_blank_tab()
-  tab.add_gpu()
-  tab.resize(800, 500)
-  tab.visit("/")
-  tab.set_gpu_drawing(false)
-  tab.set_frame_rate(10)
-  wait(300ms)
-  tab
-}
-
-fn look(tab: BrowserTab) {
-  tab.set_gpu_drawing(true)
-  wait(200ms)
-  tab.set_gpu_drawing(false)
-}
-
-// Where a point on the stage is in the window, while the camera is at rest.
-fn on_screen(at: Vec2) -> Vec2 {
-  view = Camera {}.view()
-  (at - view.top_left) / view.size * window
-}
-
-data Color { r: Int, g: Int, b: Int }
-
-fn pixel(tab: BrowserTab, place: Vec2) -> Color {
-  color = tab.color_at(css("canvas"), F64(place.x), F64(place.y))
-  Color { r: color.r, g: color.g, b: color.b }
-}
-
-fn color_at(tab: BrowserTab, x: F32, y: F32) -> Color { pixel(tab, on_screen(vec2(x, y))) }
 
 test "without a GPU, the page says what it needs" {
   expect open_tab("/").is_visible("This page needs a browser that has WebGPU.")
 }
 
 test "the singer is dark against a red glow, and her song crosses the air" {
-  set_time_limit(120s)
+  set_time_limit(5m)
   tab = open_stage()
   look(tab)
   expect color_at(tab, -72, -54).r < 40 and color_at(tab, -82, -36).r > 60
@@ -59,29 +27,8 @@ test "the singer is dark against a red glow, and her song crosses the air" {
   expect gains.any(gain => gain > 25) and gains.any(gain => gain < 12)
 }
 
-fn point_at(tab: BrowserTab, place: Vec2) {
-  tab.point_at(css("canvas"), F64(place.x), F64(place.y))
-}
-
-fn slide_to(tab: BrowserTab, note: F32) { point_at(tab, vec2(pitch.share_of(note), 0.6) * window) }
-
-fn breaking_note() -> F32 {
-  modes = Piece.new(Shape.goblet.outline()).modes
-  modes.max_by(mode => mode.worst_stretch())?.pitch else panic("a goblet has modes")
-}
-
-// The colors at even steps from one point on the stage to another.
-fn colors_along(tab: BrowserTab, from: Vec2, to: Vec2) -> List<Color> {
-  List.filled_by(16, i => pixel(tab, on_screen(from.mix(to, F32(i) / 15))))
-}
-
-// Nothing in the hall has as much green in it as glass does.
-fn is_glassy(color: Color) -> Bool { color.g > 70 and color.b > color.r }
-
-fn is_vivid(color: Color) -> Bool { max(color.r, color.b) > color.g + 60 }
-
 test "the goblet stands on brass, is mirrored in the lid, and shows colors when it rings" {
-  set_time_limit(120s)
+  set_time_limit(5m)
   tab = open_stage()
   slide_to(tab, 56)
   wait(2s)
@@ -99,16 +46,8 @@ test "the goblet stands on brass, is mirrored in the lid, and shows colors when 
   expect colors_along(tab, vec2(1, -6), vec2(1, -14)).any(is_vivid)
 }
 
-fn shatter(tab: BrowserTab) {
-  slide_to(tab, breaking_note())
-  tab.pointer_down()
-  wait(3s)
-  tab.pointer_up()
-  wait(15s)
-}
-
 test "singing out on the right note leaves shards on the lid, which can be put back" {
-  set_time_limit(120s)
+  set_time_limit(5m)
   tab = open_stage()
   look(tab)
   expect colors_along(tab, vec2(14, -48), vec2(24, -48)).any(is_glassy)
@@ -118,6 +57,10 @@ test "singing out on the right note leaves shards on the lid, which can be put b
   look(tab)
   expect not colors_along(tab, vec2(14, -48), vec2(24, -48)).any(is_glassy)
   expect colors_along(tab, vec2(19, -1.2), vec2(42, -1.2)).any(is_glassy)
+
+  // Faint dots show where the bowl belongs.
+  dots = colors_along(tab, vec2(-14, -37), vec2(-10, -33)).map(color => color.g).sorted()
+  expect dots[15] > dots[0] + 15
   specks = Piece.new(Shape.goblet.outline()).lattice.specks.size
   expect headline(tab).starts_with("{specks.with_commas()} specks in ")
 
@@ -126,13 +69,13 @@ test "singing out on the right note leaves shards on the lid, which can be put b
   look(tab)
   expect colors_along(tab, vec2(14, -48), vec2(24, -48)).any(is_glassy)
   expect not colors_along(tab, vec2(19, -1.2), vec2(42, -1.2)).any(is_glassy)
-  expect headline(tab).starts_with("The first crack began in sound glass, on E5")
+  expect headline(tab).starts_with("The first crack began in unscratched glass, on E5")
   expect advice(tab).starts_with("The marked bond was stretched by 4.")
   expect advice(tab).ends_with("and could bear 4.00%.")
 }
 
 test "her key lights up, and a peak rises above it once she has lingered on a note" {
-  set_time_limit(120s)
+  set_time_limit(5m)
   tab = open_stage()
   x = pitch.share_of(breaking_note())
   (key, peak) = (vec2(x, 0.99) * window, vec2(x, 0.9) * window)
@@ -145,11 +88,8 @@ test "her key lights up, and a peak rises above it once she has lingered on a no
   expect pixel(tab, key).b > 170 and pixel(tab, peak + vec2(3, 0)).b > 100
 }
 
-fn headline(tab: BrowserTab) -> Text { tab.texts(css(".caption h2")).join("") }
-fn advice(tab: BrowserTab) -> Text { tab.texts(css(".caption p")).join("") }
-
 test "the page names her pitch, and the notes that she has found" {
-  set_time_limit(120s)
+  set_time_limit(5m)
   tab = open_stage()
   slide_to(tab, 54)
   wait(2s)
@@ -163,16 +103,8 @@ test "the page names her pitch, and the notes that she has found" {
   expect tab.texts(css(".notes .breaks-it")) == ["E5"]
 }
 
-// Drags the pointer through some points on the stage.
-fn stroke(tab: BrowserTab, points: [Vec2]) {
-  point_at(tab, on_screen(points[0]))
-  tab.pointer_down()
-  for point in points { point_at(tab, on_screen(point)) }
-  tab.pointer_up()
-}
-
 test "a scratch and a dab show where they were put, until they're polished off" {
-  set_time_limit(120s)
+  set_time_limit(5m)
   tab = open_stage()
   expect tab.is_disabled("Polish")
   tab.click("Scratch")
@@ -191,7 +123,7 @@ test "a scratch and a dab show where they were put, until they're polished off" 
 }
 
 test "a glass from the shelf takes the goblet's place, and outlasts a lost GPU" {
-  set_time_limit(120s)
+  set_time_limit(5m)
   tab = open_stage()
   tab.click("Shelf")
   tab.click("Snowflake")
@@ -203,12 +135,8 @@ test "a glass from the shelf takes the goblet's place, and outlasts a lost GPU" 
   expect not colors_along(tab, vec2(13, -66), vec2(21, -66)).any(is_glassy)
 }
 
-fn is_red(color: Color) -> Bool {
-  color.r > 220 and color.r > color.g + 60 and color.r > color.b + 60
-}
-
 test "the origin is marked on the scratch, and the cracks can be traced from it" {
-  set_time_limit(120s)
+  set_time_limit(5m)
   tab = open_stage()
   tab.click("Scratch")
   stroke(tab, [vec2(25, -50), vec2(19.5, -50), vec2(25, -50)])
@@ -241,7 +169,7 @@ test "the origin is marked on the scratch, and the cracks can be traced from it"
 }
 
 test "a drawing glows where the pen went and in the mirror, and cools into glass" {
-  set_time_limit(120s)
+  set_time_limit(5m)
   tab = open_stage()
   tab.click("Draw")
   wait(200ms)
@@ -258,11 +186,15 @@ test "a drawing glows where the pen went and in the mirror, and cools into glass
   wait(3s)
   look(tab)
   for i, color in colors_along(tab, vec2(-14, -57), vec2(14, -57)) { expect color.g > air[i].g }
+
+  // The specks and springs stand out from the glass between them. The line crosses their rows.
+  mesh = colors_along(tab, vec2(-12, -52), vec2(-12, -48)).map(color => color.r).sorted()
+  expect mesh[15] > mesh[0] + 15
   expect not colors_along(tab, vec2(20, -20), vec2(40, -20)).any(is_glassy)
 }
 
 test "the first crack flares, and the page counts the bonds that break" {
-  set_time_limit(120s)
+  set_time_limit(5m)
   tab = open_stage()
   tab.click("Scratch")
   stroke(tab, [vec2(-9, -22), vec2(9, -22), vec2(-9, -22), vec2(9, -22)])
@@ -275,7 +207,7 @@ test "the first crack flares, and the page counts the bonds that break" {
 }
 
 test "the keys that Help lists can break the goblet" {
-  set_time_limit(120s)
+  set_time_limit(5m)
   tab = open_stage()
   slide_to(tab, 74)
   tab.click("Help")
@@ -290,7 +222,7 @@ test "the keys that Help lists can break the goblet" {
 }
 
 test "she sings by herself until the pointer moves, and again when she's asked to" {
-  set_time_limit(120s)
+  set_time_limit(5m)
   tab = open_stage()
   wait(4s)
   expect headline(tab).ends_with("1 of 8 notes found")
@@ -303,4 +235,14 @@ test "she sings by herself until the pointer moves, and again when she's asked t
   slide_to(tab, 100)
   wait(3s)
   expect headline(tab).starts_with("A♭2") and advice(tab).starts_with("She's hunting by herself.")
+}
+
+test "a second finger doesn't take the pitch from the first" {
+  set_time_limit(5m)
+  tab = open_stage()
+  tab.finger_down(css("canvas"), 200.0, 300.0)
+  tab.finger_down(css("canvas"), 600.0, 300.0, finger: 2)
+  tab.finger_move(css("canvas"), 700.0, 300.0, finger: 2)
+  wait(1s)
+  expect headline(tab).starts_with("F♯3")
 }

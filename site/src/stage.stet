@@ -93,15 +93,30 @@ fn place_of(event: PointerEvent) -> Vec2 {
 }
 
 pub view Stage() {
+  // While one finger is down, any others are ignored.
+  var pressed_by: Int? = none
+
+  fn press(event: PointerEvent) {
+    if event.button != 0 or (@pressed_by else event.id) != event.id { return }
+    @pressed_by = event.id
+    send(:press(place_of(event)))
+  }
+
+  fn release(event: PointerEvent) {
+    if @pressed_by != event.id { return }
+    @pressed_by = none
+    send(:release)
+  }
+
   <canvas
     class="{@status.act.name} with-{@status.tool.name}"
     role="img"
     aria-label="A singer faces a glass that stands on a piano. Slide left and right to change her pitch, and press to make her sing out."
     on.mount={@screen = element}
-    on.pointerdown={if event.button == 0 { send(:press(place_of(event))) }}
-    on.pointermove={send(:move(place_of(event)))}
-    on.pointerup={send(:release)}
-    on.pointercancel={send(:release)}
+    on.pointerdown={press(event)}
+    on.pointermove={if (@pressed_by else event.id) == event.id { send(:move(place_of(event))) }}
+    on.pointerup={release(event)}
+    on.pointercancel={release(event)}
   ></canvas>
   if @has_gpu == false {
     <p class="alert no-gpu">"This page needs a browser that has WebGPU."</p>

@@ -57,7 +57,7 @@ fn of_drawing(drawing: Sketch) -> Status {
 
 fn of_inquest(world: World) -> Status {
   first = world.glass.damage.origin() else panic("a glass only shatters once a bond has failed")
-  place = if first.strength < full_strength { "at a scratch" } else { "in sound glass" }
+  place = if first.strength < full_strength { "at a scratch" } else { "in unscratched glass" }
   Status {
     act: :mended,
     headline: "The first crack began {place}, on {note_text(world.glass.last_pitch)}",

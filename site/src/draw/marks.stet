@@ -31,8 +31,8 @@ pub fn draw_springs(
     spring => Quad.stroke(poses.items()[spring.a].at, poses.items()[spring.b].at, 0.3),
     (pixel, spring) => {
       (a, b, at) = (poses.items()[spring.a].at, poses.items()[spring.b].at, pixel.position_2d())
-      wire = bell(distance_to_segment(at, a, b), lens.pixel * 0.7) * 0.003 / lens.pixel
-      speck = bell(min((at - a).length(), (at - b).length()), 0.11) * 0.03
+      wire = bell(distance_to_segment(at, a, b), lens.pixel * 0.6) * 0.035
+      speck = bell(min((at - a).length(), (at - b).length()), max(0.11, lens.pixel * 0.7)) * 0.03
       ice.with_alpha(wire + speck)
     },
   )

@@ -51,6 +51,13 @@ pub fn Glass.step(edit self, voice: Voice, seconds: F32) {
   claim if old @damage.origin() is some(first) { @damage.origin() == first }
   claim identical(@piece, old @piece)
 
+  // A ringing glass gives way by its own specks' offsets, and its own bonds' strengths.
+  claim if old @phase is :ringing(_)
+      and old @damage.origin() is none
+      and @damage.origin() is some(first) {
+    @piece.lattice.bonds[first.bond].strain(@offsets) > @piece.strengths[first.bond]
+  }
+
   match edit @phase {
     :ringing(ringing) => {
       @last_pitch = voice.pitch

@@ -1,0 +1,88 @@
+// What the page's tests do to it, and how they look at it.
+import shading { Vec2, vec2 }
+import test_tabs { BrowserTab, css, open_blank_tab, wait }
+import ./camera { Camera }
+import ./rules/piece { Piece }
+import ./rules/pitch
+import ./rules/shapes { Shape }
+
+pub const window = vec2(800, 500)
+
+// Drawing is slow without a real GPU, so it's off except in `look`.
+pub fn open_stage() -> BrowserTab {
+  tab = open_blank_tab()
+  tab.add_gpu()
+  tab.resize(800, 500)
+  tab.visit("/")
+  tab.set_gpu_drawing(false)
+  tab.set_frame_rate(10)
+  wait(300ms)
+  tab
+}
+
+pub fn look(tab: BrowserTab) {
+  tab.set_gpu_drawing(true)
+  wait(200ms)
+  tab.set_gpu_drawing(false)
+}
+
+// Where a point on the stage is in the window, while the camera is at rest.
+fn on_screen(at: Vec2) -> Vec2 {
+  view = Camera {}.view()
+  (at - view.top_left) / view.size * window
+}
+
+pub data Color { r: Int, g: Int, b: Int }
+
+pub fn pixel(tab: BrowserTab, place: Vec2) -> Color {
+  color = tab.color_at(css("canvas"), F64(place.x), F64(place.y))
+  Color { r: color.r, g: color.g, b: color.b }
+}
+
+pub fn color_at(tab: BrowserTab, x: F32, y: F32) -> Color { pixel(tab, on_screen(vec2(x, y))) }
+
+fn point_at(tab: BrowserTab, place: Vec2) {
+  tab.point_at(css("canvas"), F64(place.x), F64(place.y))
+}
+
+pub fn slide_to(tab: BrowserTab, note: F32) {
+  point_at(tab, vec2(pitch.share_of(note), 0.6) * window)
+}
+
+pub fn breaking_note() -> F32 {
+  modes = Piece.new(Shape.goblet.outline()).modes
+  modes.max_by(mode => mode.worst_stretch())?.pitch else panic("a goblet has modes")
+}
+
+// The colors at even steps from one point on the stage to another.
+pub fn colors_along(tab: BrowserTab, from: Vec2, to: Vec2) -> List<Color> {
+  List.filled_by(16, i => pixel(tab, on_screen(from.mix(to, F32(i) / 15))))
+}
+
+// Nothing in the hall has as much green in it as glass does.
+pub fn is_glassy(color: Color) -> Bool { color.g > 70 and color.b > color.r }
+
+pub fn is_vivid(color: Color) -> Bool { max(color.r, color.b) > color.g + 60 }
+
+pub fn shatter(tab: BrowserTab) {
+  slide_to(tab, breaking_note())
+  tab.pointer_down()
+  wait(3s)
+  tab.pointer_up()
+  wait(15s)
+}
+
+pub fn headline(tab: BrowserTab) -> Text { tab.texts(css(".caption h2")).join("") }
+pub fn advice(tab: BrowserTab) -> Text { tab.texts(css(".caption p")).join("") }
+
+// Drags the pointer through some points on the stage.
+pub fn stroke(tab: BrowserTab, points: [Vec2]) {
+  point_at(tab, on_screen(points[0]))
+  tab.pointer_down()
+  for point in points { point_at(tab, on_screen(point)) }
+  tab.pointer_up()
+}
+
+pub fn is_red(color: Color) -> Bool {
+  color.r > 220 and color.r > color.g + 60 and color.r > color.b + 60
+}
