@@ -38,13 +38,11 @@ button[aria-pressed="true"] { color: #ffd595; }
   text-shadow: 0 0 0.5rem #000, 0 0 0.2rem #000;
 }
 
-/* Shade keeps the words readable when the camera brings the glass behind them. */
-.caption::before {
-  content: "";
-  position: absolute;
-  inset: -1.2rem calc(50% - 22rem);
-  z-index: -1;
-  background: radial-gradient(closest-side, #07060dcc 30%, transparent);
+/* When the camera leans in, the words step down out of the way. */
+.caption.low {
+  inset: auto 0 4.5%;
+  padding: 2.5rem 1rem 0.6rem;
+  background: linear-gradient(transparent, #07060de6);
 }
 
 .caption h2 {

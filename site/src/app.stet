@@ -24,7 +24,7 @@ view Page() {
 }
 
 view Caption() {
-  <section class="caption">
+  <section class="caption" class.low={stage.status.act == :cracking}>
     <h2>{stage.status.headline}</h2>
     if stage.lead == :person or stage.status.act != :hunting {
       <p>{stage.status.advice}</p>
