@@ -142,6 +142,10 @@ test "the origin is marked on the scratch, and the cracks can be traced from it"
   stroke(tab, [vec2(25, -50), vec2(19.5, -50), vec2(25, -50)])
   tab.click("Sing")
   shatter(tab)
+  look(tab)
+
+  // The scratch has fallen with its shards.
+  expect colors_along(tab, vec2(19, -50), vec2(22, -50)).all(color => color.r < 130)
   tab.press("r")
   wait(4s)
   expect headline(tab).starts_with("The first crack began at a scratch")
