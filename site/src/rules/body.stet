@@ -9,8 +9,10 @@ const table_friction: F32 = 0.5
 // A speck is this far from the table when its glass touches it.
 const speck_radius: F32 = 0.6
 
-// A shard that strays further than this from the stand is slowed, so that it stays in sight.
+// A shard that strays further than this from the stand is slowed. Its center never passes `edge`,
+// so that it stays in sight even in a narrow window.
 const reach: F32 = 29
+const edge: F32 = 47
 
 // `center` is where its center of mass belongs, and `arms` go from there to each of its specks.
 // `shift` and `angle` say how far it has been moved and turned. Its mass counts as 1.
@@ -62,6 +64,7 @@ pub fn Body.fall(edit self, seconds: F32) {
   if x.abs() > reach and x * @velocity.x > 0 { @velocity.x *= 1 - 2 * seconds }
   @velocity.y += gravity * seconds
   @shift += @velocity * seconds
+  @shift.x = clamp(@shift.x, -edge - @center.x, edge - @center.x)
   @angle += @spin * seconds
 
   turn = direction(@angle)

@@ -10,7 +10,7 @@ test "a body takes on its specks' shift, turn and speed" {
   }
 }
 
-test "however a stick is thrown, it ends up lying on the table, in sight" (x: i8, y: i8, spin: i8) {
+fn check_throw(x: i8, y: i8, spin: i8) {
   still = stick.map(_ => Vec2.zero())
   var body = Body.fit(stick, still, still)
   (body.angle, body.velocity, body.spin) = (0.1, vec2(F32(x), F32(y)) / 4, F32(spin) / 20)
@@ -22,3 +22,9 @@ test "however a stick is thrown, it ends up lying on the table, in sight" (x: i8
   expect stick.all(home => body.carry(home).y > -1)
   expect body.shift.x.abs() < 48
 }
+
+test "however a stick is thrown, it ends up lying on the table, in sight" (x: i8, y: i8, spin: i8) {
+  check_throw(x, y, spin)
+}
+
+test "a stick that cartwheels outward stops at the edge" { check_throw(106, -128, 80) }
