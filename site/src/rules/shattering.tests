@@ -1,6 +1,8 @@
 // What becomes of an unscratched glass when its strongest note is held at full voice.
+import math { tau }
+import shading { Vec2, direction, vec2 }
 import ./glass { Glass }
-import ./ornaments { Ornament, drawn }
+import ./ornaments { Ornament, drawn, middle }
 import ./piece { Piece }
 import ./pitch
 import ./ringing { Voice }
@@ -17,8 +19,15 @@ fn expect_to_shatter(piece: Piece) -> (Text, Size) {
 
   expect glass.damage.is_broken.count(it => it) == 1
   first = glass.damage.is_broken.find(true) else panic("one is broken")
-  while glass.phase is :cracking(_) { glass.step(voice, 1.0 / 60.0) }
+  var counts = List<Size>()
+  while glass.phase is :cracking(_) {
+    glass.step(voice, 1.0 / 60.0)
+    counts.push(glass.damage.breaks.size)
+  }
+
   expect_many_shards(glass)
+  expect_slow_motion(counts)
+  expect_running_cracks(glass)
 
   glass.touch(:gather)
   for _ in 0..200 { glass.step(voice, 1.0 / 60.0) }
@@ -27,12 +36,34 @@ fn expect_to_shatter(piece: Piece) -> (Text, Size) {
   (pitch.name(note), first)
 }
 
+// It lasts six seconds, and no one of them has most of the breaks. `counts` has how many there were
+// after each step.
+fn expect_slow_motion(counts: [Size]) {
+  expect counts.size / 60 == 6
+  for step in 60..counts.size {
+    expect 2 * (counts[step] - counts[step - 60]) <= counts[counts.size - 1]
+  }
+}
+
 fn expect_many_shards(glass: Glass) {
   :shattered(wreck) = glass.phase else panic("it hasn't come apart")
   (sizes, specks) = (wreck.partition.members.map(shard => shard.size), glass.offsets.size)
   expect sizes.count(size => size >= 5) >= 12
   expect sizes.all(size => 2 * size <= specks)
   expect 20 * sizes.count(size => size == 1) < specks
+}
+
+// Most breaks carry on from an earlier one, and aren't sprinkled over the glass.
+fn expect_running_cracks(glass: Glass) {
+  var cracked = Set<Size>(), fresh_starts = 0
+  for failure in glass.damage.breaks {
+    bond = glass.piece.lattice.bonds[failure.bond]
+    if not cracked.has(bond.a) and not cracked.has(bond.b) { fresh_starts += 1 }
+    cracked.add(bond.a)
+    cracked.add(bond.b)
+  }
+
+  expect 5 * fresh_starts < glass.damage.breaks.size
 }
 
 test "a drawn ornament shatters, from its own note and first bond" {
@@ -59,4 +90,49 @@ test "each glass on the shelf shatters, from its own note and first bond" {
     (Shape.fork, "E5", 1731),
   )
   expect expect_to_shatter(Piece.new(shape.outline())) == (note, first)
+}
+
+type Percent = Int where 40 <= it <= 130
+type Degrees = Int where 0 <= it < 360
+type Radius = Int where 10 <= it <= 33
+type Radii = List<Radius> where 3 <= it.size <= 12
+
+// Each dab picks a speck, and is pressed on so many times.
+type Presses = Int where 1 <= it <= 6
+type Putty = List<(u16, Presses)> where it.size <= 3
+
+fn with_putty(take piece: Piece, putty: Putty) -> Piece {
+  for (pick, presses) in putty {
+    at = piece.lattice.specks[Int(pick) % piece.lattice.specks.size].home
+    for _ in 0..presses { _ = piece.add_putty(at) }
+  }
+
+  piece
+}
+
+fn tilted(arms: [Vec2], tilt: Degrees) -> Piece {
+  drawn(arms.map(arm => middle + arm.rotate(direction(F32(tilt) * tau / 360))))
+}
+
+test "an ornament shatters at any size and tilt, with putty or without" (
+  ornament: Ornament,
+  width: Percent,
+  height: Percent,
+  tilt: Degrees,
+  putty: Putty,
+) {
+  set_time_limit(300s)
+  arms = ornament.corners().map(at => (at - middle) * vec2(F32(width), F32(height)) / 100)
+  _ = expect_to_shatter(with_putty(tilted(arms, tilt), putty))
+}
+
+test "any outline that's drawn around a point shatters" (radii: Radii, tilt: Degrees) {
+  set_time_limit(300s)
+  arms = List.filled_by(radii.size, i => direction(F32(i) * tau / F32(radii.size)) * F32(radii[i]))
+  _ = expect_to_shatter(tilted(arms, tilt))
+}
+
+test "a glass from the shelf shatters with any putty on it" (shape: Shape, putty: Putty) {
+  set_time_limit(300s)
+  _ = expect_to_shatter(with_putty(Piece.new(shape.outline()), putty))
 }
