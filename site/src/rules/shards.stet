@@ -38,13 +38,14 @@ fn find_leaders(speck_count: Size, links: [Link]) -> List<Size> {
   claim result.size == speck_count and respects(result, links)
 
   var leaders: List<Size> = List.filled_by(speck_count, speck => speck)
-  for link in links {
-    (kept, dropped) = (leaders[link.a], leaders[link.b])
-    if kept != dropped {
-      for edit leader in leaders {
-        if leader == dropped { leader = kept }
-      }
+  while links.any(link => leaders[link.a] != leaders[link.b]) {
+    // Of two leaders that are linked, the later follows the earlier, and then so do its specks.
+    for link in links {
+      (a, b) = (leaders[link.a], leaders[link.b])
+      leaders[max(a, b)] = min(leaders[a], leaders[b])
     }
+
+    for speck in 0..speck_count { leaders[speck] = leaders[leaders[speck]] }
   }
 
   leaders
