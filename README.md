@@ -22,6 +22,9 @@ The Help button lists keys for most of that.
 | Reassembly restores the original outline. | Within 200 steps of being gathered, every shard is home, and further steps leave it there. Every speck is then exactly where it began. No step or touch changes the lattice. | Putting shards back by hand, passing those places on to be drawn, and that the lattice and its skin follow the outline. |
 | Bonds break only from measured strain. | A bond breaks only if its strain, measured from its specks' offsets, is over the strength that it's given, and if any whole bond's is, one does break. A ringing glass is measured against its own strengths, scratches included. No touch breaks a bond. | The formula for strain, the motion that's measured, and the strengths that are used once cracks are running. |
 | The marked origin is the first bond that failed. | Bonds break one at a time, and each is recorded once. The first becomes the origin, and no later step or touch replaces it. | That the mark is drawn on that bond. |
+| An unscratched glass that's broken by its strongest note shatters, with putty or without. | Nothing. | It leaves at least 12 shards of five or more specks, no shard has over half of the specks, and fewer than one speck in twenty is alone. The cracks run on from each other, through six seconds of slow motion. That's tried on the shelf, and on drawn outlines of many shapes, sizes and tilts. |
+
+A drawing that's little more than one short line has so few specks, about 250, that it can fall just short of 12 such shards. A scratched glass may come apart in fewer too.
 
 The claims are in shards, shard, wreck, damage and glass, in site/src/rules. They're about calls that return, and don't rule out a panic.
 
@@ -29,13 +32,15 @@ Tests also compare the modes with the theory of beams, sing at random scribbles,
 
 ## What's physics, and what's theater
 
-The pitches and the shapes of the vibrations are the lattice's real modes, with the putty's mass. Only the lowest eight in her range are kept. After the first break, every speck is moved by its own springs, and no crack's path is planned.
+The pitches and the shapes of the vibrations are the lattice's real modes, with the putty's mass. Only the lowest eight in her range are kept. The first bond fails from the strain of those modes alone. After that, every speck is moved by the forces on it, some of which are staged, and a crack goes wherever a bond's measured strain is over its strength. No crack's path is planned.
 
 The rest is staged:
 
 - Swings are slowed as if by a strobe, and this glass stretches by 4% before it breaks, so that you can see it flex.
 - How hard she drives each mode is a rule of thumb, chosen so that a glass usually has a note that breaks it. A very floppy drawing may need a scratch, and a very squat one may have no note in her range.
-- Once a glass has cracked, all of its bonds weaken, most of all at a crack's tip, and each break gives a small kick. Otherwise it would snap in two and not shatter.
+- The note alone would only snap a glass in two, so it breaks as if it were tempered. A shock spreads from the first crack, timed to fill the slow motion, and lets loose a stress that stretches the glass and pries its cracks open. That drives most of the later cracks. A shard is let off once it's down to 6% of the glass, which is what sets the size of the pieces.
+- Bonds at a crack's tip are weakened. Under that stress they're weaker still, and every edge has random flaws where new cracks start. A speck's last bond is spared, so there's next to no dust.
+- While the cracks run, the specks' motion is damped, and the stand loosens its grip.
 - Shards get an extra toss. They bounce on the piano, but pass through each other.
 
 ## The code

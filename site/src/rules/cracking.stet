@@ -1,29 +1,38 @@
 // The instant after the first bond fails. The modes no longer describe the glass, so each speck is
 // moved by its own springs, and cracks run wherever the strain leads them.
 import shading { Vec2 }
-import ./damage { Damage, Strength }
+import ./damage { Damage }
 import ./lattice { Bond }
 import ./piece { Piece }
+import ./shock
 
 // Time is counted here in ticks. Sound takes about five of them to cross a bond.
 const total_ticks = 1200
 const tick: F32 = 0.2
 
 // Friction in the springs calms the finest ripples, which would grind the glass to dust.
-const friction: F32 = 0.3
+const friction: F32 = 0.9
 
-// A real crack's tip is far sharper than a lattice can show, so the bonds just ahead of one are
-// given this share of their strength.
-const tip_share: F32 = 0.3
+// Each speck loses this share of its speed in a tick, so that the shards stay close until they
+// fall.
+const drag: F32 = 0.002
 
-// Cracked glass has lost its temper, and its strength sinks to this share.
-const shocked_share: F32 = 0.055
+// The stand holds a speck by a spring that's this stiff, where a bond is 1. Glass that was held
+// rigidly couldn't crack, and much of a flat drawing is in the stand.
+const grip: F32 = 0.01
 
-// A bond that snaps lets go of the stress that was frozen into it, which throws its specks apart at
-// this speed.
-const recoil: F32 = 0.006
+// The stress pries a crack open until it's this share of a bond wide.
+const widest_gap: F32 = 0.1
 
-pub type Cracking { pub readonly velocities: List<Vec2>, masses: List<F32>, ticks: Int = 0 }
+// Finding where the stress is takes longer than a tick does, so it's only done this often.
+const ticks_per_shock = 10
+
+pub type Cracking {
+  pub readonly velocities: List<Vec2>,
+  masses: List<F32>,
+  is_stressed: List<Bool> = [],
+  ticks: Int = 0,
+}
 
 // A bond fails near the end of a swing, when the glass is almost still.
 pub fn Cracking.new(piece: Piece) -> Cracking {
@@ -37,17 +46,19 @@ pub fn Cracking.is_over(self) -> Bool { @ticks >= total_ticks }
 pub fn Cracking.ticks_per_step(self) -> Int { min(1 + @ticks / 60, 4) }
 
 pub fn Cracking.step(edit self, piece: Piece, edit damage: Damage, edit offsets: [Vec2]) {
+  if @ticks % ticks_per_shock == 0 {
+    @is_stressed = shock.stressed_bonds(piece.lattice, damage, @progress())
+  }
+
   @ticks += 1
   @pull(piece, damage, offsets)
   for i, speck in piece.lattice.specks {
-    if speck.is_gripped { @velocities[i] = Vec2.zero() }
+    if speck.is_gripped { @velocities[i] -= offsets[i] * (grip * tick / @masses[i]) }
+    @velocities[i] *= 1 - drag
     offsets[i] += @velocities[i] * tick
   }
 
-  if damage.inspect(piece.lattice.bonds, offsets, @strengths(piece, damage)) is some(failure) {
-    bond = piece.lattice.bonds[failure.bond]
-    @tug(bond, bond.gauge.normalize_or_zero() * -recoil)
-  }
+  _ = damage.inspect(piece.lattice.bonds, offsets, shock.strengths(piece, damage, @is_stressed))
 }
 
 fn Cracking.tug(edit self, bond: Bond, impulse: Vec2) {
@@ -57,27 +68,10 @@ fn Cracking.tug(edit self, bond: Bond, impulse: Vec2) {
 
 fn Cracking.pull(edit self, piece: Piece, damage: Damage, offsets: [Vec2]) {
   for i, bond in piece.lattice.bonds {
-    if damage.is_broken[i] { continue }
-    tension = bond.stretch(offsets) + bond.stretch(@velocities) * friction
+    stretch = bond.stretch(offsets)
+    var tension: F32 = 0
+    if not damage.is_broken[i] { tension += stretch + bond.stretch(@velocities) * friction }
+    if @is_stressed[i] and stretch < widest_gap { tension -= shock.frozen_stretch }
     @tug(bond, bond.gauge * (tension * tick / bond.gauge.length_squared()))
   }
-}
-
-fn Cracking.strengths(self, piece: Piece, damage: Damage) -> List<Strength> {
-  temper = shocked_share.pow(@progress().pow(0.7))
-  var strengths = piece.strengths.map(strength => weakened(strength, temper))
-  for triangle in piece.lattice.triangles {
-    // A crack has come into this triangle, and hasn't left it.
-    if triangle.count(bond => damage.is_broken[bond]) == 1 {
-      for bond in triangle {
-        strengths[bond] = weakened(piece.strengths[bond], temper * tip_share)
-      }
-    }
-  }
-
-  strengths
-}
-
-fn weakened(strength: Strength, share: F32) -> Strength {
-  (F32(strength) * share).to_int_clamped(1, 1_000_000)
 }

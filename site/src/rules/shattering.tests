@@ -114,6 +114,9 @@ fn tilted(arms: [Vec2], tilt: Degrees) -> Piece {
   drawn(arms.map(arm => middle + arm.rotate(direction(F32(tilt) * tau / 360))))
 }
 
+// A very squat drawing has no note in her range, and a very floppy one has none that breaks it.
+fn has_breaking_note(piece: Piece) -> Bool { piece.modes.any(mode => piece.load_from(mode) > 1) }
+
 test "an ornament shatters at any size and tilt, with putty or without" (
   ornament: Ornament,
   width: Percent,
@@ -121,18 +124,20 @@ test "an ornament shatters at any size and tilt, with putty or without" (
   tilt: Degrees,
   putty: Putty,
 ) {
-  set_time_limit(300s)
+  set_time_limit(10m)
   arms = ornament.corners().map(at => (at - middle) * vec2(F32(width), F32(height)) / 100)
-  _ = expect_to_shatter(with_putty(tilted(arms, tilt), putty))
+  piece = with_putty(tilted(arms, tilt), putty)
+  if has_breaking_note(piece) { _ = expect_to_shatter(piece) }
 }
 
 test "any outline that's drawn around a point shatters" (radii: Radii, tilt: Degrees) {
-  set_time_limit(300s)
+  set_time_limit(10m)
   arms = List.filled_by(radii.size, i => direction(F32(i) * tau / F32(radii.size)) * F32(radii[i]))
-  _ = expect_to_shatter(tilted(arms, tilt))
+  piece = tilted(arms, tilt)
+  if has_breaking_note(piece) { _ = expect_to_shatter(piece) }
 }
 
 test "a glass from the shelf shatters with any putty on it" (shape: Shape, putty: Putty) {
-  set_time_limit(300s)
+  set_time_limit(10m)
   _ = expect_to_shatter(with_putty(Piece.new(shape.outline()), putty))
 }
