@@ -51,8 +51,12 @@ fn shown_stretch(glass: Glass, bond: Size) -> F32 {
   match glass.phase {
     :ringing(ringing) => ringing.peak_stretch(glass.piece.modes, bond)
     :cracking(cracking) => {
-      gain = (1 + 6 * cracking.progress()) * smoothstep(1, 0.85, cracking.progress())
-      glass.piece.lattice.bonds[bond].stretch(glass.offsets).abs() * gain
+      // The slight strains that drive the cracks are brightened. What's left of the note's own is
+      // far larger, and would glare white.
+      stretch = glass.piece.lattice.bonds[bond].stretch(glass.offsets).abs()
+      boost = 8 * cracking.progress()
+      gain = (1 + boost) / (1 + boost * stretch / 0.018)
+      stretch * gain * smoothstep(1, 0.85, cracking.progress())
     }
     :shattered(_) => 0
   }
