@@ -1,5 +1,6 @@
 import shading { vec2 }
-import test_tabs { becomes_true, css, open_tab, wait }
+import test_tabs { BrowserTab, becomes_true, css, open_tab, wait }
+import ./rules/ornaments { Ornament }
 import ./rules/piece { Piece }
 import ./rules/pitch
 import ./rules/shapes { Shape }
@@ -195,6 +196,39 @@ test "a drawing glows where the pen went and in the mirror, and cools into glass
   mesh = colors_along(tab, vec2(-12, -52), vec2(-12, -48)).map(color => color.r).sorted()
   expect mesh[15] > mesh[0] + 15
   expect not colors_along(tab, vec2(20, -20), vec2(40, -20)).any(is_glassy)
+}
+
+test "a drawn star falls in many shards, and its cracks are traced through its body" {
+  set_time_limit(5m)
+  tab = open_stage()
+  tab.click("Draw")
+  wait(200ms)
+  corners = Ornament.star.corners()
+  stroke(tab, corners + [corners[0]])
+  tab.click("Cool it")
+  slide_to(tab, 55)
+  tab.pointer_down()
+  expect becomes_true(9s, () => headline(tab) == "G3 · 196 Hz breaks it")
+  tab.pointer_up()
+  wait(7s)
+  shards = headline(tab).cut_text(" specks in ").1?.strip_suffix(" shards")?.to_int()
+  expect shards is some(count) and count >= 12
+
+  tab.click("Reassemble")
+  wait(6s)
+  expect headline(tab).starts_with("The first crack began in unscratched glass, on G3")
+  tab.type("Trace the cracks", "1")
+  look(tab)
+  expect not is_vivid_across_middle(tab)
+  tab.type("Trace the cracks", tab.attribute("Trace the cracks", "max") else "")
+  look(tab)
+  expect is_vivid_across_middle(tab)
+}
+
+// A crack is thin, so this looks at short stretches.
+fn is_vivid_across_middle(tab: BrowserTab) -> Bool {
+  starts: List<F32> = [-10, -5, 0, 5]
+  starts.any(x => colors_along(tab, vec2(x, -28), vec2(x + 5, -28)).any(is_vivid))
 }
 
 test "the first crack flares, and the page counts the bonds that break" {
