@@ -2,7 +2,7 @@
 // only way to break a bond is to have `inspect` measure it.
 import shading { Vec2 }
 import ./lattice { Bond, Strain }
-import ./shards { Link, Shards }
+import ./shards { Link, Shards, has_one_color_each }
 
 // The most strain that a bond can bear.
 pub type Strength = Int where 1 <= it <= 1_000_000
@@ -90,11 +90,31 @@ fn Damage.most_overloaded(self, bonds: [Bond], offsets: [Vec2], strengths: [Stre
   worst
 }
 
+// Whether the two specks of every whole bond have the same color.
+pub spec fn Damage.respects(self, bonds: [Bond], colors: [Size]) -> Bool {
+  bonds.size == @is_broken.size and every i, bond in bonds {
+    bond.a < colors.size
+      and bond.b < colors.size
+      and (@is_broken[i] or colors[bond.a] == colors[bond.b])
+  }
+}
+
+// Whether two specks share a shard just when a chain of whole bonds joins them. That is, no whole
+// bond lies between two shards, and no shard could be divided without cutting one.
+pub spec fn Damage.leaves(self, bonds: [Bond], partition: Shards) -> Bool {
+  @respects(bonds, partition.shard_of) and every colors: List<Size> {
+    if colors.size == partition.shard_of.size and @respects(bonds, colors) {
+      has_one_color_each(partition.shard_of, colors)
+    }
+  }
+}
+
 // The shards that the whole bonds hold together.
 pub fn Damage.shards(self, bonds: [Bond], speck_count: Size) -> Shards {
   require bonds.size == @is_broken.size
   require bonds.all(bond => bond.a < speck_count and bond.b < speck_count)
   claim result.shard_of.size == speck_count
+  claim @leaves(bonds, result)
 
   // Glass never comes apart at a bond that didn't break.
   claim every i, bond in bonds {

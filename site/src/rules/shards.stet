@@ -24,28 +24,61 @@ spec fn respects(colors: [Size], links: [Link]) -> Bool {
   }
 }
 
+// Whether the specks of each group all have one color.
+pub spec fn has_one_color_each(groups: [Size], colors: [Size]) -> Bool {
+  colors.size == groups.size and every a in 0..groups.size {
+    every b in 0..groups.size { groups[a] != groups[b] or colors[a] == colors[b] }
+  }
+}
+
 pub fn Shards.new(speck_count: Size, links: [Link]) -> Shards {
   require links.all(link => link.a < speck_count and link.b < speck_count)
   claim result.shard_of.size == speck_count
   claim respects(result.shard_of, links)
 
+  // Specks that no chain of links joins are in different shards. They could be given different
+  // colors with no link between two colors, and no such coloring ever divides a shard.
+  claim every colors: List<Size> {
+    if colors.size == speck_count and respects(colors, links) {
+      has_one_color_each(result.shard_of, colors)
+    }
+  }
+
   group(find_leaders(speck_count, links))
+}
+
+// Whether a chain of links joins each speck to its leader.
+spec fn is_joined_to_each(leaders: [Size], links: [Link]) -> Bool {
+  every colors: List<Size> {
+    if colors.size == leaders.size and respects(colors, links) {
+      every speck, leader in leaders { leader < colors.size and colors[leader] == colors[speck] }
+    }
+  }
 }
 
 // Gives each speck a leader, which is the same for all the specks that a chain of links joins.
 fn find_leaders(speck_count: Size, links: [Link]) -> List<Size> {
   require links.all(link => link.a < speck_count and link.b < speck_count)
   claim result.size == speck_count and respects(result, links)
+  claim is_joined_to_each(result, links)
 
   var leaders: List<Size> = List.filled_by(speck_count, speck => speck)
   while links.any(link => leaders[link.a] != leaders[link.b]) {
+    invariant is_joined_to_each(leaders, links)
+
     // Of two leaders that are linked, the later follows the earlier, and then so do its specks.
     for link in links {
+      invariant is_joined_to_each(leaders, links)
+
       (a, b) = (leaders[link.a], leaders[link.b])
       leaders[max(a, b)] = min(leaders[a], leaders[b])
     }
 
-    for speck in 0..speck_count { leaders[speck] = leaders[leaders[speck]] }
+    for speck in 0..speck_count {
+      invariant is_joined_to_each(leaders, links)
+
+      leaders[speck] = leaders[leaders[speck]]
+    }
   }
 
   leaders
