@@ -30,6 +30,24 @@ pub fn Damage.new(bond_count: Size) -> Damage {
 // Where the cracks began.
 pub fn Damage.origin(self) -> Break? { @breaks.first() }
 
+// Whether no whole bond is further past its strength, and none that's earlier in the list is as
+// far.
+pub spec fn Damage.is_worst(
+  self,
+  failure: Break,
+  bonds: [Bond],
+  offsets: [Vec2],
+  strengths: [Strength],
+) -> Bool {
+  require bonds.size <= @is_broken.size and bonds.size <= strengths.size
+
+  worst = failure.strain - failure.strength
+  every i, bond in bonds {
+    excess = bond.strain(offsets) - strengths[i]
+    @is_broken[i] or excess < worst or (excess == worst and i >= failure.bond)
+  }
+}
+
 // Measures every whole bond, and breaks the one that's furthest past its strength, if any is.
 // Breaking one at a time leaves no doubt about which was first.
 pub fn Damage.inspect(edit self, bonds: [Bond], offsets: [Vec2], strengths: [Strength]) -> Break? {
@@ -44,6 +62,9 @@ pub fn Damage.inspect(edit self, bonds: [Bond], offsets: [Vec2], strengths: [Str
       and failure.strain == bonds[failure.bond].strain(offsets)
       and failure.strength == strengths[failure.bond]
   }
+
+  // When several are overloaded at once, it's the worst that breaks.
+  claim if result is some(failure) { (old self).is_worst(failure, bonds, offsets, strengths) }
 
   // No bond that can bear its strain breaks, and no broken one heals.
   claim @is_broken.size == bonds.size
@@ -63,6 +84,8 @@ pub fn Damage.inspect(edit self, bonds: [Bond], offsets: [Vec2], strengths: [Str
 }
 
 fn Damage.most_overloaded(self, bonds: [Bond], offsets: [Vec2], strengths: [Strength]) -> Break? {
+  proved require bonds.size == @is_broken.size and strengths.size == bonds.size
+
   var worst: Break? = none, worst_excess = 0
   for i, bond in bonds {
     invariant every j in 0..i {
@@ -76,7 +99,8 @@ fn Damage.most_overloaded(self, bonds: [Bond], offsets: [Vec2], strengths: [Stre
         and not @is_broken[found.bond]
         and found.strain == bonds[found.bond].strain(offsets)
         and found.strength == strengths[found.bond]
-        and found.strain > found.strength
+        and found.strain - found.strength == worst_excess
+        and @is_worst(found, bonds[..i], offsets, strengths)
     }
 
     if @is_broken[i] { continue }
