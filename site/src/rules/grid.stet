@@ -14,7 +14,18 @@ pub data Site { at: Vec2, depth: F32 }
 // Three sites.
 pub type Facet = [Size; 3]
 
-pub data Grid { spacing: F32, sites: List<Site>, facets: List<Facet> }
+pub type Grid {
+  pub readonly spacing: F32,
+  pub readonly sites: List<Site>,
+  pub readonly facets: List<Facet>,
+}
+  claim are_among(@facets, @sites.size)
+
+pub spec fn are_among(facets: [Facet], site_count: Int) -> Bool {
+  every facet in facets {
+    every site in facet { site < site_count }
+  }
+}
 
 pub fn Grid.over(outline: Outline, spacing: F32) -> Grid {
   bounds = outline.bounds()
@@ -35,6 +46,9 @@ pub fn Grid.over(outline: Outline, spacing: F32) -> Grid {
 
 // Odd rows are shifted to the right by half a space.
 fn facets_between(columns: Size, rows: Size) -> List<Facet> {
+  proved require columns <= 1005 and rows <= 1005
+  claim are_among(result, columns * rows)
+
   var facets = List<Facet>()
   for row in 0..rows - 1 {
     for column in 0..columns - 1 {
@@ -56,6 +70,8 @@ pub fn Grid.area(self) -> F32 {
 // A facet's side runs from one of its corners to the next. The lower site comes first, so that the
 // two facets that share a side give the same pair.
 pub fn side_of(facet: Facet, corner: Int) -> (Size, Size) {
+  proved require 0 <= corner < 3
+
   (from, to) = (facet[corner], facet[(corner + 1) % 3])
   (min(from, to), max(from, to))
 }

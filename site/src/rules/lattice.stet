@@ -1,6 +1,6 @@
 // Turns an outline into specks of glass, and the springs that bond them.
 import shading { Vec2 }
-import ./grid { Facet, Grid, side_of }
+import ./grid { Facet, Grid, are_among, side_of }
 import ./outline { Outline }
 import ./shards { Link, Shards }
 
@@ -21,7 +21,16 @@ pub data Bond { a: Size, b: Size, gauge: Vec2 }
 
 // The specks are in rows from the top, so a bond's two are never far apart in the list. Each of the
 // `triangles` is three bonds.
-pub data Lattice { grid: Grid, specks: List<Speck>, bonds: List<Bond>, triangles: List<[Size; 3]> }
+pub type Lattice {
+  pub readonly grid: Grid,
+  pub readonly specks: List<Speck>,
+  pub readonly bonds: List<Bond>,
+  pub readonly triangles: List<[Size; 3]>,
+}
+  claim every bond in @bonds { bond.a <= bond.b < @specks.size }
+  claim every triangle in @triangles {
+    every bond in triangle { bond < @bonds.size }
+  }
 
 // The share of its length by which the bond is stretched, when each speck is moved by its offset.
 pub fn Bond.stretch(self, offsets: [Vec2]) -> F32 { (offsets[@b] - offsets[@a]).dot(@gauge) }
@@ -31,6 +40,8 @@ pub fn Bond.strain(self, offsets: [Vec2]) -> Strain {
 }
 
 pub fn Lattice.of(outline: Outline) -> Lattice {
+  claim never panics
+
   net = Grid.over(outline, spacing_for(outline))
   body = largest_body(net.facets.filter(facet => facet.all(site => net.sites[site].depth >= 0)))
 
@@ -54,9 +65,17 @@ fn spacing_for(outline: Outline) -> F32 {
 // The most facets that are joined side to side. One that only met them at a corner would be a
 // hinge.
 fn largest_body(facets: [Facet]) -> List<Facet> {
+  claim every facet in result { facets.has(facet) }
+
   var first_with_side = Map<(Size, Size), Size>(), links = List<Link>()
   for index, facet in facets {
+    invariant every _, first in first_with_side { first < facets.size }
+    invariant every link in links { link.a < facets.size and link.b < facets.size }
+
     for corner in 0..3 {
+      invariant every _, first in first_with_side { first < facets.size }
+      invariant every link in links { link.a < facets.size and link.b < facets.size }
+
       links.push(Link { a: first_with_side.get_or_insert(side_of(facet, corner), index), b: index })
     }
   }
@@ -66,10 +85,27 @@ fn largest_body(facets: [Facet]) -> List<Facet> {
   largest.map(index => facets[index])
 }
 
+// Whether each of the body's sites has a speck, and a later site never has an earlier one.
+spec fn numbers_in_order(speck_at: Map<Size, Size>, body: [Facet], speck_count: Int) -> Bool {
+  (every facet in body {
+    every site in facet { speck_at.has(site) }
+  })
+    and every site, speck in speck_at {
+      speck < speck_count and every later, other in speck_at { later < site or speck <= other }
+    }
+}
+
 // Returns the speck that it put at each site.
 fn Lattice.add_specks(edit self, body: [Facet]) -> Map<Size, Size> {
+  proved require @specks.is_empty() and are_among(body, @grid.sites.size)
+  claim numbers_in_order(result, body, @specks.size)
+
   var speck_at = Map<Size, Size>()
-  for site in body.flat_map(facet => facet.list()).sorted() {
+  sites = body.flat_map(facet => facet.list()).sorted()
+  for at, site in sites {
+    invariant every done, _ in speck_at { at > 0 and done <= sites[at - 1] }
+    invariant numbers_in_order(speck_at, [], @specks.size)
+
     if speck_at.has(site) { continue }
     speck_at[site] = @specks.size
     @specks.push(Speck { home: @grid.sites[site].at, site })
@@ -79,6 +115,8 @@ fn Lattice.add_specks(edit self, body: [Facet]) -> Map<Size, Size> {
 }
 
 fn Lattice.add_bonds(edit self, body: [Facet], speck_at: Map<Size, Size>) {
+  proved require numbers_in_order(speck_at, body, @specks.size)
+
   var bond_on = Map<(Size, Size), Size>()
   for facet in body {
     var triangle: [Size; 3] = [0; 3]
@@ -97,6 +135,8 @@ fn Lattice.add_bonds(edit self, body: [Facet], speck_at: Map<Size, Size>) {
 }
 
 fn Lattice.add_bond(edit self, a: Size, b: Size) {
+  proved require a <= b < @specks.size
+
   span = @specks[b].home - @specks[a].home
   @bonds.push(Bond { a, b, gauge: span / span.length_squared() })
 }

@@ -32,7 +32,7 @@ pub spec fn has_one_color_each(groups: [Size], colors: [Size]) -> Bool {
 }
 
 pub fn Shards.new(speck_count: Size, links: [Link]) -> Shards {
-  require links.all(link => link.a < speck_count and link.b < speck_count)
+  proved require links.all(link => link.a < speck_count and link.b < speck_count)
   claim result.shard_of.size == speck_count
   claim respects(result.shard_of, links)
 
@@ -58,7 +58,7 @@ spec fn is_joined_to_each(leaders: [Size], links: [Link]) -> Bool {
 
 // Gives each speck a leader, which is the same for all the specks that a chain of links joins.
 fn find_leaders(speck_count: Size, links: [Link]) -> List<Size> {
-  require links.all(link => link.a < speck_count and link.b < speck_count)
+  proved require links.all(link => link.a < speck_count and link.b < speck_count)
   claim result.size == speck_count and respects(result, links)
   claim is_joined_to_each(result, links)
 
