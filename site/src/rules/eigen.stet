@@ -7,8 +7,15 @@ pub data Eigenpair { value: F64, vector: List<F64> }
 
 type Square = List<List<F64>>
 
+spec fn has_side(square: Square, side: Int) -> Bool {
+  square.size == side and every row in square { row.size == side }
+}
+
 // Returns up to `count` pairs, from the smallest value up. Each vector has a length of 1.
 pub fn smallest(system: Factored, count: Size) -> List<Eigenpair> {
+  claim every pair in result { pair.vector.size == system.size() }
+  claim never panics
+
   var (basis, small) = shrink(system, min(2 * count + 8, system.size()))
   mixtures = diagonalize(edit small)
   var order = List.filled_by(basis.size, i => i).sorted_by(i => -small[i][i])
@@ -22,6 +29,9 @@ pub fn smallest(system: Factored, count: Size) -> List<Eigenpair> {
 
 // Returns directions at right angles to each other, and what the inverse does to them.
 fn shrink(system: Factored, size: Size) -> (List<List<F64>>, Square) {
+  claim result.0.size <= size and has_side(result.1, size)
+  claim never panics
+
   var basis = List<List<F64>>(), small = List.filled(size, List.filled(size, 0.0))
   var next = List.filled_by(system.size(), i => F64(random(i)) - 0.5)
   for j in 0..size {
@@ -44,6 +54,10 @@ fn shrink(system: Factored, size: Size) -> (List<List<F64>>, Square) {
 
 // Leaves the eigenvalues on the diagonal, and returns an eigenvector for each.
 fn diagonalize(edit square: Square) -> Square {
+  proved require has_side(square, square.size)
+  claim has_side(square, old square.size) and has_side(result, old square.size)
+  claim never panics
+
   size = square.size
   var vectors = List.filled_by(size, i => List.filled_by(size, j => F64(Int(i == j))))
   for _ in 0..10 {
@@ -57,6 +71,11 @@ fn diagonalize(edit square: Square) -> Square {
 
 // Turns axes p and q by the angle that makes their shared entry zero.
 fn cancel(edit square: Square, edit vectors: Square, p: Size, q: Size) {
+  proved require has_side(square, square.size) and has_side(vectors, square.size)
+  proved require p < q < square.size
+  claim has_side(square, old square.size) and has_side(vectors, old square.size)
+  claim never panics
+
   if square[p][q].abs() < 1e-12 { return }
   angle = (2.0 * square[p][q] / (square[q][q] - square[p][p])).atan() / 2.0
   (cos, sin) = (angle.cos(), angle.sin())

@@ -16,9 +16,17 @@ pub const most_modes = 8
 // `shape` is how far each speck swings, and `stretches` is how far that stretches each bond.
 pub data Mode { pitch: F32, shape: List<Vec2>, stretches: List<F32> }
 
+pub spec fn Mode.fits(self, lattice: Lattice) -> Bool {
+  @shape.size == lattice.specks.size and @stretches.size == lattice.bonds.size
+}
+
 // The lowest modes in the singer's range, which all hold the same energy. `masses` has each speck's
 // mass, where that of a bare one is 1.
 pub fn find(lattice: Lattice, masses: [F32]) -> List<Mode> {
+  proved require masses.size == lattice.specks.size
+  claim every mode in result { mode.fits(lattice) }
+  claim never panics
+
   mobilities = List.filled_by(masses.size, i => {
     if lattice.specks[i].is_gripped {
       0.0
@@ -49,7 +57,12 @@ pub fn find(lattice: Lattice, masses: [F32]) -> List<Mode> {
 // Rows 2i and 2i + 1 are for speck i's x and y. A speck's mobility is one over the root of its
 // mass, and scaling by that makes each eigenvalue the square of a frequency.
 fn stiffness(lattice: Lattice, mobilities: [F64]) -> Matrix {
-  var system = Matrix.zeros(first_columns(lattice))
+  proved require mobilities.size == lattice.specks.size
+  claim result.size() == 2 * lattice.specks.size
+  claim never panics
+
+  firsts = first_columns(lattice)
+  var system = Matrix.zeros(firsts)
   for row in 0..2 * lattice.specks.size {
     system.add(row, row, if lattice.specks[row / 2].is_gripped { 1.0 } else { tether })
   }
@@ -68,8 +81,19 @@ fn stiffness(lattice: Lattice, mobilities: [F64]) -> Matrix {
 }
 
 fn first_columns(lattice: Lattice) -> List<Size> {
+  claim result.size == 2 * lattice.specks.size
+  claim every row, first in result { first <= row / 2 * 2 }
+  claim every bond in lattice.bonds {
+    result[2 * bond.b] <= 2 * bond.a and result[2 * bond.b + 1] <= 2 * bond.a
+  }
+
   var earliest: List<Size> = List.filled_by(lattice.specks.size, speck => speck)
-  for bond in lattice.bonds { earliest[bond.b] = min(earliest[bond.b], bond.a) }
+  for i, bond in lattice.bonds {
+    invariant every done in lattice.bonds[..i] { earliest[done.b] <= done.a }
+
+    earliest[bond.b] = min(earliest[bond.b], bond.a)
+  }
+
   List.filled_by(2 * earliest.size, row => 2 * earliest[row / 2])
 }
 
