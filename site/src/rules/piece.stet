@@ -27,20 +27,43 @@ pub data Dab { speck: Size, amount: Int = 1 }
 pub type Piece {
   pub readonly outline: Outline,
   pub readonly lattice: Lattice,
-  pub readonly strengths: List<Strength> = [],
+  pub readonly strengths: List<Strength>,
   pub readonly modes: List<Mode> = [],
   pub readonly nicks: List<Nick> = [],
   pub readonly dabs: List<Dab> = [],
 }
+  // However it's scratched, a bond keeps between a tenth of its strength and all of it.
+  claim @strengths.size == @lattice.bonds.size
+  claim every strength in @strengths { 4000 <= strength <= 40_000 }
+  // Glass that shows no scratch bears a stretch of 4%.
+  claim if @nicks.is_empty() {
+    every strength in @strengths { strength == 40_000 }
+  }
+  claim every mode in @modes { mode.fits(@lattice) }
+  claim every nick in @nicks { nick.speck < @lattice.specks.size }
+  claim every dab in @dabs {
+    dab.speck < @lattice.specks.size and 1 <= dab.amount <= largest_dab
+  }
+  // Nothing that's done to it changes its shape.
+  claim every method {
+    identical(@outline, old @outline) and identical(@lattice, old @lattice)
+  }
 
 pub fn Piece.new(take outline: Outline) -> Piece {
-  var piece = Piece { lattice: Lattice.of(outline), outline }
-  piece.polish()
+  claim identical(result.outline, outline) and identical(result.lattice, Lattice.of(outline))
+  claim result.nicks.is_empty() and result.dabs.is_empty()
+  claim never panics
+
+  lattice = Lattice.of(outline)
+  var piece = Piece { strengths: List.filled(lattice.bonds.size, full_strength), lattice, outline }
+  piece.tune()
   piece
 }
 
 // Takes off all scratches and putty.
 pub fn Piece.polish(edit self) {
+  claim @nicks.is_empty() and @dabs.is_empty()
+
   @strengths = List.filled(@lattice.bonds.size, full_strength)
   @nicks.clear()
   @dabs.clear()
@@ -49,6 +72,9 @@ pub fn Piece.polish(edit self) {
 
 // Weakens each bond that the line crosses, but breaks none.
 pub fn Piece.scratch(edit self, from: Vec2, to: Vec2) {
+  claim every i, strength in @strengths { strength <= old @strengths[i] }
+  claim identical(@modes, old @modes)
+
   for i, bond in @lattice.bonds {
     if @strengths[i] <= least_strength { continue }
     at = crossing(from, to, @lattice.specks[bond.a].home, @lattice.specks[bond.b].home)
@@ -68,6 +94,8 @@ fn crossing(from: Vec2, to: Vec2, a: Vec2, b: Vec2) -> Vec2? {
 
 // Returns false if there's no glass there, or no room for more putty.
 pub fn Piece.add_putty(edit self, at: Vec2) -> Bool {
+  claim @strengths == old @strengths
+
   speck = @specks_near(at).min_by(near => @distance(near, at)) else return false
   if @dabs.find_where(dab => @distance(dab.speck, at) < dab_reach) is some(index) {
     if @dabs[index].amount == largest_dab { return false }
@@ -85,6 +113,8 @@ fn Piece.distance(self, speck: Size, to: Vec2) -> F32 {
 }
 
 fn Piece.specks_near(self, at: Vec2) -> List<Size> {
+  claim every speck in result { speck < @lattice.specks.size }
+
   var near = List<Size>()
   for speck in 0..@lattice.specks.size {
     if @distance(speck, at) < dab_reach { near.push(speck) }
@@ -95,6 +125,8 @@ fn Piece.specks_near(self, at: Vec2) -> List<Size> {
 
 // Each speck's mass, with its share of the putty. A bare speck's is 1.
 pub fn Piece.masses(self) -> List<F32> {
+  claim result.size == @lattice.specks.size
+
   var masses = List.filled(@lattice.specks.size, F32(1))
   for dab in @dabs {
     under = @specks_near(@lattice.specks[dab.speck].home)
