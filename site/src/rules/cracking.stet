@@ -45,7 +45,26 @@ pub fn Cracking.is_over(self) -> Bool { @ticks >= total_ticks }
 // The first crack is shown more slowly than the rest.
 pub fn Cracking.ticks_per_step(self) -> Int { min(1 + @ticks / 60, 4) }
 
+// Whether `after` is what's left when a cracking glass is measured once, at these offsets. If no
+// bond breaks, none is over its own strength. Otherwise just one breaks, by the strain that it has
+// there, and against a strength that's a share of its own.
+pub spec fn is_measured(piece: Piece, offsets: [Vec2], before: Damage, after: Damage) -> Bool {
+  bonds = piece.lattice.bonds
+  if after.breaks.get(before.breaks.size) is some(failure) {
+    after.breaks == before.breaks + [failure]
+      and failure.bond < bonds.size
+      and failure.strain == bonds[failure.bond].strain(offsets)
+      and shock.is_share_of(failure.strength, piece.strengths[failure.bond])
+  } else {
+    identical(after, before) and every i, bond in bonds {
+      before.is_broken.get(i) == true or bond.strain(offsets) <= piece.strengths[i]
+    }
+  }
+}
+
 pub fn Cracking.step(edit self, piece: Piece, edit damage: Damage, edit offsets: [Vec2]) {
+  claim is_measured(piece, offsets, old damage, damage)
+
   if @ticks % ticks_per_shock == 0 {
     @is_stressed = shock.stressed_bonds(piece.lattice, damage, @progress())
   }

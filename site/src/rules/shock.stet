@@ -30,6 +30,11 @@ const slightest_flaw: F32 = 0.22
 // Whether each bond is under stress, when the slow motion has got so far from 0 to 1. A broken bond
 // counts too, until its crack has run right through the shard.
 pub fn stressed_bonds(lattice: Lattice, damage: Damage, progress: F32) -> List<Bool> {
+  claim result.size == lattice.bonds.size
+
+  // Only the note can start a crack, since there's no stress until a bond has failed.
+  claim if damage.breaks.is_empty() { not result.has(true) }
+
   first = damage.origin() else return lattice.bonds.map(_ => false)
   origin = lattice.middle_of(first.bond)
   distances = lattice.specks.map(speck => (speck.home - origin).length())
@@ -44,23 +49,59 @@ pub fn stressed_bonds(lattice: Lattice, damage: Damage, progress: F32) -> List<B
   })
 }
 
+// Whether a strength is between a fortieth of the bond's own and all of it.
+pub spec fn is_share_of(strength: Int, own: Int) -> Bool { strength <= own <= 40 * strength }
+
 pub fn strengths(piece: Piece, damage: Damage, is_stressed: [Bool]) -> List<Strength> {
+  claim result.size == piece.strengths.size
+  claim every bond, strength in result { is_share_of(strength, piece.strengths[bond]) }
+
+  // Where neither the stress nor a crack has come, a bond is as strong as it was.
+  claim every bond, strength in result {
+    strength == piece.strengths[bond]
+      or is_stressed.get(bond) == true
+      or is_beside_crack(piece.lattice, damage, bond)
+  }
+
   places = places_of(piece.lattice, damage)
   List.filled_by(places.size, bond => {
     share = match places[bond] {
       :tip => if is_stressed[bond] { stressed_tip_share } else { tip_share }
-      :edge if is_stressed[bond] => mix(deepest_flaw, slightest_flaw, random(bond))
+      :edge if is_stressed[bond] => flaw_share(bond)
       else => return piece.strengths[bond]
     }
 
-    (F32(piece.strengths[bond]) * share).to_int_clamped(1, 1_000_000)
+    weakened(piece.strengths[bond], share)
   })
+}
+
+fn flaw_share(bond: Size) -> F32 {
+  claim 0.027 <= result <= 0.5
+
+  mix(deepest_flaw, slightest_flaw, random(bond))
+}
+
+fn weakened(own: Strength, share: F32) -> Strength {
+  proved require own >= 4000 and 0.027 <= share <= 0.5
+  claim is_share_of(result, own)
+
+  (F32(own) * share).to_int_clamped(1, 1_000_000)
 }
 
 // Where a whole bond lies. A speck's last hold is never weakened, or the glass would shed dust.
 type Place = inside | edge | tip | last_hold
 
+spec fn is_beside_crack(lattice: Lattice, damage: Damage, bond: Int) -> Bool {
+  any triangle in lattice.triangles {
+    (any side in triangle { side == bond })
+      and any side in triangle { damage.is_broken.get(side) == true }
+  }
+}
+
 fn places_of(lattice: Lattice, damage: Damage) -> List<Place> {
+  claim result.size == lattice.bonds.size
+  claim every bond, place in result { place != :tip or is_beside_crack(lattice, damage, bond) }
+
   var places = List.filled(lattice.bonds.size, Place.edge)
   var has_whole_triangle = List.filled(lattice.bonds.size, false)
   for triangle in lattice.triangles {
