@@ -31,3 +31,24 @@ test "stress weakens a whole glass only along its edge" {
     expect (strength < piece.strengths[bond]) == is_on_edge
   }
 }
+
+test "a scratched bond loses the same share of its strength as a sound one would" {
+  clean = Piece.new(Shape.fork.outline())
+  var scratched = copy clean
+  scratched.scratch(vec2(-20, -64.5), vec2(20, -64.5))
+
+  // One break leaves a crack's tip in the scratch.
+  offsets = clean.lattice.specks.map(speck => vec2(0, if speck.home.y < -64.5 { -1 } else { 0 }))
+  var damage = Damage.new(clean.lattice.bonds.size)
+  _ = damage.inspect(clean.lattice.bonds, offsets, scratched.strengths)
+
+  is_stressed = List.filled(clean.strengths.size, each(false, true))
+  sound = strengths(clean, damage, is_stressed)
+  var compared = 0
+  for bond, strength in strengths(scratched, damage, is_stressed) {
+    expect (strength - sound[bond] * scratched.strengths[bond] / 40_000).abs() <= 1
+    if strength < scratched.strengths[bond] < 40_000 { compared += 1 }
+  }
+
+  expect compared > 0
+}
