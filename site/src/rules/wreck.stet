@@ -22,6 +22,19 @@ pub type Wreck {
   pub readonly age: F32 = 0,
 }
   claim @shards.size == @partition.members.size and @homes.size == @partition.shard_of.size
+  claim @bends.size == @homes.size
+  // Nothing moves a speck to another shard, or changes where it belongs.
+  claim every method {
+    identical(@homes, old @homes) and identical(@partition, old @partition)
+  }
+  // A shard that's home stays there, and one that's on its way is never held up.
+  claim every method {
+    every i, shard in old @shards {
+      if shard.steps_left() is some(steps) {
+        @shards[i].steps_left() is some(left) and left <= steps
+      }
+    }
+  }
 
 pub fn Wreck.new(
   lattice: Lattice,
@@ -31,6 +44,7 @@ pub fn Wreck.new(
   origin: Vec2,
 ) -> Wreck {
   require partition.shard_of.size == lattice.specks.size
+  claim identical(result.partition, partition)
   claim identical(result.homes, lattice.specks.map(speck => speck.home))
 
   homes = lattice.specks.map(speck => speck.home)
@@ -83,7 +97,6 @@ pub fn Wreck.place_of(self, speck: Size) -> Vec2 {
 pub fn Wreck.pace(self) -> F32 { mix(slowest_pace, 0.7, smoothstep(0, 6, @age)) }
 
 pub fn Wreck.step(edit self, seconds: F32) {
-  claim identical(@homes, old @homes) and @partition == old @partition
   claim every steps in 0..=longest_return {
     if old @is_whole_within(steps) { @is_whole_within(max(steps - 1, 0)) }
   }
@@ -95,13 +108,26 @@ pub fn Wreck.step(edit self, seconds: F32) {
 
 // Sends every shard home, and the lowest first.
 pub fn Wreck.gather(edit self) {
-  claim identical(@homes, old @homes) and @partition == old @partition
   claim @is_whole_within(longest_return)
 
   for edit shard in @shards { shard.send_home(shard.body.center.y / -70) }
 }
 
 pub fn Wreck.pick_up(edit self, at: Vec2) {
+  // A hand takes only a loose shard, where it lies, and only one.
+  claim every i, shard in old @shards {
+    identical(@shards[i], shard)
+      or (shard.state is :loose
+        and identical(@shards[i], Shard { ..shard, state: :held(shard.body.shift) }))
+  }
+
+  claim every later in 0..@shards.size {
+    every earlier in 0..later {
+      identical(@shards[earlier], old @shards[earlier])
+        or identical(@shards[later], old @shards[later])
+    }
+  }
+
   var nearest: Size? = none, least = hand_reach
   for speck, shard in @partition.shard_of {
     distance = (@place_of(speck) - at).length()
@@ -112,12 +138,32 @@ pub fn Wreck.pick_up(edit self, at: Vec2) {
 }
 
 pub fn Wreck.drag(edit self, to: Vec2) {
+  // A held shard makes for the hand, and the others are left alone.
+  claim every i, shard in old @shards {
+    identical(
+      @shards[i],
+      if shard.state is :held(_) {
+        Shard { ..shard, state: :held(to - shard.body.center) }
+      } else {
+        shard
+      },
+    )
+  }
+
   for edit shard in @shards {
     if shard.state is :held(_) { shard.state = :held(to - shard.body.center) }
   }
 }
 
 pub fn Wreck.let_go(edit self) {
+  // A held shard drops from where it is, and the others are left alone.
+  claim every i, shard in old @shards {
+    identical(
+      @shards[i],
+      if shard.state is :held(_) { Shard { ..shard, state: :loose } } else { shard },
+    )
+  }
+
   for edit shard in @shards {
     if shard.state is :held(_) { shard.state = :loose }
   }

@@ -55,3 +55,13 @@ test "a shard that's dragged to its place stays there, and one that's dropped el
   expect wreck.shards.map(shard => shard.state) == [:home, :loose, :home]
   expect not wreck.is_whole()
 }
+
+test "a hand takes the nearest loose shard, but none that's out of reach or at home" {
+  var wreck = fallen_fork()
+  for at in [vec2(0, -65), vec2(9, -45)] { wreck.pick_up(at) }
+  expect wreck.shards.map(shard => shard.state) == [:loose, :loose, :home]
+
+  taken = each(0, 1)
+  wreck.pick_up(wreck.place_of(wreck.partition.members[taken][0]))
+  for i, shard in wreck.shards { expect (shard.state is :held(_)) == (i == taken) }
+}
