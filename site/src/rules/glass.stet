@@ -1,9 +1,11 @@
 // The life of a glass: it rings, it cracks, it falls apart, and it's put back together.
 import shading { Vec2 }
-import ./cracking { Cracking }
+import ./cracking { Cracking, is_measured }
 import ./damage { Damage }
 import ./piece { Piece }
 import ./ringing { Ringing, Voice }
+import ./shard { longest_return }
+import ./shock { is_share_of }
 import ./wreck { Wreck }
 
 pub type Phase = ringing(Ringing) | cracking(Cracking) | shattered(Wreck)
@@ -26,9 +28,39 @@ pub type Glass {
   pub readonly offsets: List<Vec2>,
   pub readonly last_pitch: F32 = 0,
 }
+  claim @offsets.size == @piece.lattice.specks.size
+  claim @damage.is_broken.size == @piece.lattice.bonds.size
+  // It rings for just as long as no bond has failed.
+  claim (@phase is :ringing(_)) == @damage.breaks.is_empty()
+  // The first bond to fail had all of its own strength, and each later one had a share of it.
+  claim if @damage.origin() is some(first) { first.strength == @piece.strengths[first.bond] }
+  claim every failure in @damage.breaks {
+    is_share_of(failure.strength, @piece.strengths[failure.bond])
+  }
+  // Its shards are made of its own specks, and are just what its own broken bonds leave.
+  claim if @phase is :shattered(wreck) {
+    identical(wreck.homes, @piece.lattice.specks.map(speck => speck.home))
+      and @damage.leaves(@piece.lattice.bonds, wreck.partition)
+  }
+  // Once it's reassembled, every speck is exactly where it began.
+  claim if @phase is :shattered(wreck) and wreck.is_whole() {
+    every offset in @offsets { offset == Vec2.zero() }
+  }
+  // Its shape never changes, and the record of its breaks is only added to.
+  claim every method {
+    identical(@piece.outline, old @piece.outline)
+      and identical(@piece.lattice, old @piece.lattice)
+      and (old @damage.breaks).is_prefix_of(@damage.breaks)
+  }
+  // A bond only breaks by its strain at this glass's own offsets. A step is one or more ticks.
+  claim every method except [step] {
+    identical(@damage, old @damage) or is_measured(@piece, @offsets, old @damage, @damage)
+  }
 
 pub fn Glass.new(take piece: Piece) -> Glass {
   claim result.damage.breaks.is_empty()
+  claim identical(result.piece, piece)
+  claim every offset in result.offsets { offset == Vec2.zero() }
 
   Glass {
     phase: :ringing(Ringing.new(piece.modes)),
@@ -39,7 +71,16 @@ pub fn Glass.new(take piece: Piece) -> Glass {
 }
 
 // Where the first bond that failed belongs.
-pub fn Glass.origin(self) -> Vec2? { @piece.lattice.middle_of((try @damage.origin()).bond) }
+pub fn Glass.origin(self) -> Vec2? {
+  claim (result is none) == not @damage.is_broken.has(true)
+  claim if result is some(at) {
+    (first, specks) = (@piece.lattice.bonds[@damage.breaks[0].bond], @piece.lattice.specks)
+    identical(at, (specks[first.a].home + specks[first.b].home) / 2)
+  }
+
+  prove if @damage.origin() is some(first) { @damage.is_broken[first.bond] }
+  @piece.lattice.middle_of((try @damage.origin()).bond)
+}
 
 // Where the middle of a bond is now.
 pub fn Glass.place_of(self, bond: Size) -> Vec2 {
@@ -47,15 +88,49 @@ pub fn Glass.place_of(self, bond: Size) -> Vec2 {
   @piece.lattice.middle_of(bond) + @offsets[ends.a].mix(@offsets[ends.b], 0.5)
 }
 
+// Whether it's in shards, and all of them will be home after this many more steps.
+pub fn Glass.is_mended_within(self, steps: Int) -> Bool {
+  @phase is :shattered(wreck) and wreck.is_whole_within(steps)
+}
+
+// Whether the origin is the worst of the bonds that are over their own strengths at its specks'
+// offsets, or there's no origin and no such bond.
+spec fn Glass.has_fair_origin(self) -> Bool {
+  (bonds, strengths) = (@piece.lattice.bonds, @piece.strengths)
+  match @damage.origin() {
+    none => every i, bond in bonds { bond.strain(@offsets) <= strengths[i] }
+    some(first) => @damage.breaks.size == 1
+      and first.strain == bonds[first.bond].strain(@offsets)
+      and @damage.is_worst(first, bonds, @offsets, strengths)
+  }
+}
+
 pub fn Glass.step(edit self, voice: Voice, seconds: F32) {
   claim if old @damage.origin() is some(first) { @damage.origin() == first }
   claim identical(@piece, old @piece)
 
   // A ringing glass gives way by its own specks' offsets, and its own bonds' strengths.
-  claim if old @phase is :ringing(_)
-      and old @damage.origin() is none
-      and @damage.origin() is some(first) {
-    @piece.lattice.bonds[first.bond].strain(@offsets) > @piece.strengths[first.bond]
+  claim if old @phase is :ringing(_) { @has_fair_origin() }
+  claim never uses Damage.inspect except [Glass.tick]
+  claim every steps in 0..=longest_return {
+    if old @is_mended_within(steps) { @is_mended_within(max(steps - 1, 0)) }
+  }
+
+  ticks = if @phase is :cracking(cracking) { cracking.ticks_per_step() } else { 1 }
+  for _ in 0..ticks { @tick(voice, seconds) }
+}
+
+// Moves the specks once, and then measures the bonds unless it's already in shards.
+fn Glass.tick(edit self, voice: Voice, seconds: F32) {
+  claim identical(@piece, old @piece)
+  claim match old @phase {
+    :ringing(_) => @has_fair_origin()
+    :cracking(_) => is_measured(@piece, @offsets, old @damage, @damage)
+    :shattered(_) => identical(@damage, old @damage)
+  }
+
+  claim every steps in 0..=longest_return {
+    if old @is_mended_within(steps) { @is_mended_within(max(steps - 1, 0)) }
   }
 
   match edit @phase {
@@ -68,12 +143,12 @@ pub fn Glass.step(edit self, voice: Voice, seconds: F32) {
       }
     }
     :cracking(cracking) => {
-      for _ in 0..cracking.ticks_per_step() { cracking.step(@piece, edit @damage, edit @offsets) }
+      cracking.step(@piece, edit @damage, edit @offsets)
       if cracking.is_over() { @phase = :shattered(@fall_apart(cracking.velocities)) }
     }
     :shattered(wreck) => {
       wreck.step(seconds)
-      for speck, home in wreck.homes { @offsets[speck] = wreck.place_of(speck) - home }
+      for speck in 0..@offsets.size { @offsets[speck] = wreck.offset_of(speck) }
     }
   }
 }
@@ -89,6 +164,13 @@ pub fn Glass.touch(edit self, touch: Touch) {
   // No hand ever breaks a bond, or changes the glass's shape.
   claim identical(@damage, old @damage)
   claim identical(@piece.lattice, old @piece.lattice)
+  claim old @phase is :ringing(_) or identical(@piece, old @piece)
+
+  // Gathering starts the reassembly, and no touch holds that up.
+  claim if touch is :gather and old @phase is :shattered(_) { @is_mended_within(200) }
+  claim every steps in 0..=longest_return {
+    if old @is_mended_within(steps) { @is_mended_within(steps) }
+  }
 
   match edit @phase {
     :ringing(ringing) => {

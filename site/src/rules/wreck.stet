@@ -35,6 +35,8 @@ pub type Wreck {
       }
     }
   }
+  // Only time brings a shard home.
+  claim every method except [step] { @is_whole() == old @is_whole() }
 
 pub fn Wreck.new(
   lattice: Lattice,
@@ -45,6 +47,7 @@ pub fn Wreck.new(
 ) -> Wreck {
   require partition.shard_of.size == lattice.specks.size
   claim identical(result.partition, partition)
+  claim every shard in result.shards { shard.state is not :home }
   claim identical(result.homes, lattice.specks.map(speck => speck.home))
 
   homes = lattice.specks.map(speck => speck.home)
@@ -91,6 +94,14 @@ pub fn Wreck.place_of(self, speck: Size) -> Vec2 {
   shard = @shards[@partition.shard_of[speck]]
   if shard.state is :home { return @homes[speck] }
   shard.body.carry(@homes[speck]) + @bends[speck] * shard.bend
+}
+
+// How far a speck is from its home.
+pub fn Wreck.offset_of(self, speck: Size) -> Vec2 {
+  claim if @is_whole() { result == Vec2.zero() }
+
+  if @shards[@partition.shard_of[speck]].state is :home { return Vec2.zero() }
+  @place_of(speck) - @homes[speck]
 }
 
 // The slow motion wears off as the shards fall.
