@@ -59,13 +59,48 @@ pub type World {
   is_pressed: Bool = false,
   is_singing_out: Bool = false,
 }
+  // Until a glass is replaced, it keeps its shape and all of its breaks, with the origin first. The
+  // painter relies on this too, since it only draws a new skin for a new `glass_number`.
+  claim every method {
+    @glass_number > old @glass_number
+      or (@glass_number == old @glass_number and @glass.follows(old @glass))
+  }
 
 pub fn World.new() -> World {
   piece = Piece.new(Shape.goblet.outline())
   World { survey: Survey.new(piece), glass: Glass.new(piece), singer: Singer.new(62) }
 }
 
+spec fn World.has_new_glass(self, earlier: World) -> Bool { @glass_number > earlier.glass_number }
+
 pub fn World.handle(edit self, input: Input) {
+  // No input breaks a bond, and a new glass is whole.
+  claim if @has_new_glass(old self) {
+    @glass.damage.breaks.is_empty()
+  } else {
+    identical(@glass.damage, old @glass.damage)
+  }
+
+  // A glass is only replaced when that's asked for, and only melted once it's been reassembled.
+  claim match input {
+    :choose(shape) => @has_new_glass(old self) and identical(@glass.piece.outline, shape.outline())
+    :cool => @has_new_glass(old self) == (old @sketch is some(drawing) and drawing.can_cool())
+    :melt => @has_new_glass(old self) == (old @is_mended() and old @sketch is none)
+      and identical(@glass.piece, old @glass.piece)
+    else => not @has_new_glass(old self)
+  }
+
+  // Reassemble sends every shard home, and no input holds one up.
+  claim if input is :gather and old @sketch is none and old @glass.phase is :shattered(_) {
+    @glass.is_mended_within(200)
+  }
+
+  claim every steps in 0..=200 {
+    if old @glass.is_mended_within(steps) {
+      @has_new_glass(old self) or @glass.is_mended_within(steps)
+    }
+  }
+
   if @sketch is none { @handle_glass(input) } else { @handle_sketch(input) }
 }
 
@@ -144,6 +179,9 @@ fn World.melt(edit self) {
 }
 
 fn World.cast(edit self, take piece: Piece) {
+  claim @has_new_glass(old self) and identical(@glass.piece, piece)
+  claim @glass.damage.breaks.is_empty()
+
   @glass = Glass.new(piece)
   (@replay, @glitter) = (Replay.new(), Glitter.new())
   @glass_number += 1
@@ -152,6 +190,16 @@ fn World.cast(edit self, take piece: Piece) {
 }
 
 pub fn World.step(edit self) {
+  claim @glass_number == old @glass_number and identical(@glass.piece, old @glass.piece)
+
+  // A glass waits while it's out of sight. Otherwise each step brings gathered shards nearer home.
+  claim if old @sketch is not none { identical(@glass, old @glass) }
+  claim every steps in 0..=200 {
+    if old @sketch is none and old @glass.is_mended_within(steps) {
+      @glass.is_mended_within(max(steps - 1, 0))
+    }
+  }
+
   @time += step_seconds
   @singer.step(@loudness(), step_seconds)
   if @sketch is none { @step_glass() }
@@ -180,7 +228,17 @@ fn World.subject(self) -> Vec2? {
 }
 
 pub fn World.is_hunting(self) -> Bool { @sketch is none and @glass.phase is :ringing(_) }
-pub fn World.is_mended(self) -> Bool { @glass.phase is :shattered(wreck) and wreck.is_whole() }
+
+pub fn World.is_mended(self) -> Bool {
+  claim result == @glass.is_mended_within(0)
+
+  // A glass that's shown as mended has its own outline back, and an origin to mark.
+  claim if result {
+    @glass.origin() is not none and every offset in @glass.offsets { offset == Vec2.zero() }
+  }
+
+  @glass.phase is :shattered(wreck) and wreck.is_whole()
+}
 
 fn World.is_leading_singer(self) -> Bool {
   @is_hunting() and (@tool == :voice or @pointer.y > keyboard_top)

@@ -46,16 +46,18 @@ pub type Glass {
   claim if @phase is :shattered(wreck) and wreck.is_whole() {
     every offset in @offsets { offset == Vec2.zero() }
   }
-  // Its shape never changes, and the record of its breaks is only added to.
-  claim every method {
-    identical(@piece.outline, old @piece.outline)
-      and identical(@piece.lattice, old @piece.lattice)
-      and (old @damage.breaks).is_prefix_of(@damage.breaks)
-  }
+  claim every method { @follows(old self) }
   // A bond only breaks by its strain at this glass's own offsets. A step is one or more ticks.
   claim every method except [step] {
     identical(@damage, old @damage) or is_measured(@piece, @offsets, old @damage, @damage)
   }
+
+// Whether it has the earlier glass's shape, and the record of its breaks has only been added to.
+pub spec fn Glass.follows(self, earlier: Glass) -> Bool {
+  identical(@piece.outline, earlier.piece.outline)
+    and identical(@piece.lattice, earlier.piece.lattice)
+    and earlier.damage.breaks.is_prefix_of(@damage.breaks)
+}
 
 pub fn Glass.new(take piece: Piece) -> Glass {
   claim result.damage.breaks.is_empty()
@@ -89,7 +91,7 @@ pub fn Glass.place_of(self, bond: Size) -> Vec2 {
 }
 
 // Whether it's in shards, and all of them will be home after this many more steps.
-pub fn Glass.is_mended_within(self, steps: Int) -> Bool {
+pub spec fn Glass.is_mended_within(self, steps: Int) -> Bool {
   @phase is :shattered(wreck) and wreck.is_whole_within(steps)
 }
 

@@ -75,6 +75,8 @@ fn size_of(drawn: Outline) -> F32 {
 
 // The drawing as one piece of glass, in the middle of the stand.
 pub fn Sketch.cool(self) -> Outline? {
+  claim (result is not none) == @can_cool()
+
   if not @can_cool() { return none }
   var drawn = Outline { strokes: @strokes() }
   (bounds, scale) = (drawn.bounds(), max(blown_size / size_of(drawn), 1))
