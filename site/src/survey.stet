@@ -12,6 +12,7 @@ pub data Note { pitch: F32, load: F32 }
 
 // `heard` says how well each part of the singer's range is known, from 0 to 1.
 pub type Survey { pub readonly notes: List<Note> = [], pub readonly heard: List<F32> }
+  claim @heard.size == sample_count
 
 pub fn Survey.new(piece: Piece) -> Survey {
   var survey = Survey { heard: List.filled(sample_count, F32(0)) }

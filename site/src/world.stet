@@ -40,7 +40,7 @@ pub type Input =
   | cool
   | stop_drawing
 
-// `glass_number` goes up whenever the glass is replaced, and `heat` then fades from 1. The glass
+// `glass_number` changes whenever the glass is replaced, and `heat` then fades from 1. The glass
 // waits out of sight while there's a sketch.
 pub type World {
   pub readonly glass: Glass,
@@ -62,18 +62,21 @@ pub type World {
   // Until a glass is replaced, it keeps its shape and all of its breaks, with the origin first. The
   // painter relies on this too, since it only draws a new skin for a new `glass_number`.
   claim every method {
-    @glass_number > old @glass_number
-      or (@glass_number == old @glass_number and @glass.follows(old @glass))
+    @glass_number != old @glass_number or @glass.follows(old @glass)
   }
 
 pub fn World.new() -> World {
+  claim never panics
+
   piece = Piece.new(Shape.goblet.outline())
   World { survey: Survey.new(piece), glass: Glass.new(piece), singer: Singer.new(62) }
 }
 
-spec fn World.has_new_glass(self, earlier: World) -> Bool { @glass_number > earlier.glass_number }
+spec fn World.has_new_glass(self, earlier: World) -> Bool { @glass_number != earlier.glass_number }
 
 pub fn World.handle(edit self, input: Input) {
+  claim never panics
+
   // No input breaks a bond, and a new glass is whole.
   claim if @has_new_glass(old self) {
     @glass.damage.breaks.is_empty()
@@ -184,12 +187,13 @@ fn World.cast(edit self, take piece: Piece) {
 
   @glass = Glass.new(piece)
   (@replay, @glitter) = (Replay.new(), Glitter.new())
-  @glass_number += 1
+  @glass_number = @glass_number +% 1
   (@tool, @sketch, @heat) = (:voice, none, 1)
   @release()
 }
 
 pub fn World.step(edit self) {
+  claim never panics
   claim @glass_number == old @glass_number and identical(@glass.piece, old @glass.piece)
 
   // A glass waits while it's out of sight. Otherwise each step brings gathered shards nearer home.

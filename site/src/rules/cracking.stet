@@ -2,7 +2,7 @@
 // moved by its own springs, and cracks run wherever the strain leads them.
 import shading { Vec2 }
 import ./damage { Damage }
-import ./lattice { Bond }
+import ./lattice { Bond, Lattice }
 import ./piece { Piece }
 import ./shock
 
@@ -34,6 +34,14 @@ pub type Cracking {
   ticks: Int = 0,
 }
 
+// Whether it was made for this lattice, and has ticks left to run.
+pub spec fn Cracking.is_running_on(self, lattice: Lattice) -> Bool {
+  @velocities.size == lattice.specks.size
+    and @masses.size == lattice.specks.size
+    and (@ticks == 0 or @is_stressed.size == lattice.bonds.size)
+    and 0 <= @ticks < total_ticks
+}
+
 // A bond fails near the end of a swing, when the glass is almost still.
 pub fn Cracking.new(piece: Piece) -> Cracking {
   Cracking { velocities: piece.lattice.at_rest(), masses: piece.masses() }
@@ -63,7 +71,12 @@ pub spec fn is_measured(piece: Piece, offsets: [Vec2], before: Damage, after: Da
 }
 
 pub fn Cracking.step(edit self, piece: Piece, edit damage: Damage, edit offsets: [Vec2]) {
+  proved require @is_running_on(piece.lattice) and offsets.size == piece.lattice.specks.size
+  proved require damage.is_broken.size == piece.lattice.bonds.size
   claim is_measured(piece, offsets, old damage, damage)
+  claim @is_running_on(piece.lattice) or @is_over()
+  claim @velocities.size == offsets.size
+  claim never panics
 
   if @ticks % ticks_per_shock == 0 {
     @is_stressed = shock.stressed_bonds(piece.lattice, damage, @progress())

@@ -2,6 +2,7 @@
 import shading { Vec2 }
 import ./cracking { Cracking, is_measured }
 import ./damage { Damage }
+import ./lattice { Lattice }
 import ./piece { Piece }
 import ./ringing { Ringing, Voice }
 import ./shard { longest_return }
@@ -30,6 +31,8 @@ pub type Glass {
 }
   claim @offsets.size == @piece.lattice.specks.size
   claim @damage.is_broken.size == @piece.lattice.bonds.size
+  claim if @phase is :ringing(ringing) { ringing.swings.size == @piece.modes.size }
+  claim if @phase is :cracking(cracking) { cracking.is_running_on(@piece.lattice) }
   // It rings for just as long as no bond has failed.
   claim (@phase is :ringing(_)) == @damage.breaks.is_empty()
   // The first bond to fail had all of its own strength, and each later one had a share of it.
@@ -124,6 +127,7 @@ pub fn Glass.step(edit self, voice: Voice, seconds: F32) {
 
 // Moves the specks once, and then measures the bonds unless it's already in shards.
 fn Glass.tick(edit self, voice: Voice, seconds: F32) {
+  claim never panics
   claim identical(@piece, old @piece)
   claim match old @phase {
     :ringing(_) => @has_fair_origin()
@@ -146,7 +150,9 @@ fn Glass.tick(edit self, voice: Voice, seconds: F32) {
     }
     :cracking(cracking) => {
       cracking.step(@piece, edit @damage, edit @offsets)
-      if cracking.is_over() { @phase = :shattered(@fall_apart(cracking.velocities)) }
+      if cracking.is_over() {
+        @phase = :shattered(fall_apart(@piece.lattice, @damage, @offsets, cracking.velocities))
+      }
     }
     :shattered(wreck) => {
       wreck.step(seconds)
@@ -155,14 +161,16 @@ fn Glass.tick(edit self, voice: Voice, seconds: F32) {
   }
 }
 
-fn Glass.fall_apart(self, velocities: [Vec2]) -> Wreck {
-  origin = @origin() else panic("a glass only cracks once a bond has failed")
-  partition = @damage.shards(@piece.lattice.bonds, @offsets.size)
-  Wreck.new(@piece.lattice, partition, @offsets, velocities, origin)
+fn fall_apart(lattice: Lattice, damage: Damage, offsets: [Vec2], velocities: [Vec2]) -> Wreck {
+  first = damage.origin() else panic("a glass only cracks once a bond has failed")
+  partition = damage.shards(lattice.bonds, offsets.size)
+  Wreck.new(lattice, partition, offsets, velocities, lattice.middle_of(first.bond))
 }
 
 // Only a whole glass can be worked on, and only shards can be moved.
 pub fn Glass.touch(edit self, touch: Touch) {
+  claim never panics
+
   // No hand ever breaks a bond, or changes the glass's shape.
   claim identical(@damage, old @damage)
   claim identical(@piece.lattice, old @piece.lattice)

@@ -22,6 +22,8 @@ const least_size: F32 = 6
 const blown_size: F32 = 45
 
 pub type Sketch { lines: List<List<Vec2>> = [], pub is_mirrored: Bool = false }
+  claim every line in @lines { line.size > 0 }
+  claim @lines.sum(line => line.size) <= most_points
 
 pub fn Sketch.new() -> Sketch { Sketch {} }
 
@@ -44,6 +46,8 @@ pub fn Sketch.undo(edit self) { _ = @lines.pop() }
 
 // The strokes as they've been drawn, which may not touch each other.
 pub fn Sketch.strokes(self) -> List<Stroke> {
+  claim every stroke in result { stroke.beads.size > 0 }
+
   var strokes = List<Stroke>()
   for line in @lines {
     image = line.reversed().map(at => at * vec2(-1, 1))
@@ -76,6 +80,7 @@ fn size_of(drawn: Outline) -> F32 {
 // The drawing as one piece of glass, in the middle of the stand.
 pub fn Sketch.cool(self) -> Outline? {
   claim (result is not none) == @can_cool()
+  claim never panics
 
   if not @can_cool() { return none }
   var drawn = Outline { strokes: @strokes() }
