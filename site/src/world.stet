@@ -67,6 +67,7 @@ pub type World {
 
 pub fn World.new() -> World {
   claim never panics
+  claim terminates
 
   piece = Piece.new(Shape.goblet.outline())
   World { survey: Survey.new(piece), glass: Glass.new(piece), singer: Singer.new(62) }
@@ -76,6 +77,7 @@ spec fn World.has_new_glass(self, earlier: World) -> Bool { @glass_number != ear
 
 pub fn World.handle(edit self, input: Input) {
   claim never panics
+  claim terminates
 
   // No input breaks a bond, and a new glass is whole.
   claim if @has_new_glass(old self) {
@@ -194,6 +196,7 @@ fn World.cast(edit self, take piece: Piece) {
 
 pub fn World.step(edit self) {
   claim never panics
+  claim terminates
   claim @glass_number == old @glass_number and identical(@glass.piece, old @glass.piece)
 
   // A glass waits while it's out of sight. Otherwise each step brings gathered shards nearer home.

@@ -61,14 +61,22 @@ fn find_leaders(speck_count: Size, links: [Link]) -> List<Size> {
   proved require links.all(link => link.a < speck_count and link.b < speck_count)
   claim result.size == speck_count and respects(result, links)
   claim is_joined_to_each(result, links)
+  claim terminates
 
   var leaders: List<Size> = List.filled_by(speck_count, speck => speck)
   while links.any(link => leaders[link.a] != leaders[link.b]) {
     invariant is_joined_to_each(leaders, links)
+    invariant every speck, leader in leaders { leader <= speck and leaders[leader] == leader }
+    decreases leaders.sum()
+
+    spec before = leaders
 
     // Of two leaders that are linked, the later follows the earlier, and then so do its specks.
-    for link in links {
+    for i, link in links {
       invariant is_joined_to_each(leaders, links)
+      invariant every speck, leader in leaders { leader <= speck }
+      invariant leaders.sum() < before.sum()
+        or (leaders == before and respects(leaders, links[..i]))
 
       (a, b) = (leaders[link.a], leaders[link.b])
       leaders[max(a, b)] = min(leaders[a], leaders[b])
@@ -76,6 +84,11 @@ fn find_leaders(speck_count: Size, links: [Link]) -> List<Size> {
 
     for speck in 0..speck_count {
       invariant is_joined_to_each(leaders, links)
+      invariant every other, leader in leaders {
+        leader <= other and (other >= speck or leaders[leader] == leader)
+      }
+
+      invariant leaders.sum() < before.sum()
 
       leaders[speck] = leaders[leaders[speck]]
     }
