@@ -39,6 +39,20 @@ pub fn Bond.strain(self, offsets: [Vec2]) -> Strain {
   (@stretch(offsets) * 1e6).to_int_clamped(-1_000_000, 1_000_000)
 }
 
+// A bond whose specks are at rest, or have moved alike, isn't stretched. So it can't break.
+pub proof fn only_parting_strains(bond: Bond, offsets: [Vec2]) {
+  require bond.a < offsets.size and bond.b < offsets.size
+  require offsets[bond.a] == offsets[bond.b]
+  claim bond.strain(offsets) <= 0
+
+  gap = offsets[bond.b] - offsets[bond.a]
+  prove not (gap.x > 0 or gap.x < 0 or gap.y > 0 or gap.y < 0)
+  prove not (gap.x * bond.gauge.x > 0)
+  prove not (gap.y * bond.gauge.y > 0)
+  prove not (bond.stretch(offsets) > 0)
+  prove not (bond.stretch(offsets) * 1e6 > 0)
+}
+
 pub fn Lattice.of(outline: Outline) -> Lattice {
   claim never panics
 
