@@ -24,6 +24,8 @@ pub data Status {
 }
 
 pub fn Status.of(world: World) -> Status {
+  claim never panics
+
   if world.sketch is some(drawing) { return of_drawing(drawing) }
   match world.glass.phase {
     :ringing(_) => of_hunt(world)

@@ -68,6 +68,10 @@ pub fn Exhibit.draw(self, edit pass: RenderPass, lens: Lens, backdrop: Texture, 
 }
 
 fn draw_overlays(edit pass: RenderPass, lens: Lens, world: World, poses: gpu.Buffer<Pose>) {
+  // The mark is drawn on every mended glass, and only at its origin.
+  claim world.is_mended() == guides.draw_origin called
+  claim before guides.draw_origin(_, _, marked) { identical(world.glass.origin(), some(marked)) }
+
   sparkle.draw_glints(edit pass, lens, world.glitter.glints)
   if world.glass.phase is :cracking(cracking) and world.glass.damage.origin() is some(first) {
     sparkle.draw_snap(edit pass, world.glass.place_of(first.bond), cracking.progress())

@@ -10,6 +10,14 @@ pub data Pose { home: Vec2, at: Vec2, turn: Vec2 = vec2(1, 0), load: F32 = 0 }
 pub fn Pose.carry(self, home: Vec2) -> Vec2 { @at + (home - @home).rotate(@turn) }
 
 pub fn poses_of(glass: Glass) -> List<Pose> {
+  // Every speck is drawn once, at its own offset from its home.
+  claim result.size == glass.offsets.size
+  claim every i, speck in glass.piece.lattice.specks {
+    identical(result[i].home, speck.home) and identical(result[i].at, speck.home + glass.offsets[i])
+  }
+
+  claim never panics
+
   specks = glass.piece.lattice.specks
   var poses = List.filled_by(specks.size, i => {
     Pose { home: specks[i].home, at: specks[i].home + glass.offsets[i] }
