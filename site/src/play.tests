@@ -1,0 +1,225 @@
+// Plays the world by generated inputs, and checks the spec's rules from outside as it goes. That
+// also covers what the claims leave open, such as a speck that's lost to a NaN.
+import shading { Vec2, vec2 }
+import ./rules/glass { Glass }
+import ./rules/pitch
+import ./rules/shapes { Shape }
+import ./status { Status }
+import ./world { Input, Tool, World }
+
+// A pointer that's held down can leave the window, so these reach a little way beyond it.
+type Spot = (i8, i8)
+type Spots = List<Spot> where 1 <= it.size <= 5
+
+type Action =
+  | press(Spot)
+  | press_on_speck(u16)
+  | move(Spot)
+  | release
+  | stroke(Spots)
+  | slide(i8)
+  | sing_out(Bool)
+  | sing_strongest_note
+  | use(Tool)
+  | polish
+  | choose(Shape)
+  | gather
+  | trace(Int)
+  | melt
+  | start_drawing
+  | mirror
+  | undo
+  | cool
+  | stop_drawing
+  | draw_and_cool(Spots)
+  | resize(width: u8)
+  | wait(steps: u8)
+
+// Each action is followed by a short pause.
+type Pause = Int where 0 <= it <= 30
+type Actions = List<(Action, Pause)> where it.size <= 24
+
+type Start = drawing | whole | cracking | falling | returning | mended
+
+// `first` is the first bond that was seen to be broken in this glass.
+type Play { world: World, first: Size? = none }
+
+fn Play.from(start: Start) -> Play {
+  var play = Play { world: World.new() }
+  if start == :drawing { play.send(:start_drawing) }
+  if start is :drawing | :whole { return play }
+
+  play.act(:sing_strongest_note)
+  if start != :cracking { play.wait(400) }
+  if start is :returning | :mended { play.send(:gather) }
+  play.wait(if start == :mended { 200 } else { 50 })
+  play
+}
+
+fn place_of(spot: Spot) -> Vec2 { vec2(F32(spot.0), F32(spot.1)) / 220 + 0.5 }
+
+fn Play.act(edit self, action: Action) {
+  match action {
+    :press(spot) => @send(:press(place_of(spot)))
+    :press_on_speck(pick) => {
+      speck = Int(pick) % @world.glass.offsets.size
+      at = @world.glass.piece.lattice.specks[speck].home + @world.glass.offsets[speck]
+      view = @world.camera.view()
+      @send(:press((at - view.top_left) / view.size))
+    }
+    :move(spot) => @send(:move(place_of(spot)))
+    :release => @send(:release)
+    :stroke(spots) => {
+      @send(:press(place_of(spots[0])))
+      for spot in spots { @send(:move(place_of(spot))) }
+      @send(:release)
+    }
+    :slide(halves) => @send(:slide(F32(halves) / 2))
+    :sing_out(is_loud) => @send(:sing_out(is_loud))
+    :sing_strongest_note => {
+      strongest = @world.survey.notes.max_by(note => note.load)?.pitch else return
+      @send(:press(vec2(pitch.share_of(strongest), 0.9)))
+      @wait(180)
+    }
+    :use(tool) => @send(:use(tool))
+    :polish => @send(:polish)
+    :choose(shape) => @send(:choose(shape))
+    :gather => @send(:gather)
+    :trace(count) => @send(:trace(count))
+    :melt => @send(:melt)
+    :start_drawing => @send(:start_drawing)
+    :mirror => @send(:mirror)
+    :undo => @send(:undo)
+    :cool => @send(:cool)
+    :stop_drawing => @send(:stop_drawing)
+    :draw_and_cool(spots) => for part in [Action.start_drawing, :stroke(spots), :cool] {
+      @act(part)
+    }
+    :resize(width) => @world.camera.aspect = 0.4 + F32(width) / 100
+    :wait(steps) => @wait(steps)
+  }
+}
+
+fn Play.send(edit self, input: Input) {
+  (number, broken) = (@world.glass_number, copy @world.glass.damage.is_broken)
+  @world.handle(input)
+  if @world.glass_number == number {
+    expect @world.glass.damage.is_broken == broken
+  } else {
+    @first = none
+  }
+}
+
+fn Play.wait(edit self, steps: Int) {
+  for _ in 0..steps {
+    @world.step()
+    if @first is none and @world.glass.damage.is_broken.find(true) is some(bond) {
+      expect @world.glass.damage.is_broken.count(it => it) == 1
+      expect stretch_of(@world.glass, bond) * 1e6 > F64(@world.glass.piece.strengths[bond])
+      @first = bond
+    }
+  }
+}
+
+// The share of its length that a bond has gained.
+fn stretch_of(glass: Glass, index: Size) -> F64 {
+  (bond, specks) = (glass.piece.lattice.bonds[index], glass.piece.lattice.specks)
+  span = (specks[bond.b].home - specks[bond.a].home).to_f64()
+  (span + glass.offsets[bond.b].to_f64() - glass.offsets[bond.a].to_f64()).length() / span.length()
+    - 1.0
+}
+
+fn Play.expect_the_rules(self) {
+  (glass, lattice) = (@world.glass, @world.glass.piece.lattice)
+  expect glass.offsets.all(offset => offset.length() < 200)
+  expect glass.origin() == @first.map(bond => {
+    (lattice.specks[lattice.bonds[bond].a].home + lattice.specks[lattice.bonds[bond].b].home) / 2
+  })
+
+  if glass.phase is :ringing(_) { expect flooded_shards(glass).size == 1 }
+  if glass.phase is :shattered(wreck) { expect wreck.partition.members == flooded_shards(glass) }
+  if Status.of(@world).act == :mended { expect glass.offsets == lattice.at_rest() }
+}
+
+// Finds the shards the plain way, by walking along whole bonds from each speck that's left.
+fn flooded_shards(glass: Glass) -> List<List<Size>> {
+  var neighbors = List.filled(glass.offsets.size, List<Size>())
+  for i, bond in glass.piece.lattice.bonds {
+    if glass.damage.is_broken[i] { continue }
+    neighbors[bond.a].push(bond.b)
+    neighbors[bond.b].push(bond.a)
+  }
+
+  var shards = List<List<Size>>(), is_found = List.filled(neighbors.size, false)
+  for start in 0..neighbors.size {
+    var shard = List<Size>(), waiting: List<Size> = [start]
+    while waiting.pop() is some(speck) {
+      if is_found[speck] { continue }
+      is_found[speck] = true
+      shard.push(speck)
+      waiting.extend(neighbors[speck])
+    }
+
+    if not shard.is_empty() { shards.push(shard.sorted()) }
+  }
+
+  shards
+}
+
+// Whatever has been done, a broken glass comes apart, and can be reassembled and melted whole.
+fn Play.expect_to_mend(edit self) {
+  @send(:stop_drawing)
+  if @first is none { return }
+  for _ in 0..400 {
+    if @world.glass.phase is :cracking(_) { @wait(1) }
+  }
+
+  @expect_the_rules()
+  @send(:gather)
+  @wait(200)
+  shown = Status.of(@world)
+  expect shown.act == :mended and 1 <= shown.traced <= shown.break_count
+  @expect_the_rules()
+
+  @send(:melt)
+  expect Status.of(@world).act == :hunting
+  @expect_the_rules()
+}
+
+test "each start is the part of a glass's life that it's named for" {
+  acts = Start.all.map(start => Status.of(Play.from(start).world).act)
+  expect acts == [:drawing, :hunting, :cracking, :shattered, :shattered, :mended]
+}
+
+test "the rules hold through any inputs, and the glass can then be mended" (
+  start: Start,
+  actions: Actions,
+) {
+  set_time_limit(10m)
+  var play = Play.from(start)
+  for (action, pause) in actions {
+    play.act(action)
+    play.wait(pause)
+    play.expect_the_rules()
+  }
+
+  play.expect_to_mend()
+}
+
+type Work = List<(Tool, u16, Spots)> where it.size <= 4
+
+test "the rules hold when a drawing is scratched, puttied and broken" (drawing: Spots, work: Work) {
+  set_time_limit(10m)
+  var play = Play.from(:whole)
+  play.act(:draw_and_cool(drawing))
+  for (tool, speck, spots) in work {
+    play.act(:use(tool))
+    play.act(:press_on_speck(speck))
+    for spot in spots { play.act(:move(spot)) }
+    play.act(:release)
+  }
+
+  play.act(:sing_strongest_note)
+  play.expect_the_rules()
+  play.expect_to_mend()
+}
