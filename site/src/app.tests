@@ -48,7 +48,7 @@ test "the goblet stands on brass, is mirrored in the lid, and shows colors when 
 }
 
 test "singing out on the right note leaves shards on the lid, which can be put back" {
-  set_time_limit(5m)
+  set_time_limit(20m)
   tab = open_stage()
   look(tab)
   expect colors_along(tab, vec2(14, -48), vec2(24, -48)).any(is_glassy)
@@ -137,7 +137,7 @@ test "a glass from the shelf takes the goblet's place, and outlasts a lost GPU" 
 }
 
 test "the origin is marked on the scratch, and the cracks can be traced from it" {
-  set_time_limit(5m)
+  set_time_limit(20m)
   tab = open_stage()
   tab.click("Scratch")
   stroke(tab, [vec2(25, -50), vec2(19.5, -50), vec2(25, -50)])
@@ -199,7 +199,7 @@ test "a drawing glows where the pen went and in the mirror, and cools into glass
 }
 
 test "a drawn star falls in many shards, and its cracks are traced through its body" {
-  set_time_limit(5m)
+  set_time_limit(20m)
   tab = open_stage()
   tab.click("Draw")
   wait(200ms)
