@@ -87,9 +87,6 @@ fn largest_body(facets: [Facet]) -> List<Facet> {
     invariant every link in links { link.a < facets.size and link.b < facets.size }
 
     for corner in 0..3 {
-      invariant every _, first in first_with_side { first < facets.size }
-      invariant every link in links { link.a < facets.size and link.b < facets.size }
-
       links.push(Link { a: first_with_side.get_or_insert(side_of(facet, corner), index), b: index })
     }
   }

@@ -65,6 +65,7 @@ fn find_leaders(speck_count: Size, links: [Link]) -> List<Size> {
 
   var leaders: List<Size> = List.filled_by(speck_count, speck => speck)
   while links.any(link => leaders[link.a] != leaders[link.b]) {
+    // A speck only ever follows one that it's joined to, and each pass lowers some speck's leader.
     invariant is_joined_to_each(leaders, links)
     invariant every speck, leader in leaders { leader <= speck and leaders[leader] == leader }
     decreases leaders.sum()
@@ -73,8 +74,6 @@ fn find_leaders(speck_count: Size, links: [Link]) -> List<Size> {
 
     // Of two leaders that are linked, the later follows the earlier, and then so do its specks.
     for i, link in links {
-      invariant is_joined_to_each(leaders, links)
-      invariant every speck, leader in leaders { leader <= speck }
       invariant leaders.sum() < before.sum()
         or (leaders == before and respects(leaders, links[..i]))
 
@@ -83,7 +82,6 @@ fn find_leaders(speck_count: Size, links: [Link]) -> List<Size> {
     }
 
     for speck in 0..speck_count {
-      invariant is_joined_to_each(leaders, links)
       invariant every other, leader in leaders {
         leader <= other and (other >= speck or leaders[leader] == leader)
       }

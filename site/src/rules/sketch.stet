@@ -67,6 +67,8 @@ fn is_loop(line: [Vec2]) -> Bool {
 }
 
 fn stroke_along(line: [Vec2]) -> Stroke {
+  claim if line.size > 0 { result.beads.size > 0 }
+
   Stroke { beads: line.map(at => Bead { at, radius }), is_filled: is_loop(line) }.rounded()
 }
 
