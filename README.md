@@ -19,19 +19,19 @@ The Help button lists keys for most of that.
 | Rule | Proved | Only tested |
 |-|-|-|
 | Every speck belongs to exactly one shard. | Each of a shattered glass's specks is listed once, by one shard, and stays in it. No shard is empty. Two specks share a shard just when a chain of that glass's unbroken bonds joins them. | That a cracking glass does come apart, and that each speck and its skin move with their shard. |
-| Reassembly restores the original outline. | Within 200 steps of Reassemble, every shard is home, not counting steps while a drawing hides the glass. No touch holds up a shard that's on its way, or takes one from home. Once all are home, by hand or not, every speck has no offset from where it began. Nothing changes a glass's outline or lattice. A press takes at most one shard, a loose one, and only a held one is dragged or dropped. | That a press takes the nearest shard, that one which is dragged to its place slips in, and that the lattice and its skin follow the outline. |
-| Bonds break only from measured strain. | A bond breaks only if its strain, measured from the glass's own offsets, is over its strength. For the first bond that's its own strength, which scratches can lower from 4% to 0.4%. For a later one it's between a fortieth of its own and all of it, and it's all of it unless the bond is under the stress or beside a crack. Until the glass is in shards, if any whole bond is over its own strength, one does break. A bond whose specks have moved alike has no strain. No input breaks a bond. | The rest of the formula for strain, the motion that's measured, which bonds a scratch crosses, where the stress is, and how far a bond is weakened within those bounds. |
+| Reassembly restores the original outline. | Within 200 steps of Reassemble, every shard is home, not counting steps while a drawing hides the glass. No touch holds up a shard that's on its way, or takes one from home. Once all are home, by hand or not, every speck has no offset from where it began. Nothing changes a glass's outline or lattice. Picking up takes at most one shard, a loose one, and only a held one is dragged or dropped. | That the pointer picks up, drags and drops, that it takes the nearest shard, that one which is dragged to its place slips in, and that the lattice and its skin follow the outline. |
+| Bonds break only from measured strain. | A bond breaks only if its strain, measured from the glass's own offsets, is over its strength. For the first bond that's its own strength, which scratches can lower from 4% to 0.4%. For a later one it's between a fortieth of its own and all of it, and it's all of it unless the bond is under the stress or beside a crack. Whenever a glass that isn't yet in shards is moved, if any whole bond is over its own strength, one does break. A bond whose specks have moved alike has no strain. No input breaks a bond. | The rest of the formula for strain, the motion that's measured, which bonds a scratch crosses, where the stress is, and how far a bond is weakened within those bounds. |
 | The marked origin is the first bond that failed. | Bonds break one at a time, each is recorded once, and the record is only added to. If several are overloaded in one step, the one that breaks is the most stretched beyond its strength, and of equals the first in the lattice. The origin is halfway between the homes of the first broken bond's specks. The overlays ask for the mark just when the glass is mended, and only at that point. | That the mark then shows there in the picture. |
 | An unscratched glass that's broken by its strongest note shatters, with putty or without. | Nothing. | It leaves at least 12 shards of five or more specks, no shard has over half of the specks, and fewer than one speck in twenty is alone. The cracks run on from each other, through six seconds of slow motion. That's tried on the shelf, and on drawn outlines of many shapes, sizes and tilts. |
 
 A drawing that's little more than one short line has so few specks, about 250, that it can fall just short of 12 such shards. A scratched glass may come apart in fewer too.
 
-Those proofs reach from the files in site/src/rules up to `World`, so they hold for any inputs in any order. It's also proved that a glass is only replaced by choosing, cooling or melting one, and that no input or step makes the world panic or run forever. Nor does working out the page's words or the specks' poses ever panic.
+The main claims are on the types `Glass` and `World`, so they hold for any inputs in any order. It's also proved that a glass is only replaced by choosing, cooling or melting one, and that no input or step makes the world panic or run forever. Nor does working out the page's words or the specks' poses ever panic.
 
 Where the proofs stop:
 
 - Strain is only measured at each step, or at each of a step's ticks while cracks run. So "first" means first to break, and doesn't say which bond passed its strength sooner within that sixtieth of a second.
-- They don't say that a speck's offset is a sensible number before it's home. Tests look for that.
+- They don't say that her voice moves the glass, or that a speck's offset is a sensible number before it's home. Tests look for those.
 - They leave out the page's handlers, the recital, and all of the drawing but the poses and the call for the mark. Indexes there are checked at run time.
 - They take it that memory doesn't run out, and that Stet's libraries do as they say.
 

@@ -74,6 +74,10 @@ pub fn Cracking.step(edit self, piece: Piece, edit damage: Damage, edit offsets:
   proved require @is_running_on(piece.lattice) and offsets.size == piece.lattice.specks.size
   proved require damage.is_broken.size == piece.lattice.bonds.size
   claim is_measured(piece, offsets, old damage, damage)
+  claim if damage.breaks.get(old damage.breaks.size) is some(failure) {
+    failure.strength == shock.strengths(piece, old damage, @is_stressed)[failure.bond]
+  }
+
   claim @is_running_on(piece.lattice) or @is_over()
   claim @velocities.size == offsets.size
   claim never panics
