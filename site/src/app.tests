@@ -136,6 +136,35 @@ test "a glass from the shelf takes the goblet's place, and outlasts a lost GPU" 
   expect not colors_along(tab, vec2(13, -66), vec2(21, -66)).any(is_glassy)
 }
 
+test "the page carries on after the GPU has gone and come back while the tab was hidden" {
+  set_time_limit(5m)
+  tab = open_stage()
+  tab.hide()
+  tab.lose_gpu(missing_for: 1s)
+  wait(5s)
+  tab.show()
+  slide_to(tab, 54)
+  wait(2s)
+  look(tab)
+  expect headline(tab).starts_with("F♯3")
+  expect colors_along(tab, vec2(14, -48), vec2(24, -48)).any(is_glassy)
+}
+
+test "she stops singing out when the pointer is let go while the GPU is away" {
+  set_time_limit(5m)
+  tab = open_stage()
+  slide_to(tab, 54)
+  tab.pointer_down()
+  wait(300ms)
+  tab.lose_gpu(missing_for: 1s)
+  wait(300ms)
+  tab.pointer_up()
+  wait(3s)
+  slide_to(tab, breaking_note())
+  wait(4s)
+  expect headline(tab).ends_with("Hz · 1 of 8 notes found")
+}
+
 test "the origin is marked on the scratch, and the cracks can be traced from it" {
   set_time_limit(20m)
   tab = open_stage()
