@@ -165,6 +165,46 @@ test "she stops singing out when the pointer is let go while the GPU is away" {
   expect headline(tab).ends_with("Hz · 1 of 8 notes found")
 }
 
+// Takes the GPU away while the pointer is down. Moment 0 is just before it goes, 1 is while it's
+// away, and 2 is after it's back.
+fn sit_through_outage(tab: BrowserTab, hidden_at: Int, shown_at: Int, let_go_at: Int) {
+  tab.pointer_down()
+  for moment in 0..=2 {
+    wait(if moment == 2 { 3s } else { 200ms })
+    if moment == let_go_at { tab.pointer_up() }
+    if moment == hidden_at { tab.hide() }
+    if moment == shown_at { tab.show() }
+    if moment == 0 { tab.lose_gpu(missing_for: 1s) }
+  }
+}
+
+test "whenever the tab is hidden or the pointer let go, a lost GPU changes nothing" {
+  set_time_limit(20m)
+  tab = open_stage()
+  for hidden_at in 0..=2 {
+    for shown_at in hidden_at..=2 {
+      for let_go_at in 0..=2 {
+        // Nobody can reach a hidden tab.
+        if hidden_at < let_go_at <= shown_at { continue }
+        slide_to(tab, 54)
+        sit_through_outage(tab, hidden_at, shown_at, let_go_at)
+        wait(200ms)
+        slide_to(tab, breaking_note())
+        wait(3s)
+
+        // She follows the pointer, and only hums, so the glass is still whole.
+        expect headline(tab).starts_with("E5 · 651 Hz · ")
+          and headline(tab).ends_with("notes found")
+      }
+    }
+  }
+
+  slide_to(tab, 54)
+  wait(3s)
+  look(tab)
+  expect colors_along(tab, vec2(14, -48), vec2(24, -48)).any(is_glassy)
+}
+
 test "the origin is marked on the scratch, and the cracks can be traced from it" {
   set_time_limit(20m)
   tab = open_stage()
