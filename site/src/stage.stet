@@ -17,6 +17,7 @@ pub var status = Status {}
 
 var screen: HTMLCanvasElement? = none
 var has_gpu: Bool? = none
+var gpus_lost = 0
 var inputs: List<Input> = []
 
 pub fn send(input: Input) {
@@ -36,6 +37,10 @@ task find_gpu {
     if @has_gpu == true {
       await gpu.lost()
       @has_gpu = none
+      @gpus_lost += 1
+
+      // No input is taken until it's back, so whatever the pointer holds is let go now.
+      @inputs.push(:release)
     }
 
     await sleep(2s)
@@ -47,6 +52,7 @@ task play {
   run while @screen is some(canvas)
 
   var world = World.new(), recital: Recital? = none, painter: Painter? = none
+  var losses_seen = 0
   var last_frame = await Window.next_frame(), unspent = step_seconds / 4.0
   loop {
     now = await Window.next_frame()
@@ -54,10 +60,10 @@ task play {
     // Steps are all the same length. A hidden tab gets no frames, so the gap is limited.
     unspent = min(unspent + (now - last_frame) / 1000.0, 6.25 * step_seconds)
     last_frame = now
-    if @has_gpu != true {
-      painter = none
-      continue
-    }
+
+    // The GPU may have gone and come back between two frames.
+    if losses_seen != @gpus_lost { (painter, losses_seen) = (none, @gpus_lost) }
+    if @has_gpu != true { continue }
 
     graphics.resize_to_display(canvas)
     world.camera.aspect = F32(max(canvas.width, 1)) / F32(max(canvas.height, 1))
