@@ -67,3 +67,14 @@ test "any scribble becomes one glass, which can be sung at and put back" (
   for _ in 0..200 { glass.step(voice, 1.0 / 60.0) }
   expect glass.offsets == lattice.at_rest()
 }
+
+test "an H is still an H when its bar is drawn last" {
+  var sketch = Sketch.new()
+  sketch.draw([vec2(-15, -65), vec2(-15, -5)])
+  sketch.draw([vec2(15, -65), vec2(15, -5)])
+  sketch.draw([vec2(-15, -35), vec2(15, -35)])
+  outline = cooled(sketch)
+  for y in -70..0 {
+    expect (outline.depth_at(vec2(0, F32(y))) > 0) == (-36 <= y <= -32)
+  }
+}
