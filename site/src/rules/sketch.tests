@@ -78,3 +78,40 @@ test "an H is still an H when its bar is drawn last" {
     expect (outline.depth_at(vec2(0, F32(y))) > 0) == (-36 <= y <= -32)
   }
 }
+
+type Scribbles = List<Scribble> where it.size <= 5
+
+fn gap_between(a: Stroke, b: Stroke) -> F32 {
+  gaps = a.beads.flat_map(from => b.beads.map(to => (to.at - from.at).length()))
+  gaps.min() else panic("a stroke has beads")
+}
+
+// The strokes that can be reached from a bead, by crossing only gaps that are narrower than this.
+fn reached_from(bead: Bead, strokes: [Stroke], widest: F32) -> List<Stroke> {
+  var reached: List<Stroke> = [Stroke { beads: [bead] }], waiting: List<Stroke> = strokes
+  while waiting.find_where(it => reached.any(near => gap_between(it, near) < widest)) is some(i) {
+    reached.push(waiting.remove(i))
+  }
+
+  reached
+}
+
+test "a rod is only added where the lines leave no narrower way across" (
+  lines: Scribbles,
+  is_mirrored: Bool,
+) {
+  set_time_limit(300s)
+  var sketch = Sketch { is_mirrored }
+  for line in lines {
+    sketch.draw(line.map(((x, y)) => vec2(F32(x), F32(y)) * 0.2 - vec2(0, 37)))
+  }
+
+  (strokes, count) = ((sketch.cool() else return).strokes, sketch.strokes().size)
+  for rod in strokes[count..] {
+    (from, to) = (rod.beads[0], rod.beads[1])
+    reached = reached_from(from, strokes[..count], (to.at - from.at).length() - 0.001)
+    expect not reached[1..].any(stroke => stroke.beads.has(to))
+  }
+
+  expect reached_from(strokes[0].beads[0], strokes, 0.001)[1..].size == strokes.size
+}
