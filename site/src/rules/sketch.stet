@@ -92,21 +92,45 @@ pub fn Sketch.cool(self) -> Outline? {
     for edit bead in stroke.beads { bead.at = (bead.at - foot) * scale + vec2(0, bottom_right.y) }
   }
 
-  bridges = List.filled_by(
-    drawn.strokes.size - 1,
-    i => bridge(drawn.strokes[..i + 1], drawn.strokes[i + 1]),
-  )
-  Outline { strokes: drawn.strokes + bridges }
+  Outline { strokes: drawn.strokes + bridges(drawn.strokes) }
 }
 
-// The shortest rod that joins a stroke to the earlier ones. If they touch, it's hidden inside them.
-fn bridge(earlier: [Stroke], stroke: Stroke) -> Stroke {
-  var from = earlier[0].beads[0], to = stroke.beads[0]
-  for start in earlier.flat_map(other => other.beads) {
-    for end in stroke.beads {
-      if (end.at - start.at).length() < (to.at - from.at).length() { (from, to) = (start, end) }
+data Gap { from: Bead, to: Bead }
+
+fn Gap.width(self) -> F32 { (@to.at - @from.at).length() }
+
+// The shortest rods that join the strokes into one piece, by Prim's method. Where two strokes
+// touch, their rod is hidden inside them.
+fn bridges(strokes: [Stroke]) -> List<Stroke> {
+  proved require strokes.size > 0 and every stroke in strokes { stroke.beads.size > 0 }
+  claim never panics
+
+  // Each stroke that isn't joined on yet has the narrowest gap between it and those that are.
+  var strays = strokes[1..].map(stroke => (stroke, narrowest_gap(strokes[0], stroke)))
+  var rods = List<Stroke>()
+  while not strays.is_empty() {
+    invariant every stray in strays { stray.0.beads.size > 0 }
+
+    strays.sort_by(((_, gap)) => gap.width())
+    (joined, crossed) = strays.remove(0)
+    rods.push(Stroke { beads: [crossed.from, crossed.to] })
+    for edit stray in strays {
+      gap = narrowest_gap(joined, stray.0)
+      if gap.width() < stray.1.width() { stray.1 = gap }
     }
   }
 
-  Stroke { beads: [from, to] }
+  rods
+}
+
+fn narrowest_gap(start: Stroke, end: Stroke) -> Gap {
+  var narrowest = Gap { from: start.beads[0], to: end.beads[0] }
+  for from in start.beads {
+    for to in end.beads {
+      gap = Gap { from, to }
+      if gap.width() < narrowest.width() { narrowest = gap }
+    }
+  }
+
+  narrowest
 }
