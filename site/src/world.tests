@@ -1,4 +1,5 @@
 import shading { vec2 }
+import ./rules/outline { Stroke }
 
 fn run(edit world: World, seconds: Int) {
   for _ in 0..60 * seconds { world.step() }
@@ -101,4 +102,18 @@ test "the camera leans in on the first crack, and then draws back" {
   expect (over(world, origin.x, origin.y) - 0.5).length() < 0.2
   run(edit world, 12)
   expect world.camera.zoom < 1.01
+}
+
+fn send(edit world: World, inputs: [Input]) {
+  for input in inputs { world.handle(input) }
+}
+
+fn lines_of(world: World) -> List<Stroke> { world.sketch?.strokes() else [] }
+
+test "undoing the line that's being drawn leaves the one before it alone" {
+  var world = World.new()
+  send(edit world, [:start_drawing, :press(vec2(0.4, 0.3)), :move(vec2(0.4, 0.6)), :release])
+  finished = lines_of(world)
+  send(edit world, [:press(vec2(0.6, 0.3)), :undo, :move(vec2(0.61, 0.3))])
+  expect finished.size == 1 and lines_of(world) == finished
 }
