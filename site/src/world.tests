@@ -117,3 +117,38 @@ test "undoing the line that's being drawn leaves the one before it alone" {
   send(edit world, [:press(vec2(0.6, 0.3)), :undo, :move(vec2(0.61, 0.3))])
   expect finished.size == 1 and lines_of(world) == finished
 }
+
+type Gesture = press(i8, i8) | move(i8, i8) | release | undo | start_drawing | stop_drawing
+
+// What the latest press came down on, for as long as that's there and the pointer is down.
+type Target = nothing | glass | line(Size)
+
+test "a drag only changes the line or the glass that it began on" (gestures: List<Gesture>) {
+  set_time_limit(300s)
+  var world = World.new(), target = Target.nothing
+  send(edit world, [:use(:scratcher), :start_drawing, :press(vec2(0.4, 0.3)), :release])
+  for gesture in gestures {
+    (lines, nicks) = (lines_of(world), world.glass.piece.nicks.size)
+    match gesture {
+      :press(x, y) => {
+        world.handle(:press(over(world, F32(x) / 8, F32(y) / 8 - 30)))
+        target = if world.sketch is none { :glass } else { :line(lines.size) }
+      }
+      :move(x, y) => {
+        world.handle(:move(over(world, F32(x) / 8, F32(y) / 8 - 30)))
+        expect target == :glass or world.glass.piece.nicks.size == nicks
+        expect lines_of(world).size == lines.size
+        for i, line in lines_of(world) { expect target == :line(i) or line == lines[i] }
+      }
+      :release => {
+        world.handle(:release)
+        target = :nothing
+      }
+      :undo => world.handle(:undo)
+      :start_drawing => world.handle(:start_drawing)
+      :stop_drawing => world.handle(:stop_drawing)
+    }
+
+    if target is :line(i) and i >= lines_of(world).size { target = :nothing }
+  }
+}
