@@ -125,6 +125,9 @@ fn World.handle_sketch(edit self, input: Input) {
     :stop_drawing => @sketch = none
     else => {}
   }
+
+  // The line under the pen has gone, so the rest of that drag does nothing.
+  if input is :undo | :stop_drawing { @is_pressed = false }
 }
 
 fn World.handle_glass(edit self, input: Input) {
