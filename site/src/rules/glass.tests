@@ -53,3 +53,14 @@ test "a harmless note breaks a scratched glass, at the scratch" {
   sing(edit glass, pitch, 1, 100)
   expect glass.origin() is some(at) and (at - vec2(9, -38)).length() < 3
 }
+
+test "polishing off the putty doesn't break a glass that was bearing its note" {
+  var glass = Glass.new(Piece.new(Shape.heart.outline()))
+  for _ in 0..6 { glass.touch(:dab(vec2(1.3, -51.6))) }
+  sing(edit glass, 72.57, 1, 240)
+  expect glass.origin() is none
+
+  glass.touch(:polish)
+  sing(edit glass, 72.57, 0, 120)
+  expect glass.origin() is none
+}
