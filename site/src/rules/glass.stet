@@ -50,6 +50,12 @@ pub type Glass {
     every offset in @offsets { offset == Vec2.zero() }
   }
   claim every method { @follows(old self) }
+  // Only her voice sets a mode swinging, so new modes never inherit the swings of old ones.
+  claim every method {
+    if @phase is :ringing(ringing) and not identical(@piece.modes, old @piece.modes) {
+      every swing in ringing.swings { swing == Vec2.zero() }
+    }
+  }
   // A bond only breaks by its strain at this glass's own offsets. A step is one or more ticks.
   claim every method except [step] {
     identical(@damage, old @damage) or is_measured(@piece, @offsets, old @damage, @damage)
