@@ -189,22 +189,22 @@ pub fn Glass.touch(edit self, touch: Touch) {
   }
 
   match edit @phase {
-    :ringing(ringing) => {
-      work_on(edit @piece, touch)
-      if ringing.swings.size != @piece.modes.size { ringing = Ringing.new(@piece.modes) }
-    }
+    :ringing(ringing) => if work_on(edit @piece, touch) { ringing = Ringing.new(@piece.modes) }
     :cracking(_) => {}
     :shattered(wreck) => handle(edit wreck, touch)
   }
 }
 
-fn work_on(edit piece: Piece, touch: Touch) {
+// Returns whether that gave the piece new modes.
+fn work_on(edit piece: Piece, touch: Touch) -> Bool {
   match touch {
     :scratch(from, to) => piece.scratch(from, to)
-    :dab(at) => _ = piece.add_putty(at)
+    :dab(at) => return piece.add_putty(at)
     :polish => piece.polish()
     else => {}
   }
+
+  touch is :polish
 }
 
 fn handle(edit wreck: Wreck, touch: Touch) {
