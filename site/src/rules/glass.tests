@@ -64,3 +64,13 @@ test "polishing off the putty doesn't break a glass that was bearing its note" {
   sing(edit glass, 72.57, 0, 120)
   expect glass.origin() is none
 }
+
+test "of two scratches that give way in one step, the origin is at the one that did so first" {
+  var glass = Glass.new(Piece.new(Shape.goblet.outline()))
+  for _ in 0..3 { glass.touch(:scratch(vec2(-30, -46), vec2(0, -46))) }
+  for _ in 0..2 { glass.touch(:scratch(vec2(0, -44), vec2(30, -44))) }
+
+  // The left one passes its strength a fifth of the way through a step, and the right two fifths.
+  sing(edit glass, worst_pitch(glass), 1, 100)
+  expect glass.origin() is some(at) and (at - vec2(-21, -46)).length() < 1
+}
