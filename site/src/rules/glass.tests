@@ -74,3 +74,55 @@ test "of two scratches that give way in one step, the origin is at the one that 
   sing(edit glass, worst_pitch(glass), 1, 100)
   expect glass.origin() is some(at) and (at - vec2(-21, -46)).length() < 1
 }
+
+// How many 128ths of a step the origin takes to pass its strength, and likewise each bond that's
+// over its own at the end of that step.
+fn times_to_overload(glass: Glass, voice: Voice, seconds: F32, origin: Size) -> Map<Int, Int> {
+  :ringing(start) = glass.phase else panic("it's whole")
+  var times = Map<Int, Int>(), offsets = glass.piece.lattice.at_rest()
+  for time in reverse 0..=128 {
+    var ringing = copy start
+    ringing.step(glass.piece.modes, voice, seconds * F32(time) / 128)
+    ringing.displace(glass.piece.modes, edit offsets)
+    for i, bond in glass.piece.lattice.bonds {
+      is_over = bond.strain(offsets) > glass.piece.strengths[i]
+      if is_over and (time == 128 or times.has(i) or i == origin) { times[i] = time }
+    }
+  }
+
+  times
+}
+
+// Longer steps than the world's make it far likelier that several bonds give way in one.
+type StepRate = Int where 6 <= it <= 30
+
+test "no bond that's overloaded when a glass breaks passed its strength before the origin did" (
+  shape: Shape,
+  heights: [u8; 3],
+  rate: StepRate,
+) {
+  set_time_limit(10m)
+  var piece = Piece.new(shape.outline())
+  for i, height in heights {
+    y = -5 - F32(height % 60)
+    for _ in 0..=i {
+      piece.scratch(vec2(0, y), vec2(if i == 1 { 45 } else { -45 }, y))
+    }
+  }
+
+  for mode in piece.modes {
+    (voice, seconds) = (Voice { pitch: mode.pitch, loudness: 1 }, 1 / F32(rate))
+    var glass = Glass.new(copy piece), before = copy glass
+    for _ in 0..rate {
+      if glass.origin() is not none { break }
+      before = copy glass
+      glass.step(voice, seconds)
+    }
+
+    first = glass.damage.origin() else continue
+    times = times_to_overload(before, voice, seconds, first.bond)
+
+    // Two 128ths of a step are too close to call.
+    expect times.all((_, time) => times[first.bond] <= time + 2)
+  }
+}
