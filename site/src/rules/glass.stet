@@ -9,6 +9,9 @@ import ./shard { longest_return }
 import ./shock { is_share_of }
 import ./wreck { Wreck }
 
+// To see which of several bonds gave way first, a step is gone through again in this many parts.
+const moments_per_step = 64
+
 pub type Phase = ringing(Ringing) | cracking(Cracking) | shattered(Wreck)
 
 // What a hand can do to a glass.
@@ -148,8 +151,7 @@ fn Glass.tick(edit self, voice: Voice, seconds: F32) {
   match edit @phase {
     :ringing(ringing) => {
       @last_pitch = voice.pitch
-      ringing.step(@piece.modes, voice, seconds)
-      ringing.displace(@piece.modes, edit @offsets)
+      ring(edit ringing, @piece, voice, seconds, edit @offsets)
       if @damage.inspect(@piece.lattice.bonds, @offsets, @piece.strengths) is not none {
         @phase = :cracking(Cracking.new(@piece))
       }
@@ -165,6 +167,35 @@ fn Glass.tick(edit self, voice: Voice, seconds: F32) {
       for speck in 0..@offsets.size { @offsets[speck] = wreck.offset_of(speck) }
     }
   }
+}
+
+// If ringing for this long would overload several bonds, it only goes as far as the first of them.
+fn ring(edit ringing: Ringing, piece: Piece, voice: Voice, seconds: F32, edit offsets: [Vec2]) {
+  proved require ringing.swings.size == piece.modes.size
+  proved require offsets.size == piece.lattice.specks.size
+  claim ringing.swings.size == piece.modes.size
+  claim never panics
+
+  start = copy ringing
+  ringing.step(piece.modes, voice, seconds)
+  ringing.displace(piece.modes, edit offsets)
+  if count_overloaded(piece, offsets) <= 1 { return }
+
+  ringing = start
+  for _ in 0..moments_per_step {
+    ringing.step(piece.modes, voice, seconds / F32(moments_per_step))
+    ringing.displace(piece.modes, edit offsets)
+    if count_overloaded(piece, offsets) > 0 { return }
+  }
+}
+
+fn count_overloaded(piece: Piece, offsets: [Vec2]) -> Int {
+  var count = 0
+  for i, bond in piece.lattice.bonds {
+    if bond.strain(offsets) > piece.strengths[i] { count += 1 }
+  }
+
+  count
 }
 
 fn fall_apart(lattice: Lattice, damage: Damage, offsets: [Vec2], velocities: [Vec2]) -> Wreck {
