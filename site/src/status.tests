@@ -1,3 +1,6 @@
+import shading { vec2 }
+import ./rules/shapes { Shape }
+
 test "the advice leads toward a note, and then says what that can do" {
   (mild, deadly) = (Note { pitch: 70, load: 0.9 }, Note { pitch: 70, load: 1.1 })
   expect advice_for(mild, 60).starts_with("Slide")
@@ -20,3 +23,42 @@ test "of two notes that are close together, the stronger is labeled" {
 }
 
 expect percent(40_000) == "4.00%" and percent(40_001) == "4.01%"
+
+const promise = "This is a note that breaks it."
+
+// She has glided to this pitch, but hasn't yet begun to sing.
+fn led_to(take world: World, sung: F32) -> World {
+  world.handle(:move(vec2(pitch.share_of(sung), 0.5)))
+  world.handle(:use(:putty))
+  for _ in 0..60 { world.step() }
+  world.handle(:use(:voice))
+  world
+}
+
+fn breaks_when_she_sings_out(take world: World) -> Bool {
+  world.handle(:sing_out(true))
+  for _ in 0..600 {
+    world.step()
+    if not world.is_hunting() { return true }
+  }
+
+  false
+}
+
+fn world_with(shape: Shape) -> World {
+  var world = World.new()
+  world.handle(:choose(shape))
+  world
+}
+
+test "the heart isn't said to bear a note that breaks it" {
+  world = led_to(world_with(:heart), 72.86)
+  expect breaks_when_she_sings_out(copy world)
+  expect Status.of(world).advice.starts_with(promise)
+}
+
+test "a pitch that's too flat to break the swan isn't said to" {
+  world = led_to(world_with(:swan), 71.57)
+  expect not breaks_when_she_sings_out(copy world)
+  expect Status.of(world).advice.ends_with("Try a little higher.")
+}
