@@ -62,3 +62,33 @@ test "a pitch that's too flat to break the swan isn't said to" {
   expect not breaks_when_she_sings_out(copy world)
   expect Status.of(world).advice.ends_with("Try a little higher.")
 }
+
+type Cents = Int where -45 <= it <= 45
+
+test "what the page says a note will do is what it does" (
+  shape: Shape,
+  scratch_height: u8?,
+  cents: Cents,
+) {
+  set_time_limit(10m)
+  var world = world_with(shape)
+  if scratch_height is some(height) {
+    y = 0.2 + F32(height) / 500
+    for input in [Input.use(:scratcher), :press(vec2(0, y)), :move(vec2(0.5, y)), :release] {
+      world.handle(input)
+    }
+
+    world.handle(:use(:voice))
+  }
+
+  // The mildest notes are far from breaking anything, and slow to try.
+  for note in world.survey.notes.filter(it => it.load > 0.8) {
+    near = led_to(copy world, note.pitch + F32(cents) / 100)
+    advice = Status.of(near).advice
+    if advice.starts_with(promise) { expect breaks_when_she_sings_out(copy near) }
+    if advice.starts_with("It rings") { expect not breaks_when_she_sings_out(copy near) }
+
+    // This is the height of its peak on the chart, and what colors its label.
+    expect (note.load > 1) == breaks_when_she_sings_out(led_to(copy world, note.pitch))
+  }
+}
