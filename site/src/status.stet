@@ -75,13 +75,12 @@ fn percent(strain: Int) -> Text { "{(F64(strain.ceil_div(100)) / 100.0).to_fixed
 fn note_text(note: F32) -> Text { "{pitch.name(note)} · {pitch.hertz(note)} Hz" }
 
 fn of_hunt(world: World) -> Status {
-  (found, piece) = (world.survey.found(), world.glass.piece)
+  (found, piece, sung) = (world.survey.found(), world.glass.piece, world.singer.voice.pitch)
   Status {
     tool: world.tool,
-    headline: "{note_text(world.singer.voice.pitch)} · {found.size} of {world.survey.notes.size} notes found",
+    headline: "{note_text(sung)} · {found.size} of {world.survey.notes.size} notes found",
     advice: match world.tool {
-      :voice =>
-        advice_for(world.survey.answer_to(world.singer.voice.pitch), world.singer.voice.pitch)
+      :voice => advice_for(world.survey.answer_to(sung), sung, piece.load_at(sung))
       :scratcher =>
         "Drag across the glass to weaken it. A scratch does most where the colors were brightest."
       :putty => "Press putty onto the glass. Its weight lowers the notes that swing that part."
@@ -91,16 +90,23 @@ fn of_hunt(world: World) -> Status {
   }
 }
 
-fn advice_for(answer: Note?, sung: F32) -> Str {
+// `load` is what singing out would put on the glass, at just the pitch that's sung.
+fn advice_for(answer: Note?, sung: F32, load: F32) -> Str {
   note = answer else return "This glass has no note in her range. Try another shape."
   off = note.pitch - sung
   if off.abs() > 3 {
     return "Slide left and right to change her pitch, and watch for the glass to answer."
   }
 
-  if off > 0.4 { return "It's trembling. Try a little higher." }
-  if off < -0.4 { return "It's trembling. Try a little lower." }
-  if note.load > 1 {
+  if off.abs() > 0.4 or load <= 1 < note.load {
+    return if off > 0 {
+      "It's trembling. Try a little higher."
+    } else {
+      "It's trembling. Try a little lower."
+    }
+  }
+
+  if load > 1 {
     return "This is a note that breaks it. Press and hold, and she'll sing out."
   }
 

@@ -1,13 +1,16 @@
 import shading { vec2 }
 import ./rules/shapes { Shape }
+import ./world { Input }
 
 test "the advice leads toward a note, and then says what that can do" {
   (mild, deadly) = (Note { pitch: 70, load: 0.9 }, Note { pitch: 70, load: 1.1 })
-  expect advice_for(mild, 60).starts_with("Slide")
-  expect advice_for(mild, 68).ends_with("higher.") and advice_for(mild, 71).ends_with("lower.")
-  expect advice_for(mild, 70).starts_with("It rings")
-  expect advice_for(deadly, 70).starts_with("This is a note that breaks it.")
-  expect advice_for(none, 70).starts_with("This glass has no note")
+  expect advice_for(mild, 60, 0.1).starts_with("Slide")
+  expect advice_for(mild, 68, 0.3).ends_with("higher.")
+    and advice_for(mild, 71, 0.5).ends_with("lower.")
+  expect advice_for(mild, 70, 0.9).starts_with("It rings")
+  expect advice_for(deadly, 70, 1.1).starts_with("This is a note that breaks it.")
+  expect advice_for(deadly, 70.3, 0.98).ends_with("lower.")
+  expect advice_for(none, 70, 0).starts_with("This glass has no note")
 }
 
 test "of two notes that are close together, the stronger is labeled" {

@@ -22,7 +22,7 @@ pub fn Survey.new(piece: Piece) -> Survey {
 
 // Call this whenever the piece has been worked on.
 pub fn Survey.follow(edit self, piece: Piece) {
-  @notes = piece.modes.map(mode => Note { pitch: mode.pitch, load: piece.load_from(mode) })
+  @notes = piece.modes.map(mode => Note { pitch: mode.pitch, load: piece.load_at(mode.pitch) })
 }
 
 pub fn pitch_of(sample: Int) -> F32 { pitch.at_share(F32(sample) / F32(sample_count - 1)) }
@@ -41,7 +41,7 @@ pub fn Survey.found(self) -> List<Note> {
   })
 }
 
-// How hard a full voice at some pitch loads the glass, by way of this note.
+// Roughly how hard a full voice at some pitch loads the glass, by way of this note.
 pub fn Note.load_at(self, sung: F32) -> F32 {
   @load / (1 + ((sung - @pitch) / resonance_width).powi(2)).sqrt()
 }

@@ -23,7 +23,7 @@ test "a glass that has neither strain nor a first crack stays whole" {
 
 // The damage that a mode does when it swings just far enough to break one bond.
 fn first_crack(piece: Piece) -> (Damage, List<Vec2>) {
-  mode = piece.modes.max_by(it => piece.load_from(it)) else panic("it has no modes")
+  mode = piece.modes.max_by(it => piece.load_at(it.pitch)) else panic("it has no modes")
   var damage = Damage.new(piece.lattice.bonds.size), swing: F32 = 0.01
   loop {
     offsets = mode.shape.map(offset => offset * swing)

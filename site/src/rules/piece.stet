@@ -4,6 +4,7 @@ import ./damage { Strength, full_strength }
 import ./lattice { Lattice }
 import ./modes { Mode }
 import ./outline { Outline }
+import ./ringing { Ringing, Voice }
 
 // At full voice, the most dangerous note loads sound glass this many times past its strength, and
 // the mildest loads it to this share of it. But no note swings it further than `widest_swing`.
@@ -137,11 +138,13 @@ pub fn Piece.masses(self) -> List<F32> {
   masses
 }
 
-// The most that a mode's full swing strains any bond, as a share of that bond's strength.
-pub fn Piece.load_from(self, mode: Mode) -> F32 {
+// The most that a full voice at this pitch strains any bond, as a share of that bond's strength.
+// Every mode answers her a little, so it's their swings together that count.
+pub fn Piece.load_at(self, pitch: F32) -> F32 {
+  held = Ringing.settled(@modes, Voice { pitch, loudness: 1 })
   var load: F32 = 0
   for i, strength in @strengths {
-    load = max(load, mode.stretches[i].abs() * 1e6 / F32(strength))
+    load = max(load, held.peak_stretch(@modes, i) * 1e6 / F32(strength))
   }
 
   load

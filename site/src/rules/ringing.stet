@@ -24,9 +24,14 @@ pub fn Ringing.new(modes: [Mode]) -> Ringing { Ringing { swings: modes.map(_ => 
 pub fn shown_rate(pitch: F32) -> F32 { tau * ((pitch - 40) / 36).exp2() }
 
 // The swing that a mode settles into if the voice is held.
-pub fn settled_swing(mode: Mode, voice: Voice) -> Vec2 {
+fn settled_swing(mode: Mode, voice: Voice) -> Vec2 {
   off = (voice.pitch - mode.pitch) / resonance_width
   vec2(1, -off) * (voice.loudness / (1 + off * off))
+}
+
+// How a glass rings once the voice has been held for a while.
+pub fn Ringing.settled(modes: [Mode], voice: Voice) -> Ringing {
+  Ringing { swings: modes.map(mode => settled_swing(mode, voice)) }
 }
 
 pub fn Ringing.step(edit self, modes: [Mode], voice: Voice, seconds: F32) {

@@ -8,9 +8,20 @@ import ./pitch
 import ./ringing { Voice }
 import ./shapes { Shape }
 
-// Returns the note that broke it, and the bond that failed first.
-fn expect_to_shatter(piece: Piece) -> (Text, Size) {
-  note = piece.modes.max_by(mode => piece.load_from(mode))?.pitch else panic("it has no notes")
+// The note with the highest peak on the chart.
+fn strongest_note(piece: Piece) -> F32 {
+  piece.modes.max_by(mode => piece.load_at(mode.pitch))?.pitch else panic("it has no notes")
+}
+
+// Sings the pitch of the mode that's most strained by itself, and returns its name and the bond
+// that failed first.
+fn shatter_by_worst_mode(piece: Piece) -> (Text, Size) {
+  note = piece.modes.max_by(mode => mode.worst_stretch())?.pitch else panic("it has no notes")
+  (pitch.name(note), expect_to_shatter(piece, note))
+}
+
+// Returns the bond that failed first.
+fn expect_to_shatter(piece: Piece, note: F32) -> Size {
   voice = Voice { pitch: note, loudness: 1 }
   var glass = Glass.new(piece)
   for _ in 0..600 {
@@ -33,7 +44,7 @@ fn expect_to_shatter(piece: Piece) -> (Text, Size) {
   for _ in 0..200 { glass.step(voice, 1.0 / 60.0) }
   expect glass.offsets == piece.lattice.at_rest()
   expect glass.origin() == piece.lattice.middle_of(first)
-  (pitch.name(note), first)
+  first
 }
 
 // It lasts six seconds, and no one of them has most of the breaks. `counts` has how many there were
@@ -76,7 +87,7 @@ test "a drawn ornament shatters, from its own note and first bond" {
     (Ornament.bauble, "C6", 3507),
     (Ornament.pane, "C♯5", 7152),
   )
-  expect expect_to_shatter(drawn(ornament.corners())) == (note, first)
+  expect shatter_by_worst_mode(drawn(ornament.corners())) == (note, first)
 }
 
 test "each glass on the shelf shatters, from its own note and first bond" {
@@ -89,7 +100,7 @@ test "each glass on the shelf shatters, from its own note and first bond" {
     (Shape.heart, "A♭4", 1900),
     (Shape.fork, "E5", 1731),
   )
-  expect expect_to_shatter(Piece.new(shape.outline())) == (note, first)
+  expect shatter_by_worst_mode(Piece.new(shape.outline())) == (note, first)
 }
 
 type Percent = Int where 40 <= it <= 130
@@ -115,7 +126,9 @@ fn tilted(arms: [Vec2], tilt: Degrees) -> Piece {
 }
 
 // A very squat drawing has no note in her range, and a very floppy one has none that breaks it.
-fn has_breaking_note(piece: Piece) -> Bool { piece.modes.any(mode => piece.load_from(mode) > 1) }
+fn has_breaking_note(piece: Piece) -> Bool {
+  piece.modes.any(mode => piece.load_at(mode.pitch) > 1)
+}
 
 test "an ornament shatters at any size and tilt, with putty or without" (
   ornament: Ornament,
@@ -127,17 +140,18 @@ test "an ornament shatters at any size and tilt, with putty or without" (
   set_time_limit(10m)
   arms = ornament.corners().map(at => (at - middle) * vec2(F32(width), F32(height)) / 100)
   piece = with_putty(tilted(arms, tilt), putty)
-  if has_breaking_note(piece) { _ = expect_to_shatter(piece) }
+  if has_breaking_note(piece) { _ = expect_to_shatter(piece, strongest_note(piece)) }
 }
 
 test "any outline that's drawn around a point shatters" (radii: Radii, tilt: Degrees) {
   set_time_limit(10m)
   arms = List.filled_by(radii.size, i => direction(F32(i) * tau / F32(radii.size)) * F32(radii[i]))
   piece = tilted(arms, tilt)
-  if has_breaking_note(piece) { _ = expect_to_shatter(piece) }
+  if has_breaking_note(piece) { _ = expect_to_shatter(piece, strongest_note(piece)) }
 }
 
 test "a glass from the shelf shatters with any putty on it" (shape: Shape, putty: Putty) {
   set_time_limit(10m)
-  _ = expect_to_shatter(with_putty(Piece.new(shape.outline()), putty))
+  piece = with_putty(Piece.new(shape.outline()), putty)
+  _ = expect_to_shatter(piece, strongest_note(piece))
 }
