@@ -267,6 +267,39 @@ test "a drawing glows where the pen went and in the mirror, and cools into glass
   expect not colors_along(tab, vec2(20, -20), vec2(40, -20)).any(is_glassy)
 }
 
+test "a drawing can be had back from the shelf, after Watch or another glass has taken its place" {
+  set_time_limit(5m)
+  tab = open_stage()
+  tab.click("Draw")
+  wait(200ms)
+  stroke(tab, [vec2(30, -66), vec2(30, -4)])
+  tab.click("Watch")
+  wait(500ms)
+  expect headline(tab).ends_with("notes found")
+
+  tab.click("Draw")
+  wait(200ms)
+  expect tab.is_disabled("Cool it")
+  stroke(tab, [vec2(-30, -66), vec2(-30, -4)])
+  tab.click("Cool it")
+  tab.click("Shelf")
+  tab.click("Swan")
+  wait(200ms)
+
+  for (name, x) in [("Drawing 1", F32(30)), ("Drawing 2", F32(-30))] {
+    tab.click("Shelf")
+    tab.click(name)
+    look(tab)
+    expect color_at(tab, x, -35).r > 230 and color_at(tab, -x, -35).r < 150
+  }
+
+  // One that's put back unchanged isn't listed twice.
+  tab.click("Cool it")
+  wait(200ms)
+  tab.click("Shelf")
+  expect tab.is_visible("Drawing 2") and not tab.is_visible("Drawing 3")
+}
+
 test "a drawn star falls in many shards, and its cracks are traced through its body" {
   set_time_limit(20m)
   tab = open_stage()
