@@ -41,7 +41,7 @@ pub type Input =
   | stop_drawing
 
 // `glass_number` changes whenever the glass is replaced, and `heat` then fades from 1. The glass
-// waits out of sight while there's a sketch.
+// waits out of sight while there's a sketch. `drawings` has the earlier sketches, for the shelf.
 pub type World {
   pub readonly glass: Glass,
   pub readonly glass_number: Int = 0,
@@ -53,6 +53,7 @@ pub type World {
   pub readonly tool: Tool = :voice,
   pub readonly replay: Replay = Replay.new(),
   pub readonly sketch: Sketch? = none,
+  pub readonly drawings: List<Sketch> = [],
   pub readonly heat: F32 = 0,
   pub readonly glitter: Glitter = Glitter.new(),
   pointer: Vec2 = Vec2.zero(),
@@ -64,6 +65,8 @@ pub type World {
   claim every method {
     @glass_number != old @glass_number or @glass.follows(old @glass)
   }
+  // A drawing that has gone on the shelf stays there, in the same place.
+  claim every method { (old @drawings).is_prefix_of(@drawings) }
 
 pub fn World.new() -> World {
   claim never panics
@@ -74,6 +77,12 @@ pub fn World.new() -> World {
 }
 
 spec fn World.has_new_glass(self, earlier: World) -> Bool { @glass_number != earlier.glass_number }
+
+// Whether it's being drawn, or is on the shelf.
+spec fn World.has_drawing(self, drawing: Sketch) -> Bool {
+  identical(@sketch, some(drawing))
+    or any kept in @drawings { identical(kept, drawing) or kept == drawing }
+}
 
 pub fn World.handle(edit self, input: Input) {
   claim never panics
@@ -93,6 +102,12 @@ pub fn World.handle(edit self, input: Input) {
     :melt => @has_new_glass(old self) == (old @is_mended() and old @sketch is none)
       and identical(@glass.piece, old @glass.piece)
     else => not @has_new_glass(old self)
+  }
+
+  // Only the pen, Undo and Mirror change a drawing. Nothing else loses one that's large enough to
+  // cool.
+  claim if old @sketch is some(drawing) and drawing.can_cool() {
+    input is :press(_) | :move(_) | :undo | :mirror or @has_drawing(drawing)
   }
 
   // Reassemble sends every shard home, and no input holds one up.
@@ -203,6 +218,7 @@ pub fn World.step(edit self) {
   claim @glass_number == old @glass_number and identical(@glass.piece, old @glass.piece)
 
   // A glass waits while it's out of sight. Otherwise each step brings gathered shards nearer home.
+  claim identical(@sketch, old @sketch)
   claim if old @sketch is not none { identical(@glass, old @glass) }
   claim every steps in 0..=200 {
     if old @sketch is none and old @glass.is_mended_within(steps) {
