@@ -46,6 +46,9 @@ pub view Toolbar() {
       for shape in Shape.all {
         <menus.MenuItem on.click={send(:choose(shape))}>{shape.label}</menus.MenuItem>
       }
+      for index in 0..stage.status.drawing_count {
+        <menus.MenuItem on.click={send(:reopen(index))}>"Drawing {index + 1}"</menus.MenuItem>
+      }
     </menus.Menu>
     <button
       class="ghost"

@@ -27,6 +27,7 @@ type Action =
   | trace(Int)
   | melt
   | start_drawing
+  | reopen(u8)
   | mirror
   | undo
   | cool
@@ -88,6 +89,7 @@ fn Play.act(edit self, action: Action) {
     :trace(count) => @send(:trace(count))
     :melt => @send(:melt)
     :start_drawing => @send(:start_drawing)
+    :reopen(pick) => @send(:reopen(Int(pick) % (@world.drawings.size + 1)))
     :mirror => @send(:mirror)
     :undo => @send(:undo)
     :cool => @send(:cool)

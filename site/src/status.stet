@@ -21,11 +21,16 @@ pub data Status {
   can_cool: Bool = false,
   traced: Int = 0,
   break_count: Int = 0,
+  drawing_count: Size = 0,
 }
 
 pub fn Status.of(world: World) -> Status {
   claim never panics
 
+  Status { ..of_act(world), drawing_count: world.drawings.size }
+}
+
+fn of_act(world: World) -> Status {
   if world.sketch is some(drawing) { return of_drawing(drawing) }
   match world.glass.phase {
     :ringing(_) => of_hunt(world)

@@ -35,6 +35,7 @@ pub type Input =
   | trace(count: Int)
   | melt
   | start_drawing
+  | reopen(drawing: Size)
   | mirror
   | undo
   | cool
@@ -137,7 +138,8 @@ fn World.handle_sketch(edit self, input: Input) {
     :undo => drawing.undo()
     :cool => if drawing.cool() is some(outline) { @set_out(Piece.new(outline)) }
     :choose(shape) => @set_out(Piece.new(shape.outline()))
-    :stop_drawing => @sketch = none
+    :reopen(index) => @reopen(index)
+    :stop_drawing => @shelve_drawing()
     else => {}
   }
 
@@ -158,12 +160,25 @@ fn World.handle_glass(edit self, input: Input) {
     :gather => @glass.touch(:gather)
     :trace(count) => @replay.stop_at(count)
     :melt => @melt()
-    :start_drawing => {
-      @release()
-      @sketch = Sketch.new()
-    }
+    :start_drawing => @open(Sketch.new())
+    :reopen(index) => @reopen(index)
     :mirror | :undo | :cool | :stop_drawing => {}
   }
+}
+
+fn World.open(edit self, take drawing: Sketch) {
+  @release()
+  @shelve_drawing()
+  @sketch = drawing
+}
+
+fn World.reopen(edit self, index: Size) {
+  if @drawings.get(index) is some(drawing) { @open(copy drawing) }
+}
+
+fn World.shelve_drawing(edit self) {
+  drawing = @sketch.take() else return
+  if drawing.can_cool() and not @drawings.has(drawing) { @drawings.push(drawing) }
 }
 
 fn World.press(edit self, place: Vec2) {
@@ -208,7 +223,8 @@ fn World.cast(edit self, take piece: Piece) {
   @glass = Glass.new(piece)
   (@replay, @glitter) = (Replay.new(), Glitter.new())
   @glass_number = @glass_number +% 1
-  (@tool, @sketch, @heat) = (:voice, none, 1)
+  (@tool, @heat) = (:voice, 1)
+  @shelve_drawing()
   @release()
 }
 
