@@ -105,6 +105,11 @@ pub fn World.handle(edit self, input: Input) {
     else => not @has_new_glass(old self)
   }
 
+  // What's cooled is the drawing that's on the stage.
+  claim if input is :cool and old @sketch is some(drawing) and drawing.cool() is some(outline) {
+    identical(@glass.piece.outline, outline)
+  }
+
   // Only the pen, Undo and Mirror change a drawing. Nothing else loses one that's large enough to
   // cool.
   claim if old @sketch is some(drawing) and drawing.can_cool() {
