@@ -56,7 +56,7 @@ fn of_drawing(drawing: Sketch) -> Status {
     } else {
       "Draw in molten glass"
     },
-    advice: "A line becomes a rod, and a closed outline is filled in. Slender shapes flex the most.",
+    advice: "A line becomes a rod, or is filled in if it ends where it began. Slender shapes flex the most.",
     is_mirrored: drawing.is_mirrored,
     can_cool: drawing.can_cool(),
   }
