@@ -40,20 +40,28 @@ type Action =
 type Pause = Int where 0 <= it <= 30
 type Actions = List<(Action, Pause)> where it.size <= 24
 
-type Start = drawing | whole | cracking | falling | returning | mended
+type Start = drawing | whole | cracking | falling | returning | mended | melted
 
-// `first` is the first bond that was seen to be broken in this glass.
-type Play { world: World, first: Size? = none }
+// `first` is the first bond that was seen to be broken in this glass. `should_rest` is whether
+// it came from a melt, and she hasn't been asked to sing since.
+type Play { world: World, first: Size? = none, should_rest: Bool = false }
 
 fn Play.from(start: Start) -> Play {
   var play = Play { world: World.new() }
   if start == :drawing { play.send(:start_drawing) }
   if start is :drawing | :whole { return play }
 
+  // This cuts the stem so deeply that a hum breaks it.
+  if start == :melted {
+    play.send(:use(:scratcher))
+    play.act(:stroke([(-12, 40), (12, 40), (-12, 40), (12, 40)]))
+  }
+
   play.act(:sing_strongest_note)
   if start != :cracking { play.wait(400) }
-  if start is :returning | :mended { play.send(:gather) }
-  play.wait(if start == :mended { 200 } else { 50 })
+  if start is :returning | :mended | :melted { play.send(:gather) }
+  play.wait(if start is :mended | :melted { 200 } else { 50 })
+  if start == :melted { play.send(:melt) }
   play
 }
 
@@ -104,11 +112,21 @@ fn Play.act(edit self, action: Action) {
 
 fn Play.send(edit self, input: Input) {
   (number, broken) = (@world.glass_number, copy @world.glass.damage.is_broken)
+  if @world.sketch is none and starts_her(input, @world.tool) { @should_rest = false }
   @world.handle(input)
   if @world.glass_number == number {
     expect @world.glass.damage.is_broken == broken
   } else {
-    @first = none
+    (@first, @should_rest) = (none, input is :melt)
+  }
+}
+
+fn starts_her(input: Input, in_hand: Tool) -> Bool {
+  match input {
+    :use(tool) => tool == :voice
+    :press(_) => in_hand == :voice
+    :slide(_) | :sing_out(_) => true
+    else => false
   }
 }
 
@@ -141,6 +159,15 @@ fn Play.expect_the_rules(self) {
   if glass.phase is :ringing(_) { expect flooded_shards(glass).size == 1 }
   if glass.phase is :shattered(wreck) { expect wreck.partition.members == flooded_shards(glass) }
   if Status.of(@world).act == :mended { expect glass.offsets == lattice.at_rest() }
+
+  if @should_rest {
+    expect @first is none and glass.offsets == lattice.at_rest()
+    expect @world.singer.voice.loudness < 0.001
+  }
+
+  if @world.sketch is none {
+    expect Status.of(@world).advice.starts_with("She's resting.") == @should_rest
+  }
 }
 
 // Finds the shards the plain way, by walking along whole bonds from each speck that's left.
@@ -184,13 +211,14 @@ fn Play.expect_to_mend(edit self) {
   @expect_the_rules()
 
   @send(:melt)
+  @wait(30)
   expect Status.of(@world).act == :hunting
   @expect_the_rules()
 }
 
 test "each start is the part of a glass's life that it's named for" {
   acts = Start.all.map(start => Status.of(Play.from(start).world).act)
-  expect acts == [:drawing, :hunting, :cracking, :shattered, :shattered, :mended]
+  expect acts == [:drawing, :hunting, :cracking, :shattered, :shattered, :mended, :hunting]
 }
 
 test "the rules hold through any inputs, and the glass can then be mended" (

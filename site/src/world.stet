@@ -43,6 +43,7 @@ pub type Input =
 
 // `glass_number` changes whenever the glass is replaced, and `heat` then fades from 1. The glass
 // waits out of sight while there's a sketch. `drawings` has the earlier sketches, for the shelf.
+// `is_resting` is true from a melt until she's next asked to sing.
 pub type World {
   pub readonly glass: Glass,
   pub readonly glass_number: Int = 0,
@@ -52,6 +53,7 @@ pub type World {
   pub readonly time: F32 = 0,
   pub readonly chart_shown: F32 = 1,
   pub readonly tool: Tool = :voice,
+  pub readonly is_resting: Bool = false,
   pub readonly replay: Replay = Replay.new(),
   pub readonly sketch: Sketch? = none,
   pub readonly drawings: List<Sketch> = [],
@@ -68,6 +70,10 @@ pub type World {
   }
   // A drawing that has gone on the shelf stays there, in the same place.
   claim every method { (old @drawings).is_prefix_of(@drawings) }
+  // While she rests, the glass is whole and still, however it's scratched.
+  claim if @is_resting {
+    @glass.damage.breaks.is_empty() and every offset in @glass.offsets { offset == Vec2.zero() }
+  }
 
 pub fn World.new() -> World {
   claim never panics
@@ -83,6 +89,12 @@ spec fn World.has_new_glass(self, earlier: World) -> Bool { @glass_number != ear
 spec fn World.has_drawing(self, drawing: Sketch) -> Bool {
   identical(@sketch, some(drawing))
     or any kept in @drawings { identical(kept, drawing) or kept == drawing }
+}
+
+// Whether it's Sing, a key that sings, or a press with Sing in hand. A drawing takes none of those.
+spec fn World.is_asked_to_sing(self, input: Input) -> Bool {
+  @sketch is none
+    and (input is :use(:voice) | :slide(_) | :sing_out(_) or (input is :press(_) and @tool == :voice))
 }
 
 pub fn World.handle(edit self, input: Input) {
@@ -103,6 +115,13 @@ pub fn World.handle(edit self, input: Input) {
     :melt => @has_new_glass(old self) == (old @is_mended() and old @sketch is none)
       and identical(@glass.piece, old @glass.piece)
     else => not @has_new_glass(old self)
+  }
+
+  // She rests at a glass that's been melted, and at no other, until she's asked to sing.
+  claim @is_resting == if @has_new_glass(old self) {
+    input is :melt
+  } else {
+    old @is_resting and not (old self).is_asked_to_sing(input)
   }
 
   // What's cooled is the drawing that's on the stage.
@@ -237,6 +256,9 @@ pub fn World.step(edit self) {
   claim never panics
   claim terminates
   claim @glass_number == old @glass_number and identical(@glass.piece, old @glass.piece)
+
+  // No amount of waiting starts her, or stops her.
+  claim @is_resting == old @is_resting
 
   // A glass waits while it's out of sight. Otherwise each step brings gathered shards nearer home.
   claim identical(@sketch, old @sketch)
