@@ -9,10 +9,13 @@ A silent singer faces a glass that stands on a piano. The glass is a lattice of 
 - **Hunt.** Slide the pointer to change her pitch. Where you linger, a chart of the glass's notes rises from the keys. Press and hold on a peak that crosses the dashed line, and she sings out and breaks it.
 - **Draw** a glass of your own, with a mirror if you like, or take one of six from the **Shelf**. Lines become rods, a line that ends where it began is filled in, and stray parts are joined on by the shortest rods that will do. Your drawings stay on the shelf until the page is reloaded.
 - **Scratch** it, so that a milder note will do, or add **Putty** to lower its pitches. A dab of putty, or **Polish**, also stills it.
-- **Reassemble** the shards, by hand or all at once. The first crack is marked, and a slider traces the others in order. Melt it whole to try again.
+- **Reassemble** the shards, by hand or all at once. The first crack is marked, and a slider traces the others in order.
+- **Melt** it whole to try again, with its scratches, its putty and the notes that you found. She then rests, so that you can change something or choose a note first.
 - **Watch** her work through the shelf by herself, as she does until you first move the pointer.
 
 The Help button lists keys for singing, and for most of the buttons.
+
+While she rests, she's silent and the glass is still, though her pitch follows the pointer. She starts on Sing, on a press on the stage with Sing in hand, on any arrow key that sings, and on Watch, and she hums at a glass that's taken from the shelf or cooled. Nothing else starts her. While a drawing is open, the keys don't sing, so they don't start her either.
 
 ## Open questions
 
@@ -20,7 +23,6 @@ The spec doesn't settle these.
 
 - **Should it all work without a pointer?** Drawing a line, scratching, placing putty and moving one shard need one. The arrow keys only sing in half semitones, which can miss a note that barely breaks a glass. A cursor that the keys move would cover the first four.
 - **Should more be kept?** A reload loses everything, and scratches and putty are lost when their glass is replaced. They could be kept with the drawings, in the browser's storage.
-- **Should she rest after a melt?** She goes on humming the same pitch, so a deeply scratched glass can break again in half a second, before Polish can be reached. She could wait until she's next led.
 - **Should an outline that's made of several lines be filled in?** It stays a hollow frame, and so does one line that runs well past its start. Filling every enclosed space would rule out frames.
 - **Should every drawing be breakable?** A level line or a low brick has no note in her range, and the page says so. A very floppy one needs a scratch. Their pitches and her power could be scaled to suit.
 
@@ -32,6 +34,7 @@ The spec doesn't settle these.
 | Reassembly restores the original outline. | Within 200 steps of Reassemble, every shard is home, not counting steps while a drawing hides the glass. No touch holds up a shard that's on its way, or takes one from home. Once all are home, by hand or not, every speck has no offset from where it began. Nothing changes a glass's outline or lattice. Picking up takes at most one shard, a loose one, and only a held one is dragged or dropped. | That the pointer picks up, drags and drops, that it takes the nearest shard, that one which is dragged to its place slips in, and that the lattice and its skin follow the outline. |
 | Bonds break only from measured strain. | A bond breaks only if its strain, measured from the glass's own offsets, is over its strength. For the first bond that's its own strength, which scratches can lower from 4% to 0.4%. For a later one it's between a fortieth of its own and all of it, and it's all of it unless the bond is under the stress or beside a crack. Whenever a glass that isn't yet in shards is moved, if any whole bond is over its own strength, one does break. A bond whose specks have moved alike isn't stretched. No input breaks a bond, and when putty or polish gives a glass new modes, they start at rest. | The rest of the formula for strain, the motion that's measured, which bonds a scratch crosses, where the stress is, and how far a bond is weakened within those bounds. |
 | The marked origin is the first bond that failed. | Bonds break one at a time, each is recorded once, and the record is only added to. If several are overloaded when they're measured, the one that breaks is the most stretched beyond its strength, and of equals the first in the lattice. The origin is halfway between the homes of the first broken bond's specks. The overlays ask for the mark just when the glass is mended, and only at that point. | That of several bonds which give way in one step, the origin is the one that passed its strength first, to within a 64th of that step. That the mark then shows there in the picture. |
+| After a melt, no bond breaks until she's asked to sing. | She rests from a melt until just one of these: Sing, a key that sings, a press with Sing in hand, or a glass that's chosen or cooled. While she rests, no bond is broken and every speck is at home, however the glass is scratched. | That she's silent meanwhile, that the page says so, and that she does sing afterward. That the buttons, the keys and Watch ask her to sing, and that nothing else on the page does. |
 | An unscratched glass that's broken by its strongest note shatters, with putty or without. | Nothing. | It leaves at least 12 shards of five or more specks, no shard has over half of the specks, and fewer than one speck in twenty is alone. The cracks run on from each other, through six seconds of slow motion. That's tried on the shelf, and on drawn outlines of many shapes, sizes and tilts. |
 
 A drawing that's little more than one short line has so few specks, about 250, that it can fall just short of 12 such shards. A scratched glass may come apart in fewer too.

@@ -22,7 +22,7 @@ pub fn Recital.new() -> Recital { Recital {} }
 // Call this once for each of the world's steps.
 pub fn Recital.next_input(edit self, world: World) -> Input? {
   if world.sketch is not none { return :stop_drawing }
-  if world.tool != :voice { return :use(:voice) }
+  if world.tool != :voice or world.is_resting { return :use(:voice) }
   match world.glass.phase {
     :ringing(_) => @hunt(world)
     :cracking(_) => {

@@ -81,14 +81,21 @@ fn note_text(note: F32) -> Text { "{pitch.name(note)} · {pitch.hertz(note)} Hz"
 
 fn of_hunt(world: World) -> Status {
   (found, piece, sung) = (world.survey.found(), world.glass.piece, world.singer.voice.pitch)
+  advice = match world.tool {
+    :voice if world.is_resting => "Or slide to a note, and press the stage."
+    :voice => advice_for(world.survey.answer_to(sung), sung, piece.load_at(sung))
+    :scratcher =>
+      "Drag across the glass to weaken it. A scratch does most where the colors were brightest."
+    :putty => "Press putty onto the glass. Its weight lowers the notes that swing that part."
+  }
+
   Status {
     tool: world.tool,
     headline: "{note_text(sung)} · {found.size} of {world.survey.notes.size} notes found",
-    advice: match world.tool {
-      :voice => advice_for(world.survey.answer_to(sung), sung, piece.load_at(sung))
-      :scratcher =>
-        "Drag across the glass to weaken it. A scratch does most where the colors were brightest."
-      :putty => "Press putty onto the glass. Its weight lowers the notes that swing that part."
+    advice: if world.is_resting {
+      "She's resting. Press Sing to start her. {advice}"
+    } else {
+      advice
     },
     labels: labels_for(found),
     can_polish: piece.nicks.size + piece.dabs.size > 0,

@@ -49,6 +49,10 @@ pub fn slide_to(tab: BrowserTab, note: F32) {
   point_at(tab, vec2(pitch.share_of(note), 0.6) * window)
 }
 
+pub fn slide_on_keys_to(tab: BrowserTab, note: F32) {
+  point_at(tab, vec2(pitch.share_of(note), 0.98) * window)
+}
+
 pub fn breaking_note() -> F32 {
   modes = Piece.new(Shape.goblet.outline()).modes
   modes.max_by(mode => mode.worst_stretch())?.pitch else panic("a goblet has modes")

@@ -94,7 +94,8 @@ spec fn World.has_drawing(self, drawing: Sketch) -> Bool {
 // Whether it's Sing, a key that sings, or a press with Sing in hand. A drawing takes none of those.
 spec fn World.is_asked_to_sing(self, input: Input) -> Bool {
   @sketch is none
-    and (input is :use(:voice) | :slide(_) | :sing_out(_) or (input is :press(_) and @tool == :voice))
+    and (input is :use(:voice) | :slide(_) | :sing_out(_)
+      or (input is :press(_) and @tool == :voice))
 }
 
 pub fn World.handle(edit self, input: Input) {
@@ -118,11 +119,12 @@ pub fn World.handle(edit self, input: Input) {
   }
 
   // She rests at a glass that's been melted, and at no other, until she's asked to sing.
-  claim @is_resting == if @has_new_glass(old self) {
-    input is :melt
-  } else {
-    old @is_resting and not (old self).is_asked_to_sing(input)
-  }
+  claim @is_resting
+    == if @has_new_glass(old self) {
+      input is :melt
+    } else {
+      old @is_resting and not (old self).is_asked_to_sing(input)
+    }
 
   // What's cooled is the drawing that's on the stage.
   claim if input is :cool and old @sketch is some(drawing) and drawing.cool() is some(outline) {
@@ -188,6 +190,12 @@ fn World.handle_glass(edit self, input: Input) {
     :reopen(index) => @reopen(index)
     :mirror | :undo | :cool | :stop_drawing => {}
   }
+
+  match input {
+    :slide(_) | :sing_out(_) => @is_resting = false
+    :use(_) | :press(_) if @tool == :voice => @is_resting = false
+    else => {}
+  }
 }
 
 fn World.open(edit self, take drawing: Sketch) {
@@ -233,11 +241,15 @@ fn World.work(edit self, touch: Touch) {
 fn World.set_out(edit self, take piece: Piece) {
   @survey = Survey.new(piece)
   @cast(piece)
+  @is_resting = false
 }
 
 // The same piece is made whole, so its scratches, its putty and the notes that were found all stay.
+// The note that broke it would break it again, so she rests.
 fn World.melt(edit self) {
-  if @is_mended() { @cast(copy @glass.piece) }
+  if not @is_mended() { return }
+  @cast(copy @glass.piece)
+  @is_resting = true
 }
 
 fn World.cast(edit self, take piece: Piece) {
@@ -271,7 +283,7 @@ pub fn World.step(edit self) {
 
   @time += step_seconds
   @singer.step(@loudness(), step_seconds)
-  if @sketch is none { @step_glass() }
+  if @sketch is none and not @is_resting { @step_glass() }
   @camera.follow(@subject(), step_seconds)
   @heat = max(@heat - step_seconds / 1.5, 0)
   if @is_hunting() { @survey.listen(@singer.voice, step_seconds) }
@@ -280,6 +292,8 @@ pub fn World.step(edit self) {
 }
 
 fn World.step_glass(edit self) {
+  proved require not @is_resting
+
   known = @glass.damage.breaks.size
   @glass.step(@singer.voice, step_seconds)
   for failure in @glass.damage.breaks[known..] {
@@ -313,7 +327,8 @@ fn World.is_leading_singer(self) -> Bool {
   @is_hunting() and (@tool == :voice or @pointer.y > keyboard_top)
 }
 
-// She rests while the glass is being worked on, so that it holds still.
+// She's also silent while the glass is being worked on, so that it holds still.
 fn World.loudness(self) -> F32 {
-  if not @is_leading_singer() { 0 } else if @is_pressed or @is_singing_out { 1 } else { humming }
+  if @is_resting or not @is_leading_singer() { return 0 }
+  if @is_pressed or @is_singing_out { 1 } else { humming }
 }

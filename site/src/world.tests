@@ -93,6 +93,40 @@ test "only a reassembled glass can be melted, and the notes that were found stay
   expect world.is_hunting() and world.glass.origin() is none and world.survey.found().size == 1
 }
 
+fn melted_world() -> World {
+  var world = shattered_world()
+  world.handle(:gather)
+  run(edit world, 4)
+  world.handle(:melt)
+  world
+}
+
+test "Scratch, Putty and Polish work while she rests, and a melt keeps what they did" {
+  var world = melted_world()
+  send(edit world, [:use(:scratcher), :press(over(world, -9, -10)), :move(over(world, 9, -10))])
+  send(edit world, [:release, :use(:putty), :press(over(world, 17.5, -68)), :release])
+  worked = copy world.glass.piece
+  expect world.is_resting and worked.nicks.size > 4 and worked.dabs.size == 1
+
+  worst = world.survey.notes.max_by(note => note.load)?.pitch else panic("a goblet has notes")
+  send(edit world, [:use(:voice), :press(vec2(pitch.share_of(worst), 0.5))])
+  run(edit world, 12)
+  world.handle(:gather)
+  run(edit world, 4)
+  world.handle(:melt)
+  expect world.is_resting and world.glass.piece == worked
+
+  world.handle(:polish)
+  expect world.is_resting and world.glass.piece.nicks.size + world.glass.piece.dabs.size == 0
+}
+
+test "she hums at a glass that's cooled, though she was resting" {
+  var world = melted_world()
+  send(edit world, [:start_drawing, :press(vec2(0.5, 0.2)), :move(vec2(0.5, 0.7)), :release, :cool])
+  run(edit world, 3)
+  expect 0.5 < world.singer.voice.loudness <= 0.55
+}
+
 test "the camera leans in on the first crack, and then draws back" {
   var world = World.new()
   world.handle(:press(vec2(pitch.share_of(world.survey.notes[2].pitch), 0.5)))
