@@ -1,6 +1,9 @@
 // The keys do what Help says.
-import test_tabs { becomes_true, role, wait }
-import ./visitor { headline, open_stage, slide_to }
+import shading { vec2 }
+import test_tabs { BrowserTab, becomes_true, css, role, wait }
+import ./controls { commands }
+import ./rules/pitch
+import ./visitor { headline, open_stage, slide_to, stroke }
 
 with test_tabs
 
@@ -14,4 +17,71 @@ test "Up sings out straight after a pick from the Shelf" {
   tab.press("up")
   expect tab.count(role(:menu)) == 0
   expect becomes_true(5s, () => headline(tab) == "E5 · 659 Hz breaks it")
+}
+
+type Way = pointer | enter | space
+
+// Unless it's by pointer, only keys are used, from wherever the focus is.
+fn pick(tab: BrowserTab, item: Str, way: Way) {
+  if way == :pointer {
+    tab.click("Shelf")
+    tab.click(item)
+    return
+  }
+
+  press_until_focused(tab, "tab", "Shelf")
+  tab.press(if way == :enter { "down" } else { "space" })
+  press_until_focused(tab, "down", item)
+  tab.press(way.name)
+}
+
+fn press_until_focused(tab: BrowserTab, key: Str, target: Str) {
+  for _ in 0..20 {
+    if not tab.is_focused(target) { tab.press(key) }
+  }
+
+  expect tab.is_focused(target)
+}
+
+test "straight after a glass is picked in any way, every key does what Help says" {
+  set_time_limit(15m)
+  (tab, way) = (open_stage(), each(Way.pointer, :enter, :space))
+  for command in commands {
+    pick(tab, "Swan", :pointer)
+    slide_to(tab, 76)
+    pick(tab, "Goblet", way)
+    tab.press(command.keys.replace("mod", "ctrl"))
+    expect tab.count(role(:menu)) == 0
+    wait(if command.id is :sing_out(_) { 5s } else { 2s })
+    match command.id {
+      :slide(semitones) => expect headline(tab).contains(" {pitch.hertz(76 + semitones)} Hz ")
+      :sing_out(true) => expect headline(tab) == "E5 · 659 Hz breaks it"
+      :use(_) => expect tab.attribute(command.label, "aria-pressed") == "true"
+      :start_drawing => expect headline(tab) == "Draw in molten glass"
+
+      // She hums, and there's nothing for the other keys to do to a whole glass.
+      else => expect headline(tab) == "E5 · 659 Hz · 1 of 8 notes found"
+    }
+  }
+}
+
+test "straight after a drawing is picked in any way, its keys work, and none opens the menu" {
+  set_time_limit(15m)
+  (tab, way) = (open_stage(), each(Way.pointer, :enter, :space))
+  tab.click("Draw")
+  wait(200ms)
+  stroke(tab, [vec2(30, -66), vec2(30, -4)])
+  tab.click("Cancel")
+  wait(200ms)
+  for command in commands {
+    pick(tab, "Drawing 1", way)
+    tab.press(command.keys.replace("mod", "ctrl"))
+    expect tab.count(role(:menu)) == 0
+    wait(200ms)
+    match command.id {
+      :undo => expect tab.is_disabled("Cool it")
+      :cool => expect headline(tab).ends_with("notes found")
+      else => expect tab.is_enabled("Cool it")
+    }
+  }
 }
