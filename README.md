@@ -13,7 +13,7 @@ A silent singer faces a glass that stands on a piano. The glass is a lattice of 
 - **Melt** it whole to try again, with its scratches, its putty and the notes that you found. She then rests, so that you can change something or choose a note first.
 - **Watch** her work through the shelf by herself, as she does until you first move the pointer.
 
-The Help button lists keys for singing, and for most of the buttons.
+The Help button lists keys for singing, and for most of the buttons. A pick from the Shelf moves the focus to the stage, so they all work straight after one.
 
 While she rests, she's silent and the glass is still, though her pitch follows the pointer. She starts on Sing, on a press on the stage with Sing in hand, on any arrow key that sings, and on Watch, and she hums at a glass that's taken from the shelf or cooled. Nothing else starts her. While a drawing is open, the keys don't sing, so they don't start her either.
 

@@ -6,6 +6,7 @@
 
 html, body { margin: 0; height: 100%; overflow: hidden; background: #07060d; }
 canvas { position: fixed; inset: 0; width: 100%; height: 100%; touch-action: none; }
+canvas:focus { outline: none; }
 .no-gpu { position: fixed; top: 45%; left: 50%; translate: -50%; }
 
 canvas.hunting, canvas.drawing { cursor: crosshair; }

@@ -22,6 +22,12 @@ pub const commands: List<Command<Input>> = [
   Command { id: :cool, label: "Cool the drawing", keys: "c" },
 ]
 
+// A menu gives the focus back to its button, where Up and Down would open it again.
+fn pick(input: Input) {
+  send(input)
+  stage.take_focus()
+}
+
 pub view Toolbar() {
   <div class="toolbar">
     <div class="segmented" role="group" aria-label="Tool">
@@ -44,10 +50,10 @@ pub view Toolbar() {
     <menus.Menu class="ghost" aria-label="Shelf">
       view label() { <Icon name={icons.wine}/><span>"Shelf"</span> }
       for shape in Shape.all {
-        <menus.MenuItem on.click={send(:choose(shape))}>{shape.label}</menus.MenuItem>
+        <menus.MenuItem on.click={pick(:choose(shape))}>{shape.label}</menus.MenuItem>
       }
       for index in 0..stage.status.drawing_count {
-        <menus.MenuItem on.click={send(:reopen(index))}>"Drawing {index + 1}"</menus.MenuItem>
+        <menus.MenuItem on.click={pick(:reopen(index))}>"Drawing {index + 1}"</menus.MenuItem>
       }
     </menus.Menu>
     <button

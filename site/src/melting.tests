@@ -1,6 +1,6 @@
 // What the page does after a melt.
 import shading { vec2 }
-import test_tabs { BrowserTab, becomes_true, css, wait }
+import test_tabs { BrowserTab, becomes_true, css, role, wait }
 import ./visitor {
   advice, colors_along, headline, is_glassy, is_vivid, look, open_stage, slide_on_keys_to, slide_to,
   stroke,
@@ -119,6 +119,19 @@ test "a press on the stage starts her, and so does each key that sings" {
     tab.press(key)
     expect breaks_within(tab, 3s)
   }
+}
+
+test "the keys that open the Shelf and move through it don't start her" {
+  set_time_limit(5m)
+  tab = open_melted_goblet()
+  for opener in ["up", "down"] {
+    tab.press_in("Shelf", opener)
+    expect tab.count(role(:menu)) == 1
+    for key in ["down", "up", "left", "right", "v", "escape"] { tab.press(key) }
+  }
+
+  wait(3s)
+  expect is_whole(tab) and is_resting(tab)
 }
 
 test "she hums at a glass from the shelf, though she was resting" {

@@ -30,6 +30,8 @@ pub fn toggle_recital() {
   @lead = if @lead == :person { :recital } else { :person }
 }
 
+pub fn take_focus() { Window.focus("stage") }
+
 // A browser may take its GPU away, as after a long sleep, and then have none for a while.
 task find_gpu {
   loop {
@@ -115,6 +117,8 @@ pub view Stage() {
   }
 
   <canvas
+    id="stage"
+    tabindex="-1"
     class="{@status.act.name} with-{@status.tool.name}"
     role="img"
     aria-label="A singer faces a glass that stands on a piano. Slide left and right to change her pitch, and press to make her sing out."
