@@ -3,7 +3,7 @@ import shading { vec2 }
 import test_tabs { BrowserTab, becomes_true, css, role, wait }
 import ./controls { commands }
 import ./rules/pitch
-import ./visitor { headline, open_stage, slide_to, stroke }
+import ./visitor { advice, headline, open_stage, slide_to, stroke }
 
 with test_tabs
 
@@ -84,4 +84,23 @@ test "straight after a drawing is picked in any way, its keys work, and none ope
       else => expect tab.is_enabled("Cool it")
     }
   }
+}
+
+test "the keys reach a note that only just breaks the scratched snowflake" {
+  set_time_limit(5m)
+  tab = open_stage()
+  pick(tab, "Snowflake", :pointer)
+  tab.click("Scratch")
+  stroke(tab, [vec2(0, -22), vec2(45, -22)])
+  tab.click("Sing")
+  slide_to(tab, 94)
+  wait(2s)
+  expect headline(tab).starts_with("B♭6 · 1865 Hz · ") and advice(tab).ends_with("a little higher.")
+
+  for _ in 0..3 { tab.press("shift+right") }
+  wait(2s)
+  expect headline(tab).starts_with("B♭6 · 1897 Hz · ")
+  expect advice(tab).starts_with("This is a note that breaks it.")
+  tab.press("up")
+  expect becomes_true(5s, () => headline(tab) == "B♭6 · 1897 Hz breaks it")
 }
