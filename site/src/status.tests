@@ -1,4 +1,5 @@
 import shading { vec2 }
+import ./controls { commands }
 import ./rules/shapes { Shape }
 import ./world { Input }
 
@@ -66,14 +67,7 @@ test "a pitch that's too flat to break the swan isn't said to" {
   expect Status.of(world).advice.ends_with("Try a little higher.")
 }
 
-type Cents = Int where -45 <= it <= 45
-
-test "what the page says a note will do is what it does" (
-  shape: Shape,
-  scratch_height: u8?,
-  cents: Cents,
-) {
-  set_time_limit(10m)
+fn scratched_world(shape: Shape, scratch_height: u8?) -> World {
   var world = world_with(shape)
   if scratch_height is some(height) {
     y = 0.2 + F32(height) / 500
@@ -84,6 +78,19 @@ test "what the page says a note will do is what it does" (
     world.handle(:use(:voice))
   }
 
+  world
+}
+
+type Cents = Int where -45 <= it <= 45
+
+test "what the page says a note will do is what it does" (
+  shape: Shape,
+  scratch_height: u8?,
+  cents: Cents,
+) {
+  set_time_limit(10m)
+  world = scratched_world(shape, scratch_height)
+
   // The mildest notes are far from breaking anything, and slow to try.
   for note in world.survey.notes.filter(it => it.load > 0.8) {
     near = led_to(copy world, note.pitch + F32(cents) / 100)
@@ -93,5 +100,30 @@ test "what the page says a note will do is what it does" (
 
     // This is the height of its peak on the chart, and what colors its label.
     expect (note.load > 1) == breaks_when_she_sings_out(led_to(copy world, note.pitch))
+  }
+}
+
+// Presses the keys that Help lists, for as long as one of them brings her nearer to the goal.
+fn nearest_by_keys(take world: World, goal: F32) -> F32 {
+  loop {
+    gap = goal - world.singer.wanted_pitch
+    key = commands.first_where(
+      it => it.id is :slide(step) and (gap - step).abs() < gap.abs() - 0.001
+    ) else return world.singer.wanted_pitch
+    world.handle(key.id)
+  }
+}
+
+test "from any pitch, the keys reach each note that breaks a glass with 1% to spare" (
+  shape: Shape,
+  scratch_height: u8?,
+  start: u8,
+) {
+  set_time_limit(10m)
+  var world = scratched_world(shape, scratch_height)
+  world.handle(:move(vec2(F32(start) / 255, 0.5)))
+  for note in world.survey.notes.filter(it => it.load > 1.01) {
+    near = led_to(copy world, nearest_by_keys(copy world, note.pitch))
+    expect Status.of(near).advice.starts_with(promise) and breaks_when_she_sings_out(copy near)
   }
 }
