@@ -13,7 +13,7 @@ A silent singer faces a glass that stands on a piano. The glass is a lattice of 
 - **Melt** it whole to try again, with its scratches, its putty and the notes that you found. She then rests, so that you can change something or choose a note first.
 - **Watch** her work through the shelf by herself, as she does until you first move the pointer.
 
-The Help button lists keys for singing, and for most of the buttons. A pick from the Shelf moves the focus to the stage, so they all work straight after one.
+The Help button lists keys for singing, and for most of the buttons. Left and Right move her by half a semitone, or by a tenth with Shift. A pick from the Shelf moves the focus to the stage, so they all work straight after one.
 
 While she rests, she's silent and the glass is still, though her pitch follows the pointer. She starts on Sing, on a press on the stage with Sing in hand, on any arrow key that sings, and on Watch, and she hums at a glass that's taken from the shelf or cooled. Nothing else starts her. While a drawing is open, the keys don't sing, so they don't start her either.
 
@@ -21,7 +21,7 @@ While she rests, she's silent and the glass is still, though her pitch follows t
 
 The spec doesn't settle these.
 
-- **Should it all work without a pointer?** Drawing a line, scratching, placing putty and moving one shard need one. The arrow keys only sing in half semitones, which can miss a note that barely breaks a glass. A cursor that the keys move would cover the first four.
+- **Should it all work without a pointer?** Drawing a line, scratching, placing putty and moving one shard need one. A cursor that the keys move would cover them.
 - **Should more be kept?** A reload loses everything, and scratches and putty are lost when their glass is replaced. They could be kept with the drawings, in the browser's storage.
 - **Should an outline that's made of several lines be filled in?** It stays a hollow frame, and so does one line that runs well past its start. Filling every enclosed space would rule out frames.
 - **Should every drawing be breakable?** A level line or a low brick has no note in her range, and the page says so. A very floppy one needs a scratch. Their pitches and her power could be scaled to suit.

@@ -10,6 +10,8 @@ import ./world { Input, Tool }
 pub const commands: List<Command<Input>> = [
   Command { id: :slide(0.5), label: "Sing higher", keys: "right" },
   Command { id: :slide(-0.5), label: "Sing lower", keys: "left" },
+  Command { id: :slide(0.1), label: "Sing a little higher", keys: "shift+right" },
+  Command { id: :slide(-0.1), label: "Sing a little lower", keys: "shift+left" },
   Command { id: :sing_out(true), label: "Sing out", keys: "up" },
   Command { id: :sing_out(false), label: "Hum", keys: "down" },
   Command { id: :use(:voice), label: "Sing", keys: "v" },

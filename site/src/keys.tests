@@ -104,3 +104,33 @@ test "the keys reach a note that only just breaks the scratched snowflake" {
   tab.press("up")
   expect becomes_true(5s, () => headline(tab) == "B♭6 · 1897 Hz breaks it")
 }
+
+// Returns the pitch that the page then names.
+fn pitch_after(tab: BrowserTab, keys: [Str]) -> Text {
+  for key in keys { tab.press(key) }
+  wait(2s)
+  headline(tab).cut_text(" Hz").0
+}
+
+test "with Shift, Left and Right move her by a tenth of a semitone, within her range" {
+  set_time_limit(5m)
+  tab = open_stage()
+  tab.click("Help")
+  expect tab.is_visible("Sing a little higher") and tab.is_visible("Sing a little lower")
+  tab.click("Close")
+
+  slide_to(tab, 76)
+  expect pitch_after(tab, []) == "E5 · 659"
+  expect pitch_after(tab, ["shift+right"]) == "E5 · 663"
+  expect pitch_after(tab, ["shift+left", "shift+left"]) == "E5 · 655"
+  expect pitch_after(tab, ["right"]) == "E5 · 675"
+
+  slide_to(tab, 107.8)
+  expect pitch_after(tab, ["right"]) == "C8 · 4186"
+  expect pitch_after(tab, ["shift+right"]) == "C8 · 4186"
+  expect pitch_after(tab, ["shift+left"]) == "C8 · 4162"
+
+  slide_to(tab, 36.2)
+  expect pitch_after(tab, ["left", "shift+left", "shift+left"]) == "C2 · 65"
+  expect pitch_after(tab, ["shift+right"]) == "C2 · 66"
+}

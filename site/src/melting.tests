@@ -111,7 +111,7 @@ test "a press on the stage starts her, and so does each key that sings" {
   expect breaks_within(tab, 3s)
   tab.pointer_up()
 
-  for key in ["up", "down", "left", "right"] {
+  for key in ["up", "down", "left", "right", "shift+left", "shift+right"] {
     melt(tab)
     slide_to(tab, e5)
     wait(2s)

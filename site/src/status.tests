@@ -103,15 +103,36 @@ test "what the page says a note will do is what it does" (
   }
 }
 
-// Presses the keys that Help lists, for as long as one of them brings her nearer to the goal.
-fn nearest_by_keys(take world: World, goal: F32) -> F32 {
+// Leads her toward a pitch by the smallest step that Help lists. Returns where she is before and
+// after the press that gets there or passes it.
+fn either_side_by_keys(take world: World, goal: F32) -> List<F32> {
+  side: F32 = if goal < world.singer.wanted_pitch { -1 } else { 1 }
+  steps = commands.filter_map(key => if key.id is :slide(step) { some(step) } else { none })
+  smallest = steps.filter(step => step * side > 0).min_by(step => step.abs())
+    else panic("Help lists keys for both ways")
   loop {
-    gap = goal - world.singer.wanted_pitch
-    key = commands.first_where(
-      it => it.id is :slide(step) and (gap - step).abs() < gap.abs() - 0.001
-    ) else return world.singer.wanted_pitch
-    world.handle(key.id)
+    before = world.singer.wanted_pitch
+    world.handle(:slide(smallest))
+    after = world.singer.wanted_pitch
+    if (goal - after) * side <= 0 { return [before, after] }
   }
+}
+
+fn expect_keys_to_reach_notes(take world: World, start: u8) {
+  world.handle(:move(vec2(F32(start) / 255, 0.5)))
+  for note in world.survey.notes.filter(it => it.load > 1.01) {
+    expect either_side_by_keys(copy world, note.pitch).any(sung => {
+      near = led_to(copy world, sung)
+
+      // On the flank of a stronger note, the advice leads on to that one.
+      (Status.of(near).advice.starts_with(promise) or near.survey.answer_to(sung) != note)
+        and breaks_when_she_sings_out(copy near)
+    })
+  }
+}
+
+test "the keys reach a note that's on the flank of a stronger one" {
+  expect_keys_to_reach_notes(world_with(:snowflake), 1)
 }
 
 test "from any pitch, the keys reach each note that breaks a glass with 1% to spare" (
@@ -120,10 +141,5 @@ test "from any pitch, the keys reach each note that breaks a glass with 1% to sp
   start: u8,
 ) {
   set_time_limit(10m)
-  var world = scratched_world(shape, scratch_height)
-  world.handle(:move(vec2(F32(start) / 255, 0.5)))
-  for note in world.survey.notes.filter(it => it.load > 1.01) {
-    near = led_to(copy world, nearest_by_keys(copy world, note.pitch))
-    expect Status.of(near).advice.starts_with(promise) and breaks_when_she_sings_out(copy near)
-  }
+  expect_keys_to_reach_notes(scratched_world(shape, scratch_height), start)
 }
