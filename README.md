@@ -13,18 +13,17 @@ A silent singer faces a glass that stands on a piano. The glass is a lattice of 
 - **Melt** it whole to try again, with its scratches, its putty and the notes that you found. She then rests, so that you can change something or choose a note first.
 - **Watch** her work through the shelf by herself, as she does until you first move the pointer.
 
-The Help button lists keys for singing, and for most of the buttons. Left and Right move her by half a semitone, or by a tenth with Shift. A pick from the Shelf moves the focus to the stage, so they all work straight after one.
+The Help button lists keys for singing, and for most of the buttons. Left and Right move her by half a semitone, or by a tenth with Shift. A pick from the Shelf moves the focus to the stage, so the keys work straight after one.
 
 While she rests, she's silent and the glass is still, though her pitch follows the pointer. She starts on Sing, on a press on the stage with Sing in hand, on any arrow key that sings, and on Watch, and she hums at a glass that's taken from the shelf or cooled. Nothing else starts her. While a drawing is open, the keys don't sing, so they don't start her either.
 
-## Open questions
+## Limits
 
-The spec doesn't settle these.
-
-- **Should it all work without a pointer?** Drawing a line, scratching, placing putty and moving one shard need one. A cursor that the keys move would cover them.
-- **Should more be kept?** A reload loses everything, and scratches and putty are lost when their glass is replaced. They could be kept with the drawings, in the browser's storage.
-- **Should an outline that's made of several lines be filled in?** It stays a hollow frame, and so does one line that runs well past its start. Filling every enclosed space would rule out frames.
-- **Should every drawing be breakable?** A level line or a low brick has no note in her range, and the page says so. A very floppy one needs a scratch. Their pitches and her power could be scaled to suit.
+- Drawing, scratching, placing putty and moving one shard need a pointer.
+- A reload starts afresh, and scratches and putty go when their glass is replaced. A melt keeps them.
+- Only a line that ends where it began is filled in. An outline of several lines stays a hollow frame, and so does one line that runs well past its start.
+- A drawing may have no note that breaks it, and the page then doesn't promise one. A level line or a low brick has no note in her range, and a very floppy drawing needs a scratch.
+- Even with Shift, the keys can step over a note that breaks a glass with less than 1% to spare. That they reach the others is tested on the shelf's glasses, bare and scratched.
 
 ## The rules
 
@@ -33,8 +32,8 @@ The spec doesn't settle these.
 | Every speck belongs to exactly one shard. | Each of a shattered glass's specks is listed once, by one shard, and stays in it. No shard is empty. Two specks share a shard just when a chain of that glass's unbroken bonds joins them. | That a cracking glass does come apart, and that each speck and its skin move with their shard. |
 | Reassembly restores the original outline. | Within 200 steps of Reassemble, every shard is home, not counting steps while a drawing hides the glass. No touch holds up a shard that's on its way, or takes one from home. Once all are home, by hand or not, every speck has no offset from where it began. Nothing changes a glass's outline or lattice. Picking up takes at most one shard, a loose one, and only a held one is dragged or dropped. | That the pointer picks up, drags and drops, that it takes the nearest shard, that one which is dragged to its place slips in, and that the lattice and its skin follow the outline. |
 | Bonds break only from measured strain. | A bond breaks only if its strain, measured from the glass's own offsets, is over its strength. For the first bond that's its own strength, which scratches can lower from 4% to 0.4%. For a later one it's between a fortieth of its own and all of it, and it's all of it unless the bond is under the stress or beside a crack. Whenever a glass that isn't yet in shards is moved, if any whole bond is over its own strength, one does break. A bond whose specks have moved alike isn't stretched. No input breaks a bond, and when putty or polish gives a glass new modes, they start at rest. | The rest of the formula for strain, the motion that's measured, which bonds a scratch crosses, where the stress is, and how far a bond is weakened within those bounds. |
-| The marked origin is the first bond that failed. | Bonds break one at a time, each is recorded once, and the record is only added to. If several are overloaded when they're measured, the one that breaks is the most stretched beyond its strength, and of equals the first in the lattice. The origin is halfway between the homes of the first broken bond's specks. The overlays ask for the mark just when the glass is mended, and only at that point. | That of several bonds which give way in one step, the origin is the one that passed its strength first, to within a 64th of that step. That the mark then shows there in the picture. |
-| After a melt, no bond breaks until she's asked to sing. | She rests from a melt until just one of these: Sing, a key that sings, a press with Sing in hand, or a glass that's chosen or cooled. While she rests, no bond is broken and every speck is at home, however the glass is scratched. | That she's silent meanwhile, that the page says so, and that she does sing afterward. That the buttons, the keys and Watch ask her to sing, and that nothing else on the page does. |
+| The marked origin is the first bond that failed. Of several that give way in one step, it's the one that passed its strength first. | Bonds break one at a time, each is recorded once, and the record is only added to. If several are overloaded when they're measured, the one that breaks is the most stretched beyond its strength, and of equals the first in the lattice. The origin is halfway between the homes of the first broken bond's specks. The overlays ask for the mark just when the glass is mended, and only at that point. | Which of several bonds passed its strength first within one step, which is found to a 64th of that step. That the mark then shows there in the picture. |
+| After a melt, no bond breaks until she's asked to sing. | A melt makes her rest. That ends just when another glass is chosen or cooled, or when, with no drawing open, she's sent Sing, a key that sings or a press with Sing in hand. While she rests, no bond is broken and every speck is at home, however the glass is scratched. | That she's silent meanwhile, that the page says so, and that she does sing afterward. That the buttons, the keys and Watch ask her to sing, and that nothing else on the page does. |
 | An unscratched glass that's broken by its strongest note shatters, with putty or without. | Nothing. | It leaves at least 12 shards of five or more specks, no shard has over half of the specks, and fewer than one speck in twenty is alone. The cracks run on from each other, through six seconds of slow motion. That's tried on the shelf, and on drawn outlines of many shapes, sizes and tilts. |
 
 A drawing that's little more than one short line has so few specks, about 250, that it can fall just short of 12 such shards. A scratched glass may come apart in fewer too.
@@ -49,9 +48,9 @@ Where the proofs stop:
 - They leave out the page's handlers, the recital, and all of the drawing but the poses and the call for the mark. Indexes there are checked at run time.
 - They take it that memory doesn't run out, and that Stet's libraries do as they say.
 
-site/src/play.tests sends generated inputs to the world, starting from each part of a glass's life. It checks the shards against a plain flood fill, the origin against the first break that it saw, and that the glass can always be mended.
+site/src/play.tests sends generated inputs to the world, starting from each part of a glass's life. It checks the shards against a plain flood fill, the origin against the first break that it saw, that she rests just when she should, and that the glass can always be mended.
 
-Tests also compare the modes with the theory of beams, sing at random scribbles, take the GPU away at awkward moments, and look in the picture for the singer, her song, the glass, its springs, colors, scratches, putty, cracks and shards, and the chart. None looks for the glitter or the lamps. It has only been seen on a GPU that's drawn in software, so its frame rate on a real one hasn't been measured.
+Tests also compare the modes with the theory of beams, sing at random scribbles, take the GPU away at awkward moments, press every key after a pick from the Shelf, and look in the picture for the singer, her song, the glass, its springs, colors, scratches, putty, cracks and shards, and the chart. None looks for the glitter or the lamps. It has only been seen on a GPU that's drawn in software, so its frame rate on a real one hasn't been measured.
 
 ## What's physics, and what's theater
 
