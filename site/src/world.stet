@@ -191,6 +191,7 @@ fn World.handle_glass(edit self, input: Input) {
     :mirror | :undo | :cool | :stop_drawing => {}
   }
 
+  // Asking her to sing ends her rest, but only leading her with the pointer doesn't.
   match input {
     :slide(_) | :sing_out(_) => @is_resting = false
     :use(_) | :press(_) if @tool == :voice => @is_resting = false
