@@ -17,10 +17,21 @@ The Help button lists keys for singing, and for most of the buttons. Left and Ri
 
 While she rests, she's silent and the glass is still, though her pitch follows the pointer. She starts on Sing, on a press on the stage with Sing in hand, on any arrow key that sings, and on Watch, and she hums at a glass that's taken from the shelf or cooled. Nothing else starts her. While a drawing is open, the keys don't sing, so they don't start her either.
 
+## The notebook
+
+**Notebook**, or N, lists the trials, newest first. One is written when a glass's first bond fails, unless she's leading herself at that moment, on Watch or as the page opens. It has the glass's name and picture, its scratches and putty, the pitch that she sang, the glass's own note, and where the crack began. The own note is the one, found or not, that was stretching that bond most as it failed, or the lower of equals. The shards are counted when the glass falls apart, and stay blank if it's replaced first.
+
+- **Set up again** puts that glass on the stage at any time, whole and still, with the scratches, putty and found notes that it broke with. She rests on the pitch that she sang. An open drawing goes to the Shelf, Watch ends, and the focus moves to the stage.
+- **Compare** shows one trial until it's turned off, removed, or another is compared. Its chart, as far as it was explored, is a faint outline behind the present one. On a whole or reassembled glass of the same outline, a small numbered ring shows where its crack began.
+- **Remove** deletes a trial. The others keep their numbers, and no number is used twice.
+- **Copy** puts the trials on the clipboard, oldest first, as tab-separated lines under headings.
+
+Once written, a trial never changes, except that its shards are counted once. Opening the notebook, comparing, removing and copying don't touch the glass, end her rest or stop Watch.
+
 ## Limits
 
 - Drawing, scratching, placing putty and moving one shard need a pointer.
-- A reload starts afresh, and scratches and putty go when their glass is replaced. A melt keeps them.
+- A reload starts afresh, with an empty notebook. Scratches and putty go when their glass is replaced, but a melt keeps them, and so does a trial.
 - Only a line that ends where it began is filled in. An outline of several lines stays a hollow frame, and so does one line that runs well past its start.
 - A drawing may have no note that breaks it, and the page then doesn't promise one. A level line or a low brick has no note in her range, and a very floppy drawing needs a scratch.
 - Even with Shift, the keys can step over a note that breaks a glass with less than 1% to spare. That they reach the others is tested on the shelf's glasses, bare and scratched.
