@@ -25,12 +25,15 @@ pub type Touch =
   | gather
 
 // `offsets` has how far each speck is from its home. `last_pitch` is the last that it heard whole.
+// `own_note` is the pitch of the mode that was stretching its first broken bond most, as that
+// failed.
 pub type Glass {
   pub readonly piece: Piece,
   pub readonly phase: Phase,
   pub readonly damage: Damage,
   pub readonly offsets: List<Vec2>,
   pub readonly last_pitch: F32 = 0,
+  pub readonly own_note: F32? = none,
 }
   claim @offsets.size == @piece.lattice.specks.size
   claim @damage.is_broken.size == @piece.lattice.bonds.size
@@ -38,6 +41,7 @@ pub type Glass {
   claim if @phase is :cracking(cracking) { cracking.is_running_on(@piece.lattice) }
   // It rings for just as long as no bond has failed.
   claim (@phase is :ringing(_)) == @damage.breaks.is_empty()
+  claim (@own_note is none) == @damage.breaks.is_empty()
   // The first bond to fail had all of its own strength, and each later one had a share of it.
   claim if @damage.origin() is some(first) { first.strength == @piece.strengths[first.bond] }
   claim every failure in @damage.breaks {
@@ -152,7 +156,9 @@ fn Glass.tick(edit self, voice: Voice, seconds: F32) {
     :ringing(ringing) => {
       @last_pitch = voice.pitch
       ring(edit ringing, @piece, voice, seconds, edit @offsets)
-      if @damage.inspect(@piece.lattice.bonds, @offsets, @piece.strengths) is not none {
+      if @damage.inspect(@piece.lattice.bonds, @offsets, @piece.strengths) is some(first) {
+        @own_note =
+          ringing.most_stretching(@piece.modes, first.bond).map(i => @piece.modes[i].pitch)
         @phase = :cracking(Cracking.new(@piece))
       }
     }

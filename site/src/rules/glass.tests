@@ -1,4 +1,5 @@
 import shading { vec2 }
+import ./pitch { hertz }
 import ./ringing { humming }
 import ./shapes { Shape }
 
@@ -125,4 +126,12 @@ test "no bond that's overloaded when a glass breaks passed its strength before t
     // Two 128ths of a step are too close to call.
     expect times.all((_, time) => times[first.bond] <= time + 2)
   }
+}
+
+test "its own note is the one that stretched the first bond, and not the nearest to her pitch" {
+  var glass = Glass.new(Piece.new(Shape.goblet.outline()))
+  for _ in 0..3 { glass.touch(:scratch(vec2(-9, -10), vec2(9, -10))) }
+  expect glass.own_note is none
+  sing(edit glass, 72, 1, 300)
+  expect glass.own_note.map(note => hertz(note)) == 651
 }

@@ -44,11 +44,14 @@ pub fn Ringing.step(edit self, modes: [Mode], voice: Voice, seconds: F32) {
   }
 }
 
+// How much of its shape a mode adds to the glass at this moment.
+fn Ringing.amount_of(self, mode: Size) -> F32 { @swings[mode].rotate(direction(@phase)).x }
+
 // Sets each speck's offset from its home.
 pub fn Ringing.displace(self, modes: [Mode], edit offsets: [Vec2]) {
   offsets.fill(Vec2.zero())
   for i, mode in modes {
-    amount = @swings[i].rotate(direction(@phase)).x
+    amount = @amount_of(i)
     for speck, offset in mode.shape { offsets[speck] += offset * amount }
   }
 }
@@ -58,4 +61,28 @@ pub fn Ringing.peak_stretch(self, modes: [Mode], bond: Size) -> F32 {
   var sum = Vec2.zero()
   for i, mode in modes { sum += @swings[i] * mode.stretches[bond] }
   sum.length()
+}
+
+// Which mode is stretching a bond most at this moment, or the lower of equals. One that's squeezing
+// it counts for less than one that's still.
+pub fn Ringing.most_stretching(self, modes: [Mode], bond: Size) -> Size? {
+  proved require @swings.size == modes.size and every mode in modes { bond < mode.stretches.size }
+  claim (result is none) == modes.is_empty()
+  claim if result is some(most) {
+    most < modes.size and every i in 0..modes.size { not @outranks(modes, bond, i, most) }
+  }
+
+  if modes.is_empty() { return none }
+  var most: Size = 0
+  for i in 1..modes.size {
+    if @outranks(modes, bond, i, most) { most = i }
+  }
+
+  most
+}
+
+fn Ringing.outranks(self, modes: [Mode], bond: Size, one: Size, other: Size) -> Bool {
+  lead = @amount_of(one) * modes[one].stretches[bond]
+  rival = @amount_of(other) * modes[other].stretches[bond]
+  lead > rival or (lead == rival and modes[one].pitch < modes[other].pitch)
 }

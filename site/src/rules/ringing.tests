@@ -28,3 +28,17 @@ test "a swing takes time to build, and dies away in silence" {
   sing(edit ringing, 70, 0, 300)
   expect ringing.peak_stretch(lone, 0) < 0.0001
 }
+
+// All of these modes swing alike, since they're equally far from her pitch.
+fn most_stretching_of(stretches: [(F32, F32)]) -> Size? {
+  modes = stretches.map(((pitch, stretch)) => Mode { pitch, shape: [], stretches: [stretch] })
+  Ringing.settled(modes, Voice { pitch: 70, loudness: 1 }).most_stretching(modes, 0)
+}
+
+test "the mode that stretches a bond most isn't one that squeezes it, and is the lower of equals" {
+  expect most_stretching_of([(69, 0.01), (71, 0.02)]) == 1
+  expect most_stretching_of([(69, -0.05), (71, 0.02)]) == 1
+  expect most_stretching_of([(69, 0.02), (71, 0.02)]) == 0
+  expect most_stretching_of([(71, 0.02), (69, 0.02)]) == 1
+  expect most_stretching_of([]) is none
+}
