@@ -5,7 +5,7 @@ import widgets/shortcuts { Command }
 import ./help { Help }
 import ./rules/shapes { Shape }
 import ./stage { send }
-import ./world { Input, Tool }
+import ./world { Input, Source, Tool }
 
 pub const commands: List<Command<Input>> = [
   Command { id: :slide(0.5), label: "Sing higher", keys: "right" },
@@ -55,7 +55,9 @@ pub view Toolbar() {
         <menus.MenuItem on.click={pick(:choose(shape))}>{shape.label}</menus.MenuItem>
       }
       for index in 0..stage.status.drawing_count {
-        <menus.MenuItem on.click={pick(:reopen(index))}>"Drawing {index + 1}"</menus.MenuItem>
+        <menus.MenuItem on.click={pick(:reopen(index))}>
+          {Source.drawing(index).label()}
+        </menus.MenuItem>
       }
     </menus.Menu>
     <button

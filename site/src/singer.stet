@@ -30,6 +30,11 @@ pub fn Singer.aim(edit self, wanted: F32) {
   @wanted_pitch = clamp(wanted, pitch.lowest, pitch.highest)
 }
 
+// She falls silent at once, and is on this pitch without a glide.
+pub fn Singer.rest_on(edit self, note: F32) {
+  (@voice, @wanted_pitch) = (Voice { pitch: note, loudness: 0 }, note)
+}
+
 pub fn Singer.step(edit self, loudness: F32, seconds: F32) {
   @voice.pitch = mix(@voice.pitch, @wanted_pitch, 12 * seconds)
   @voice.loudness = mix(@voice.loudness, loudness, 2 * seconds)

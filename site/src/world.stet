@@ -12,6 +12,7 @@ import ./rules/sketch { Sketch }
 import ./rules/wreck { slowest_pace }
 import ./singer { Singer }
 import ./survey { Survey }
+import ./trial { Trial }
 
 pub const step_seconds = 1.0 / 60.0
 
@@ -20,6 +21,16 @@ pub const step_seconds = 1.0 / 60.0
 const keyboard_top: F32 = 0.84
 
 pub type Tool = voice | scratcher | putty
+
+// Where a glass is on the shelf.
+pub type Source = shape(Shape) | drawing(Size)
+
+pub fn Source.label(self) -> Text {
+  match self {
+    :shape(shape) => shape.label
+    :drawing(index) => "Drawing {index + 1}"
+  }
+}
 
 // The pointer's places run from (0, 0) to (1, 1) across the window.
 pub type Input =
@@ -34,6 +45,7 @@ pub type Input =
   | gather
   | trace(count: Int)
   | melt
+  | set_up(Frozen<Trial>)
   | start_drawing
   | reopen(drawing: Size)
   | mirror
@@ -43,10 +55,11 @@ pub type Input =
 
 // `glass_number` changes whenever the glass is replaced, and `heat` then fades from 1. The glass
 // waits out of sight while there's a sketch. `drawings` has the earlier sketches, for the shelf.
-// `is_resting` is true from a melt until she's next asked to sing.
+// `is_resting` is true from a melt, or a trial that's set up again, until she's next asked to sing.
 pub type World {
   pub readonly glass: Glass,
   pub readonly glass_number: Int = 0,
+  pub readonly source: Source = :shape(:goblet),
   pub readonly singer: Singer,
   pub readonly survey: Survey,
   pub camera: Camera = Camera {},
@@ -115,13 +128,26 @@ pub fn World.handle(edit self, input: Input) {
     :cool => @has_new_glass(old self) == (old @sketch is some(drawing) and drawing.can_cool())
     :melt => @has_new_glass(old self) == (old @is_mended() and old @sketch is none)
       and identical(@glass.piece, old @glass.piece)
+    :set_up(trial) => @has_new_glass(old self) and identical(@glass.piece, trial.piece)
     else => not @has_new_glass(old self)
   }
 
-  // She rests at a glass that's been melted, and at no other, until she's asked to sing.
+  // A trial's glass comes back in sight with its name and its found notes, and she's silent on the
+  // pitch that she sang.
+  claim if input is :set_up(trial) {
+    @sketch is none
+      and @source == trial.source
+      and identical(@survey, trial.survey)
+      and identical(@singer.wanted_pitch, trial.sung)
+      and identical(@singer.voice.pitch, trial.sung)
+      and @singer.voice.loudness == 0
+  }
+
+  // She rests at a glass that's been melted or set up again, and at no other, until she's asked to
+  // sing.
   claim @is_resting
     == if @has_new_glass(old self) {
-      input is :melt
+      input is :melt | :set_up(_)
     } else {
       old @is_resting and not (old self).is_asked_to_sing(input)
     }
@@ -162,8 +188,12 @@ fn World.handle_sketch(edit self, input: Input) {
     :release => @is_pressed = false
     :mirror => drawing.is_mirrored = not drawing.is_mirrored
     :undo => drawing.undo()
-    :cool => if drawing.cool() is some(outline) { @set_out(Piece.new(outline)) }
-    :choose(shape) => @set_out(Piece.new(shape.outline()))
+    :cool => if drawing.cool() is some(outline) {
+      // It's about to go on the end of the shelf, unless it's there already.
+      @set_out(Piece.new(outline), :drawing(@drawings.find(drawing) else @drawings.size))
+    }
+    :choose(shape) => @set_out(Piece.new(shape.outline()), :shape(shape))
+    :set_up(trial) => @set_up(trial)
     :reopen(index) => @reopen(index)
     :stop_drawing => @shelve_drawing()
     else => {}
@@ -182,10 +212,11 @@ fn World.handle_glass(edit self, input: Input) {
     :sing_out(is_loud) => @is_singing_out = is_loud
     :use(tool) => @tool = tool
     :polish => @work(:polish)
-    :choose(shape) => @set_out(Piece.new(shape.outline()))
+    :choose(shape) => @set_out(Piece.new(shape.outline()), :shape(shape))
     :gather => @glass.touch(:gather)
     :trace(count) => @replay.stop_at(count)
     :melt => @melt()
+    :set_up(trial) => @set_up(trial)
     :start_drawing => @open(Sketch.new())
     :reopen(index) => @reopen(index)
     :mirror | :undo | :cool | :stop_drawing => {}
@@ -239,8 +270,8 @@ fn World.work(edit self, touch: Touch) {
   @survey.follow(@glass.piece)
 }
 
-fn World.set_out(edit self, take piece: Piece) {
-  @survey = Survey.new(piece)
+fn World.set_out(edit self, take piece: Piece, source: Source) {
+  (@survey, @source) = (Survey.new(piece), source)
   @cast(piece)
   @is_resting = false
 }
@@ -250,6 +281,14 @@ fn World.set_out(edit self, take piece: Piece) {
 fn World.melt(edit self) {
   if not @is_mended() { return }
   @cast(copy @glass.piece)
+  @is_resting = true
+}
+
+// If her voice only died away, it could find notes that the trial hadn't.
+fn World.set_up(edit self, trial: Trial) {
+  (@survey, @source) = (trial.survey, trial.source)
+  @cast(trial.piece)
+  @singer.rest_on(trial.sung)
   @is_resting = true
 }
 
