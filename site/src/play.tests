@@ -1,10 +1,14 @@
 // Plays the world by generated inputs, and checks the spec's rules from outside as it goes. That
 // also covers what the claims leave open, such as a speck that's lost to a NaN.
 import shading { Vec2, vec2 }
+import ./notebook { Notebook }
 import ./rules/glass { Glass }
+import ./rules/piece { Piece }
 import ./rules/pitch
 import ./rules/shapes { Shape }
 import ./status { Status }
+import ./survey { Note }
+import ./trial { step_and_observe }
 import ./world { Input, Tool, World }
 
 // A pointer that's held down can leave the window, so these reach a little way beyond it.
@@ -26,6 +30,10 @@ type Action =
   | gather
   | trace(Int)
   | melt
+  | set_up(u8)
+  | compare(u8?)
+  | remove(u8)
+  | change_lead
   | start_drawing
   | reopen(u8)
   | mirror
@@ -42,9 +50,30 @@ type Actions = List<(Action, Pause)> where it.size <= 24
 
 type Start = drawing | whole | cracking | falling | returning | mended | melted
 
+// What a student would write down by hand, on seeing a glass crack.
+data Jotting {
+  number: Int,
+  piece: Piece,
+  found: List<Note>,
+  sung: F32,
+  bond: Size,
+  shards: Size? = none,
+}
+
 // `first` is the first bond that was seen to be broken in this glass. `should_rest` is whether
-// it came from a melt, and she hasn't been asked to sing since.
-type Play { world: World, first: Size? = none, should_rest: Bool = false }
+// it came from a melt or a trial, and she hasn't been asked to sing since. `jottings` and
+// `compared` are what the notebook should have, and `awaited` is this glass's number in it.
+type Play {
+  world: World,
+  first: Size? = none,
+  should_rest: Bool = false,
+  is_led_by_person: Bool = true,
+  notebook: Notebook = Notebook.new(),
+  jottings: List<Jotting> = [],
+  jotted: Int = 0,
+  awaited: Int? = none,
+  compared: Int? = none,
+}
 
 fn Play.from(start: Start) -> Play {
   var play = Play { world: World.new() }
@@ -96,6 +125,24 @@ fn Play.act(edit self, action: Action) {
     :gather => @send(:gather)
     :trace(count) => @send(:trace(count))
     :melt => @send(:melt)
+    :set_up(pick) => {
+      jotting = copy (@jottings.get(Int(pick) % max(@jottings.size, 1)) else return)
+      @send(:set_up(@notebook.get(jotting.number)?.trial else panic("it's in the notebook")))
+      expect @world.is_hunting() and @world.glass.piece == jotting.piece
+      expect @world.survey.found() == jotting.found and @world.singer.voice.pitch == jotting.sung
+    }
+    :compare(pick) => {
+      number = pick.map(it => Int(it) % (@jotted + 2))
+      @notebook.compare(number)
+      if number is none or @jottings.any(it => it.number == number) { @compared = number }
+    }
+    :remove(pick) => {
+      number = Int(pick) % (@jotted + 2)
+      @notebook.remove(number)
+      @jottings.retain(it => it.number != number)
+      if @compared == number { @compared = none }
+    }
+    :change_lead => @is_led_by_person = not @is_led_by_person
     :start_drawing => @send(:start_drawing)
     :reopen(pick) => @send(:reopen(Int(pick) % (@world.drawings.size + 1)))
     :mirror => @send(:mirror)
@@ -117,7 +164,7 @@ fn Play.send(edit self, input: Input) {
   if @world.glass_number == number {
     expect @world.glass.damage.is_broken == broken
   } else {
-    (@first, @should_rest) = (none, input is :melt)
+    (@first, @awaited, @should_rest) = (none, none, input is :melt | :set_up(_))
   }
 }
 
@@ -132,12 +179,42 @@ fn starts_her(input: Input, in_hand: Tool) -> Bool {
 
 fn Play.wait(edit self, steps: Int) {
   for _ in 0..steps {
-    @world.step()
+    if step_and_observe(edit @world) is some(found) {
+      @notebook.take_down(found, @is_led_by_person)
+    }
+
     if @first is none and @world.glass.damage.is_broken.find(true) is some(bond) {
       expect @world.glass.damage.is_broken.count(it => it) == 1
       expect stretch_of(@world.glass, bond) * 1e6 > F64(@world.glass.piece.strengths[bond])
       @first = bond
+      if @is_led_by_person { @jot_down(bond) }
     }
+
+    if @world.glass.phase is :shattered(_) and @awaited.take() is some(number) {
+      for edit jotting in @jottings {
+        if jotting.number == number { jotting.shards = flooded_shards(@world.glass).size }
+      }
+    }
+  }
+}
+
+fn Play.jot_down(edit self, bond: Size) {
+  @jotted += 1
+  @awaited = @jotted
+  (found, sung) = (@world.survey.found(), @world.singer.voice.pitch)
+  @jottings.push(Jotting { number: @jotted, piece: @world.glass.piece, found, sung, bond })
+}
+
+fn Play.expect_the_trials(self) {
+  expect @notebook.compared_entry()?.number == @compared
+  expect @notebook.entries().map(entry => entry.number) == @jottings.map(it => it.number)
+  for i, entry in @notebook.entries() {
+    (trial, jotting) = (entry.trial, @jottings[i])
+    expect trial.piece.strengths == jotting.piece.strengths
+      and trial.piece.dabs == jotting.piece.dabs
+    expect trial.survey.found() == jotting.found and trial.sung == jotting.sung
+    expect trial.origin == jotting.piece.lattice.middle_of(jotting.bond)
+    expect entry.shards == jotting.shards
   }
 }
 
@@ -160,6 +237,7 @@ fn Play.expect_the_rules(self) {
   if glass.phase is :shattered(wreck) { expect wreck.partition.members == flooded_shards(glass) }
   if Status.of(@world).act == :mended { expect glass.offsets == lattice.at_rest() }
 
+  @expect_the_trials()
   if @should_rest {
     expect @first is none and glass.offsets == lattice.at_rest()
     expect @world.singer.voice.loudness < 0.001
