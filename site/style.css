@@ -4,6 +4,7 @@
 
 :root { --font-heading: "Iowan Old Style", "Palatino Linotype", Palatino, Georgia, serif; }
 
+main { --header-height: 4.25rem; }
 html, body { margin: 0; height: 100%; overflow: hidden; background: #07060d; }
 canvas { position: fixed; inset: 0; width: 100%; height: 100%; touch-action: none; }
 canvas:focus { outline: none; }
@@ -75,14 +76,85 @@ button[aria-pressed="true"] { color: #ffd595; }
 .notes li { position: absolute; bottom: 0; translate: -50%; font-size: 0.75rem; color: #b4bbd4; }
 .notes .breaks-it { bottom: 1.8vh; font-weight: 600; color: #ffd595; }
 
+/* In a wide window the notebook is beside the widest glass, which reaches 39vh from the middle, and
+   above the caption and the chart. */
+.notebook {
+  position: fixed;
+  z-index: 1;
+  top: var(--header-height);
+  right: 0.5rem;
+  display: flex;
+  flex-direction: column;
+  width: clamp(12rem, 50vw - 39vh - 0.5rem, 22rem);
+  max-height: calc(76% - var(--header-height));
+  container-type: inline-size;
+  font-size: 0.8125rem;
+  background: #12111cf5;
+  border: 1px solid #ffffff24;
+  border-radius: 0.6rem;
+}
+
+.notebook > header {
+  display: flex;
+  gap: 0.25rem;
+  align-items: center;
+  padding: 0.4rem 0.4rem 0.4rem 0.75rem;
+  border-bottom: 1px solid #ffffff24;
+}
+
+.notebook h2 { flex: 1; margin: 0; font-size: 1.15rem; font-weight: 400; color: #f3dfc0; }
+#trials { overflow-y: auto; scroll-padding: 0.5rem; outline-offset: -2px; }
+#trials > p { margin: 0.75rem; }
+#trials ol { margin: 0; padding: 0; list-style: none; }
+
+#trials li {
+  display: grid;
+  grid-template-columns: 5rem minmax(0, 1fr);
+  gap: 0.15rem 0.6rem;
+  margin: 0;
+  padding: 0.6rem 0.75rem;
+}
+
+#trials li + li { border-top: 1px solid #ffffff18; }
+#trials h3 { margin: 0; font: 600 0.875rem var(--font-sans); color: #f3dfc0; }
+#trials li > p { margin: 0; color: #b4bbd4; }
+#trials dl { display: grid; grid-template-columns: auto 1fr; gap: 0 0.5rem; margin: 0; }
+#trials dt, #trials dd { margin: 0; font: inherit; font-variant-numeric: tabular-nums; }
+#trials dt { color: #b4bbd4; }
+
+#trials li > svg { grid-area: 1 / 1 / span 3; width: 100%; height: 6.5rem; }
+#trials li > svg * { fill: none; stroke-linecap: round; }
+#trials li > svg .solid { fill: #4b7898; }
+#trials li > svg .rod { stroke: #4b7898; }
+#trials li > svg .scratches { stroke: #fff; stroke-width: 1.5; }
+#trials li > svg .putty { fill: #e08a4c; }
+#trials li > svg .crack { stroke: #ff5d55; stroke-width: 1.8; }
+
+@container (width < 18.5rem) {
+  #trials li { grid-template-columns: 3.5rem minmax(0, 1fr); padding-inline: 0.5rem; }
+  #trials li > svg { grid-row-end: span 2; height: 4rem; }
+  #trials dl { grid-column: 1 / -1; }
+}
+
 dialog p { color: inherit; }
 
-@media (max-width: 1050px) {
+/* There's no room beside the glass, so the notebook lies over it. */
+@media (max-aspect-ratio: 5/4) {
+  .notebook { width: min(22rem, 100% - 1rem); }
+}
+
+@media (max-width: 1100px) {
   .toolbar button > span { display: none; }
+}
+
+/* The toolbar has gone below the title. */
+@media (max-width: 700px) {
+  main { --header-height: 6.5rem; }
 }
 
 @media (max-width: 640px) {
   main > header { justify-content: center; padding-inline: 0.25rem; }
+  .notebook { width: calc(100% - 1rem); }
   .caption p { min-height: 3em; }
   .notes li { font-size: 0.55rem; }
 }

@@ -1,18 +1,24 @@
 // The page: the stage, with its words and controls on top.
 import widgets/shortcuts
 import widgets/tooltips
-import ./controls { NextSteps, Toolbar, commands }
-import ./stage { Stage, send }
+import ./controls { NextSteps, Toolbar, carry_out, commands }
+import ./panel { NotebookPanel }
+import ./stage { Stage }
 
 var keys = shortcuts.Listener()
 
 view Page() {
-  <main class="dark" on.keydown={if @keys.press(event, commands) is some(input) { send(input) }}>
+  <main
+    class="dark"
+    on.keydown={if @keys.press(event, commands) is some(order) { carry_out(order) }}
+    on.keydown.escape={if panel.is_open { panel.toggle() }}
+  >
     <Stage/>
     <header>
       <h1>"The Note That Breaks It"</h1>
       <Toolbar/>
     </header>
+    <NotebookPanel/>
     <Caption/>
     <ul class="notes" aria-label="Notes found">
       for label in stage.status.labels key label.name {

@@ -3,26 +3,38 @@ import icons { Icon }
 import widgets/menus
 import widgets/shortcuts { Command }
 import ./help { Help }
+import ./panel
 import ./rules/shapes { Shape }
 import ./stage { send }
 import ./world { Input, Source, Tool }
 
-pub const commands: List<Command<Input>> = [
-  Command { id: :slide(0.5), label: "Sing higher", keys: "right" },
-  Command { id: :slide(-0.5), label: "Sing lower", keys: "left" },
-  Command { id: :slide(0.1), label: "Sing a little higher", keys: "shift+right" },
-  Command { id: :slide(-0.1), label: "Sing a little lower", keys: "shift+left" },
-  Command { id: :sing_out(true), label: "Sing out", keys: "up" },
-  Command { id: :sing_out(false), label: "Hum", keys: "down" },
-  Command { id: :use(:voice), label: "Sing", keys: "v" },
-  Command { id: :use(:scratcher), label: "Scratch", keys: "s" },
-  Command { id: :use(:putty), label: "Putty", keys: "p" },
-  Command { id: :gather, label: "Reassemble", keys: "r" },
-  Command { id: :melt, label: "Melt it whole", keys: "m" },
-  Command { id: :start_drawing, label: "Draw", keys: "d" },
-  Command { id: :undo, label: "Undo a line", keys: "mod+z" },
-  Command { id: :cool, label: "Cool the drawing", keys: "c" },
+// What a key does. The notebook's key sends nothing to the world.
+pub type Order = send(Input) | toggle_notebook
+
+pub const commands: List<Command<Order>> = [
+  Command { id: :send(:slide(0.5)), label: "Sing higher", keys: "right" },
+  Command { id: :send(:slide(-0.5)), label: "Sing lower", keys: "left" },
+  Command { id: :send(:slide(0.1)), label: "Sing a little higher", keys: "shift+right" },
+  Command { id: :send(:slide(-0.1)), label: "Sing a little lower", keys: "shift+left" },
+  Command { id: :send(:sing_out(true)), label: "Sing out", keys: "up" },
+  Command { id: :send(:sing_out(false)), label: "Hum", keys: "down" },
+  Command { id: :send(:use(:voice)), label: "Sing", keys: "v" },
+  Command { id: :send(:use(:scratcher)), label: "Scratch", keys: "s" },
+  Command { id: :send(:use(:putty)), label: "Putty", keys: "p" },
+  Command { id: :send(:gather), label: "Reassemble", keys: "r" },
+  Command { id: :send(:melt), label: "Melt it whole", keys: "m" },
+  Command { id: :send(:start_drawing), label: "Draw", keys: "d" },
+  Command { id: :send(:undo), label: "Undo a line", keys: "mod+z" },
+  Command { id: :send(:cool), label: "Cool the drawing", keys: "c" },
+  Command { id: :toggle_notebook, label: "Open or close the notebook", keys: "n" },
 ]
+
+pub fn carry_out(order: Order) {
+  match order {
+    :send(input) => send(input)
+    :toggle_notebook => panel.toggle()
+  }
+}
 
 // A menu gives the focus back to its button, where Up and Down would open it again.
 fn pick(input: Input) {
@@ -68,6 +80,18 @@ pub view Toolbar() {
       on.click={stage.toggle_recital()}
     >
       <Icon name={icons.play}/><span>"Watch"</span>
+    </button>
+    <button
+      class="ghost"
+      aria-label="Notebook"
+      aria-expanded={panel.is_open}
+      data-tip="Your trials, to compare and to set up again"
+      on.click={
+        panel.toggle()
+        panel.return_keys_after(event)
+      }
+    >
+      <Icon name={icons.notebook_text}/><span>"Notebook"</span>
     </button>
     <Help/>
   </div>

@@ -52,12 +52,14 @@ test "straight after a glass is picked in any way, every key does what Help says
     pick(tab, "Goblet", way)
     tab.press(command.keys.replace("mod", "ctrl"))
     expect tab.count(role(:menu)) == 0
-    wait(if command.id is :sing_out(_) { 5s } else { 2s })
+    wait(if command.id is :send(:sing_out(_)) { 5s } else { 2s })
     match command.id {
-      :slide(semitones) => expect headline(tab).contains(" {pitch.hertz(76 + semitones)} Hz ")
-      :sing_out(true) => expect headline(tab) == "E5 · 659 Hz breaks it"
-      :use(_) => expect tab.attribute(command.label, "aria-pressed") == "true"
-      :start_drawing => expect headline(tab) == "Draw in molten glass"
+      :send(:slide(semitones)) =>
+        expect headline(tab).contains(" {pitch.hertz(76 + semitones)} Hz ")
+      :send(:sing_out(true)) => expect headline(tab) == "E5 · 659 Hz breaks it"
+      :send(:use(_)) => expect tab.attribute(command.label, "aria-pressed") == "true"
+      :send(:start_drawing) => expect headline(tab) == "Draw in molten glass"
+      :toggle_notebook => expect tab.is_visible("Close the notebook")
 
       // She hums, and there's nothing for the other keys to do to a whole glass.
       else => expect headline(tab) == "E5 · 659 Hz · 1 of 8 notes found"
@@ -79,8 +81,8 @@ test "straight after a drawing is picked in any way, its keys work, and none ope
     expect tab.count(role(:menu)) == 0
     wait(200ms)
     match command.id {
-      :undo => expect tab.is_disabled("Cool it")
-      :cool => expect headline(tab).ends_with("notes found")
+      :send(:undo) => expect tab.is_disabled("Cool it")
+      :send(:cool) => expect headline(tab).ends_with("notes found")
       else => expect tab.is_enabled("Cool it")
     }
   }

@@ -4,8 +4,10 @@ import gpu
 import graphics
 import shading { Vec2, vec2 }
 import ./draw/painter { Painter }
+import ./notebook { Notebook }
 import ./recital { Recital }
 import ./status { Status }
+import ./trial { step_and_observe }
 import ./world { Input, World, step_seconds }
 
 // The page opens with a recital that any input ends. One that was asked for carries on while the
@@ -14,6 +16,7 @@ pub type Lead = opening | recital | person
 
 pub var lead = Lead.opening
 pub var status = Status {}
+pub var notebook = Notebook.new()
 
 var screen: HTMLCanvasElement? = none
 var has_gpu: Bool? = none
@@ -76,7 +79,10 @@ task play {
         world.handle(input)
       }
 
-      world.step()
+      if step_and_observe(edit world) is some(finding) {
+        @notebook.take_down(finding, @lead == :person)
+      }
+
       unspent -= step_seconds
     }
 

@@ -1,5 +1,5 @@
 // What the page says about the world, in words.
-import ./rules/damage { full_strength }
+import ./rules/damage { Break, full_strength }
 import ./rules/pitch
 import ./rules/sketch { Sketch }
 import ./survey { Note }
@@ -64,10 +64,9 @@ fn of_drawing(drawing: Sketch) -> Status {
 
 fn of_inquest(world: World) -> Status {
   first = world.glass.damage.origin() else panic("a glass only shatters once a bond has failed")
-  place = if first.strength < full_strength { "at a scratch" } else { "in unscratched glass" }
   Status {
     act: :mended,
-    headline: "The first crack began {place}, on {note_text(world.glass.last_pitch)}",
+    headline: "The first crack began {place_text(first)}, on {note_text(world.glass.last_pitch)}",
     advice: "The marked bond was stretched by {percent(first.strain)}, and could bear {percent(first.strength)}.",
     traced: world.replay.front.to_int_clamped(),
     break_count: world.glass.damage.breaks.size,
@@ -77,7 +76,11 @@ fn of_inquest(world: World) -> Status {
 // It rounds up, so that a strain that's only just past a strength doesn't read as equal to it.
 fn percent(strain: Int) -> Text { "{(F64(strain.ceil_div(100)) / 100.0).to_fixed(2)}%" }
 
-fn note_text(note: F32) -> Text { "{pitch.name(note)} · {pitch.hertz(note)} Hz" }
+pub fn place_text(first: Break) -> Str {
+  if first.strength < full_strength { "at a scratch" } else { "in unscratched glass" }
+}
+
+pub fn note_text(note: F32) -> Text { "{pitch.name(note)} · {pitch.hertz(note)} Hz" }
 
 fn of_hunt(world: World) -> Status {
   (found, piece, sung) = (world.survey.found(), world.glass.piece, world.singer.voice.pitch)

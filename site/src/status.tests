@@ -107,7 +107,7 @@ test "what the page says a note will do is what it does" (
 // after the press that gets there or passes it.
 fn either_side_by_keys(take world: World, goal: F32) -> List<F32> {
   side: F32 = if goal < world.singer.wanted_pitch { -1 } else { 1 }
-  steps = commands.filter_map(key => if key.id is :slide(step) { some(step) } else { none })
+  steps = commands.filter_map(key => if key.id is :send(:slide(step)) { some(step) } else { none })
   smallest = steps.filter(step => step * side > 0).min_by(step => step.abs())
     else panic("Help lists keys for both ways")
   loop {

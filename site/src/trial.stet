@@ -20,6 +20,10 @@ pub data Trial {
 // What a step can give the notebook to write down.
 pub type Finding = cracked(Frozen<Trial>) | fell_apart(glass_number: Int, shards: Size)
 
+pub fn Trial.is_scratched(self) -> Bool { not @piece.nicks.is_empty() }
+
+pub fn Trial.putty_presses(self) -> Int { @piece.dabs.sum(dab => dab.amount) }
+
 // Whether it's the glass on the stage, with the first bond that failed in it.
 spec fn Trial.is_of(self, world: World) -> Bool {
   @glass_number == world.glass_number

@@ -29,7 +29,7 @@ pub fn draw_nicks(edit pass: RenderPass, lens: Lens, nicks: [Nick], poses: [Pose
 }
 
 pub fn draw_dabs(edit pass: RenderPass, lens: Lens, dabs: [Dab], poses: [Pose]) {
-  lumps = dabs.map(dab => Lump { pose: poses[dab.speck], radius: 1.2 + sqrt(F32(dab.amount)) })
+  lumps = dabs.map(dab => Lump { pose: poses[dab.speck], radius: dab.radius() })
   pass.draw_quads(
     gpu.Buffer.of(lumps),
     :alpha,

@@ -25,6 +25,9 @@ const largest_dab = 6
 pub data Nick { speck: Size, at: Vec2, along: Vec2 }
 pub data Dab { speck: Size, amount: Int = 1 }
 
+// How large it looks.
+pub fn Dab.radius(self) -> F32 { 1.2 + F32(@amount).sqrt() }
+
 pub type Piece {
   pub readonly outline: Outline,
   pub readonly lattice: Lattice,

@@ -1,0 +1,85 @@
+// The notebook as the page shows it. It isn't modal, so the stage can be played beside it.
+import icons { Icon }
+import ./notebook { Entry }
+import ./stage
+import ./status { note_text, place_text }
+import ./thumbnail { Thumbnail }
+import ./trial { Trial }
+
+pub var is_open = false
+
+pub fn toggle() {
+  @is_open = not @is_open
+  if @is_open { Window.focus("trials") } else { stage.take_focus() }
+}
+
+// The arrow keys scroll the trials. If they sang too, reading the notebook could break the glass.
+fn keep_arrows(event: KeyEvent) {
+  if event.key.starts_with("Arrow") { event.stop_propagation() }
+}
+
+// Someone who's using the pointer can go on singing with the keys.
+pub fn return_keys_after(click: PointerEvent) {
+  if click.click_count > 0 { stage.take_focus() }
+}
+
+pub view NotebookPanel() {
+  live entries = stage.notebook.entries().reversed()
+
+  if @is_open {
+    <aside
+      class="notebook"
+      aria-labelledby="notebook-title"
+      on.keydown={keep_arrows(event)}
+      on.click={return_keys_after(event)}
+    >
+      <header>
+        <h2 id="notebook-title">"Trials"</h2>
+        <button class="ghost icon small" aria-label="Close the notebook" on.click={toggle()}>
+          <Icon name={icons.x}/>
+        </button>
+      </header>
+      <div id="trials" tabindex="-1">
+        if @entries.is_empty() {
+          <p class="muted">
+            "No trials yet. To make one, lead her to a note that breaks the glass, and press and hold. "
+            "A glass that she breaks by herself doesn't count."
+          </p>
+        } else {
+          <ol>
+            for entry in @entries { <Card entry={entry}/> }
+          </ol>
+        }
+      </div>
+    </aside>
+  }
+}
+
+view Card(entry: Entry) {
+  trial = entry.trial
+
+  <li id="trial-{entry.number}">
+    <h3>"Trial {entry.number} · {trial.source.label()}"</h3>
+    <Thumbnail trial={trial}/>
+    <p>{handiwork_text(trial)}</p>
+    <dl>
+      <dt>"Sung"</dt>
+      <dd>{note_text(trial.sung)}</dd>
+      <dt>"Own note"</dt>
+      <dd>{note_text(trial.own_note)}</dd>
+      <dt>"Began"</dt>
+      <dd>{place_text(trial.first)}</dd>
+      <dt>"Shards"</dt>
+      <dd>
+        if entry.shards is some(count) { "{count}" }
+      </dd>
+    </dl>
+  </li>
+}
+
+fn handiwork_text(trial: Trial) -> Text {
+  scratches = if trial.is_scratched() { "Scratched" } else { "Not scratched" }
+  presses = trial.putty_presses()
+  if presses == 0 { return "{scratches}, no putty" }
+  "{scratches}, {presses.with_noun("press", "presses")} of putty"
+}
