@@ -122,6 +122,8 @@ button[aria-pressed="true"] { color: #ffd595; }
 #trials dt, #trials dd { margin: 0; font: inherit; font-variant-numeric: tabular-nums; }
 #trials dt { color: #b4bbd4; }
 
+#trials footer { grid-column: 1 / -1; display: flex; flex-wrap: wrap; gap: 0.3rem; margin-top: 0.3rem; }
+
 #trials li > svg { grid-area: 1 / 1 / span 3; width: 100%; height: 6.5rem; }
 #trials li > svg * { fill: none; stroke-linecap: round; }
 #trials li > svg .solid { fill: #4b7898; }
@@ -135,6 +137,8 @@ button[aria-pressed="true"] { color: #ffd595; }
   #trials li > svg { grid-row-end: span 2; height: 4rem; }
   #trials dl { grid-column: 1 / -1; }
 }
+
+.toasts { --toasts-inset: auto 0.5rem 16% auto; }
 
 dialog p { color: inherit; }
 

@@ -1,5 +1,6 @@
 // The page: the stage, with its words and controls on top.
 import widgets/shortcuts
+import widgets/toasts
 import widgets/tooltips
 import ./controls { NextSteps, Toolbar, carry_out, commands }
 import ./panel { NotebookPanel }
@@ -25,6 +26,7 @@ view Page() {
         <li style.left="{label.percent}%" class.breaks-it={label.breaks_it}>{label.name}</li>
       }
     </ul>
+    <toasts.ToastList/>
     <tooltips.Tooltips/>
   </main>
 }

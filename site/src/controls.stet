@@ -36,8 +36,8 @@ pub fn carry_out(order: Order) {
   }
 }
 
-// A menu gives the focus back to its button, where Up and Down would open it again.
-fn pick(input: Input) {
+// Up and Down would open the Shelf again, or scroll the notebook, if the focus stayed there.
+pub fn pick(input: Input) {
   send(input)
   stage.take_focus()
 }

@@ -3,7 +3,7 @@ import shading { vec2 }
 import test_tabs { BrowserTab, becomes_true, css, role, wait }
 import ./controls { commands }
 import ./rules/pitch
-import ./visitor { advice, headline, open_stage, slide_to, stroke }
+import ./visitor { advice, headline, open_stage, press_until_focused, slide_to, stroke }
 
 with test_tabs
 
@@ -33,14 +33,6 @@ fn pick(tab: BrowserTab, item: Str, way: Way) {
   tab.press(if way == :enter { "down" } else { "space" })
   press_until_focused(tab, "down", item)
   tab.press(way.name)
-}
-
-fn press_until_focused(tab: BrowserTab, key: Str, target: Str) {
-  for _ in 0..20 {
-    if not tab.is_focused(target) { tab.press(key) }
-  }
-
-  expect tab.is_focused(target)
 }
 
 test "straight after a glass is picked in any way, every key does what Help says" {

@@ -1,6 +1,9 @@
 // The notebook as the page shows it. It isn't modal, so the stage can be played beside it.
 import icons { Icon }
+import widgets/toasts
+import ./controls { pick }
 import ./notebook { Entry }
+import ./report
 import ./stage
 import ./status { note_text, place_text }
 import ./thumbnail { Thumbnail }
@@ -23,6 +26,16 @@ pub fn return_keys_after(click: PointerEvent) {
   if click.click_count > 0 { stage.take_focus() }
 }
 
+fn copy_trials() {
+  entries = stage.notebook.entries()
+  done = "Copied {entries.size.with_noun("trial", "trials")}."
+  if await Clipboard.write(report.of(entries)) {
+    toasts.show(done, kind: :success)
+  } else {
+    toasts.show("This browser wouldn't copy the trials.", kind: :error)
+  }
+}
+
 pub view NotebookPanel() {
   live entries = stage.notebook.entries().reversed()
 
@@ -35,6 +48,9 @@ pub view NotebookPanel() {
     >
       <header>
         <h2 id="notebook-title">"Trials"</h2>
+        <button class="small" disabled={@entries.is_empty()} on.click={await copy_trials()}>
+          "Copy"
+        </button>
         <button class="ghost icon small" aria-label="Close the notebook" on.click={toggle()}>
           <Icon name={icons.x}/>
         </button>
@@ -74,6 +90,22 @@ view Card(entry: Entry) {
         if entry.shards is some(count) { "{count}" }
       </dd>
     </dl>
+    <footer>
+      <button
+        class="small"
+        aria-label="Set up again: trial {entry.number}"
+        on.click={pick(:set_up(trial))}
+      >
+        "Set up again"
+      </button>
+      <button
+        class="ghost small"
+        aria-label="Remove trial {entry.number}"
+        on.click={stage.remove_trial(entry.number)}
+      >
+        "Remove"
+      </button>
+    </footer>
   </li>
 }
 

@@ -1,7 +1,11 @@
 // The notebook on the page.
 import shading { Vec2, vec2 }
 import test_tabs { BrowserTab, becomes_true, css, wait }
-import ./visitor { headline, open_stage, slide_on_keys_to, slide_to, stroke }
+import ./controls { commands }
+import ./visitor {
+  advice, color_at, colors_along, headline, is_glassy, is_vivid, look, open_stage,
+  press_until_focused, slide_on_keys_to, slide_to, stroke,
+}
 
 with test_tabs
 
@@ -27,7 +31,7 @@ fn has_scratches_pictured(tab: BrowserTab, number: Int) -> Bool {
   tab.attribute(css("#trial-{number} .scratches"), "d") is some(path) and not path.is_empty()
 }
 
-fn pick(tab: BrowserTab, name: Str) {
+fn choose(tab: BrowserTab, name: Str) {
   tab.click("Shelf")
   tab.click(name)
   wait(200ms)
@@ -57,6 +61,7 @@ fn reassemble(tab: BrowserTab) {
 
 fn expect_empty(tab: BrowserTab) {
   expect titles(tab) == [] and tab.has_text(css("#trials"), "No trials yet. To make one, lead her")
+  expect tab.is_disabled("Copy")
 }
 
 test "a glass that she breaks by herself makes no trial, though the notebook is open" {
@@ -71,7 +76,7 @@ test "a glass that she breaks by herself makes no trial, though the notebook is 
   _ = shards(tab)
   expect_empty(tab)
 
-  pick(tab, "Tuning fork")
+  choose(tab, "Tuning fork")
   tab.click("Watch")
   for _ in 0..2 { tab.click("Notebook") }
   expect_break(tab, 30s)
@@ -88,7 +93,7 @@ const first_trial: List<Text> = [
 
 // Returns the count of its shards.
 fn break_bare_goblet(tab: BrowserTab) -> Text {
-  pick(tab, "Goblet")
+  choose(tab, "Goblet")
   for note in 37..=107 by 2 {
     slide_on_keys_to(tab, F32(note))
     wait(400ms)
@@ -135,9 +140,9 @@ const third_trial: List<Text> = [
 ]
 
 fn break_scratched_goblet(tab: BrowserTab) {
-  pick(tab, "Swan")
+  choose(tab, "Swan")
   expect headline(tab) == "E♭5 · 622 Hz · 0 of 8 notes found"
-  pick(tab, "Goblet")
+  choose(tab, "Goblet")
   tab.click("Scratch")
   slide_on_keys_to(tab, 72)
 
@@ -148,9 +153,67 @@ fn break_scratched_goblet(tab: BrowserTab) {
   tab.click("Sing")
   tab.press("up")
   expect_break(tab, 5s)
-  pick(tab, "Swan")
+  choose(tab, "Swan")
   expect trial(tab, 3) == third_trial and has_scratches_pictured(tab, 3)
   expect is_near(pictured(tab, 3, "crack"), -1.5, -10)
+}
+
+fn is_resting(tab: BrowserTab) -> Bool {
+  headline(tab).ends_with("notes found") and advice(tab).starts_with("She's resting.")
+}
+
+fn has_scratched_stem(tab: BrowserTab) -> Bool {
+  look(tab)
+  stem = colors_along(tab, vec2(1, -14), vec2(1, -28))
+  expect stem.any(is_glassy) and not stem.any(is_vivid)
+  color_at(tab, 1, -10).r > 150
+}
+
+fn set_up_scratched_goblet(tab: BrowserTab) {
+  tab.click("Draw")
+  wait(200ms)
+  stroke(tab, [vec2(0, -2), vec2(0, -60)])
+  tab.click("Set up again: trial 3")
+  wait(200ms)
+  expect headline(tab).starts_with("C5 · 523 Hz · ") and is_resting(tab)
+  tab.click("Shelf")
+  expect tab.is_visible("Drawing 1")
+  tab.press("escape")
+
+  tab.click("Copy")
+  tab.click("Close the notebook")
+  wait(30s)
+  expect headline(tab).starts_with("C5 · 523 Hz · ") and is_resting(tab) and has_scratched_stem(tab)
+
+  tab.click("Polish")
+  expect not has_scratched_stem(tab)
+  tab.click("Notebook")
+  tab.click("Set up again: trial 3")
+  wait(2s)
+  expect has_scratched_stem(tab) and trial(tab, 3) == third_trial
+  tab.click("Notebook")
+}
+
+// Returns the count of its shards.
+fn repeat_puttied_goblet(tab: BrowserTab) -> Text {
+  tab.press("n")
+  tab.press("down")
+  press_until_focused(tab, "tab", "Set up again: trial 2")
+  expect is_resting(tab)
+  tab.press("enter")
+  wait(2s)
+  expect headline(tab) == "E♭5 · 622 Hz · 8 of 8 notes found" and is_resting(tab)
+  expect not has_scratched_stem(tab) and color_at(tab, 16, -62).r > color_at(tab, 16, -62).b + 40
+
+  tab.press("up")
+  expect_break(tab, 5s)
+  count = shards(tab)
+  expect trial(tab, 4) == [Text("Trial 4 · Goblet")] + trial(tab, 2)[1..5] + [count]
+  for part in ["putty", "crack"] { expect pictured(tab, 4, part) == pictured(tab, 2, part) }
+
+  tab.click("Remove trial 2")
+  expect titles(tab) == ["Trial 4 · Goblet", "Trial 3 · Goblet", "Trial 1 · Goblet"]
+  count
 }
 
 test "a student breaks a goblet bare, puttied and scratched, and goes back over the trials" {
@@ -161,6 +224,70 @@ test "a student breaks a goblet bare, puttied and scratched, and goes back over 
   break_scratched_goblet(tab)
   expect trial(tab, 1) == first_trial + [first_shards]
   expect titles(tab) == ["Trial 3 · Goblet", "Trial 2 · Goblet", "Trial 1 · Goblet"]
+  set_up_scratched_goblet(tab)
+  fourth_shards = repeat_puttied_goblet(tab)
+
+  tab.click("Copy")
+  expect becomes_true(1s, () => tab.is_visible("Copied 3 trials."))
+  expect tab.copied()
+    == [
+      "Trial\tGlass\tScratched\tPutty\tSung (Hz)\tOwn note (Hz)\tBegan\tShards",
+      "1\tGoblet\tno\t0\t659\t651\tin unscratched glass\t{first_shards}",
+      "3\tGoblet\tyes\t0\t523\t651\tat a scratch\t",
+      "4\tGoblet\tno\t3\t622\t616\tin unscratched glass\t{fourth_shards}",
+    ].join("\n")
+
+  tab.double_click("Remove trial 4")
+  choose(tab, "Swan")
+  sing_out_on(tab, 72)
+  expect titles(tab) == ["Trial 5 · Swan", "Trial 3 · Goblet", "Trial 1 · Goblet"]
+}
+
+// Trial 1 is a goblet that a hum would break.
+fn open_with_fragile_trial() -> BrowserTab {
+  tab = open_stage()
+  tab.click("Scratch")
+  for _ in 0..3 { stroke(tab, [vec2(-9, -10), vec2(9, -10)]) }
+  tab.click("Sing")
+  slide_to(tab, 76)
+  expect_break(tab, 5s)
+  tab.click("Notebook")
+  tab
+}
+
+test "a trial can be set up while a glass cracks, on Watch, or while the GPU is away" {
+  set_time_limit(10m)
+  tab = open_with_fragile_trial()
+  for moment in 0..3 {
+    if moment > 0 { choose(tab, "Swan") }
+    if moment == 1 { tab.click("Watch") }
+    if moment == 2 { tab.lose_gpu(missing_for: 1s) }
+    wait(500ms)
+    tab.click("Set up again: trial 1")
+    wait(4s)
+    expect is_resting(tab) and tab.is_enabled("Polish")
+    expect titles(tab) == ["Trial 1 · Goblet"] and trial(tab, 1).last() == ""
+  }
+}
+
+test "straight after a trial is set up, every key does what Help says" {
+  set_time_limit(15m)
+  tab = open_with_fragile_trial()
+  sung = trial(tab, 1)[2]
+  for command in commands {
+    if not tab.is_visible("Trials") { tab.press("n") }
+    tab.press_in("Set up again: trial 1", "space")
+    tab.press(command.keys.replace("mod", "ctrl"))
+    wait(200ms)
+    match command.id {
+      :send(:slide(_)) => expect not headline(tab).starts_with(sung) and not is_resting(tab)
+      :send(:sing_out(_)) => expect_break(tab, 3s)
+      :send(:use(_)) => expect tab.attribute(command.label, "aria-pressed") == "true"
+      :send(:start_drawing) => expect headline(tab) == "Draw in molten glass"
+      :toggle_notebook => expect not tab.is_visible("Trials") and is_resting(tab)
+      else => expect headline(tab).starts_with(sung) and is_resting(tab)
+    }
+  }
 }
 
 test "N and Escape open and close the notebook, and the arrows only sing from outside it" {

@@ -24,7 +24,9 @@ var gpus_lost = 0
 var inputs: List<Input> = []
 
 pub fn send(input: Input) {
-  if @has_gpu != true or (@lead == :recital and input is :move(_)) { return }
+  // A trial can be set up at any time, so that waits for a GPU that's away.
+  if @has_gpu != true and input is not :set_up(_) { return }
+  if @lead == :recital and input is :move(_) { return }
   @lead = :person
   @inputs.push(input)
 }
@@ -32,6 +34,8 @@ pub fn send(input: Input) {
 pub fn toggle_recital() {
   @lead = if @lead == :person { :recital } else { :person }
 }
+
+pub fn remove_trial(number: Int) { @notebook.remove(number) }
 
 pub fn take_focus() { Window.focus("stage") }
 
@@ -44,7 +48,7 @@ task find_gpu {
       @has_gpu = none
       @gpus_lost += 1
 
-      // No input is taken until it's back, so whatever the pointer holds is let go now.
+      // The pointer isn't heard until it's back, so whatever it holds is let go now.
       @inputs.push(:release)
     }
 

@@ -90,3 +90,11 @@ pub fn stroke(tab: BrowserTab, points: [Vec2]) {
 pub fn is_red(color: Color) -> Bool {
   color.r > 220 and color.r > color.g + 60 and color.r > color.b + 60
 }
+
+pub fn press_until_focused(tab: BrowserTab, key: Str, target: Str) {
+  for _ in 0..20 {
+    if not tab.is_focused(target) { tab.press(key) }
+  }
+
+  expect tab.is_focused(target)
+}

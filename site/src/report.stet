@@ -1,0 +1,28 @@
+// The trials as lines for a lab report, with tabs between their cells.
+import ./notebook { Entry }
+import ./rules/pitch { hertz }
+import ./status { place_text }
+
+const headings: List<Text> = [
+  "Trial", "Glass", "Scratched", "Putty", "Sung (Hz)", "Own note (Hz)", "Began", "Shards",
+]
+
+// Every cell is a number or the page's own words, so none has to be quoted.
+pub fn of(entries: [Entry]) -> Text {
+  rows = [headings] + entries.map(entry => cells_of(entry))
+  rows.map(cells => cells.join("\t")).join("\n")
+}
+
+fn cells_of(entry: Entry) -> List<Text> {
+  trial = entry.trial
+  [
+    "{entry.number}",
+    trial.source.label(),
+    if trial.is_scratched() { "yes" } else { "no" },
+    "{trial.putty_presses()}",
+    "{hertz(trial.sung)}",
+    "{hertz(trial.own_note)}",
+    place_text(trial.first),
+    if entry.shards is some(count) { "{count}" } else { "" },
+  ]
+}
