@@ -4,7 +4,7 @@
 
 :root { --font-heading: "Iowan Old Style", "Palatino Linotype", Palatino, Georgia, serif; }
 
-main { --header-height: 4.25rem; }
+main { --header-height: 4.25rem; --mint: #8ff0b0; }
 html, body { margin: 0; height: 100%; overflow: hidden; background: #07060d; }
 canvas { position: fixed; inset: 0; width: 100%; height: 100%; touch-action: none; }
 canvas:focus { outline: none; }
@@ -15,8 +15,13 @@ canvas.hunting.with-voice { cursor: ew-resize; }
 canvas.shattered { cursor: grab; }
 
 /* The words lie over the stage, and only the controls among them take the pointer. */
-main > header, .caption, .notes { position: fixed; pointer-events: none; user-select: none; }
-.toolbar, .caption button, .caption input { pointer-events: auto; }
+main > header, .caption, .notes, .legend, .ring-number {
+  position: fixed;
+  pointer-events: none;
+  user-select: none;
+}
+
+.toolbar, .caption button, .caption input, .legend button { pointer-events: auto; }
 
 main > header {
   inset: 0 0 auto;
@@ -76,6 +81,31 @@ button[aria-pressed="true"] { color: #ffd595; }
 .notes li { position: absolute; bottom: 0; translate: -50%; font-size: 0.75rem; color: #b4bbd4; }
 .notes .breaks-it { bottom: 1.8vh; font-weight: 600; color: #ffd595; }
 
+.legend {
+  top: var(--header-height);
+  left: 1.4rem;
+  display: grid;
+  gap: 0.25rem;
+  justify-items: start;
+  font-size: 0.75rem;
+  color: #b4bbd4;
+}
+
+.legend p { display: flex; gap: 0.4rem; align-items: center; margin: 0; }
+.legend .compared { font-size: 0.8125rem; color: var(--mint); }
+.compared::before { content: ""; padding: 0.3rem; border: 1.5px solid; border-radius: 50%; }
+
+.ring-number {
+  translate: -50% -50%;
+  font-size: clamp(0.7rem, 3vmin, 1rem);
+  font-weight: 600;
+  line-height: 1.15;
+  padding-inline: 0.3em;
+  color: var(--mint);
+  background: #07060dcc;
+  border-radius: 1em;
+}
+
 /* In a wide window the notebook is beside the widest glass, which reaches 39vh from the middle, and
    above the caption and the chart. */
 .notebook {
@@ -123,6 +153,7 @@ button[aria-pressed="true"] { color: #ffd595; }
 #trials dt { color: #b4bbd4; }
 
 #trials footer { grid-column: 1 / -1; display: flex; flex-wrap: wrap; gap: 0.3rem; margin-top: 0.3rem; }
+#trials [aria-pressed="true"] { color: var(--mint); box-shadow: inset 0 0 0 1px; }
 
 #trials li > svg { grid-area: 1 / 1 / span 3; width: 100%; height: 6.5rem; }
 #trials li > svg * { fill: none; stroke-linecap: round; }

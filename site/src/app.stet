@@ -3,6 +3,7 @@ import widgets/shortcuts
 import widgets/toasts
 import widgets/tooltips
 import ./controls { NextSteps, Toolbar, carry_out, commands }
+import ./legend { Legend }
 import ./panel { NotebookPanel }
 import ./stage { Stage }
 
@@ -15,11 +16,23 @@ view Page() {
     on.keydown.escape={if panel.is_open { panel.toggle() }}
   >
     <Stage/>
+    if stage.ring_label is some((number, place)) {
+      <span
+        class="ring-number"
+        role="img"
+        aria-label="Trial {number}'s first crack"
+        style.left="{place.x * 100}%"
+        style.top="{place.y * 100}%"
+      >
+        "{number}"
+      </span>
+    }
     <header>
       <h1>"The Note That Breaks It"</h1>
       <Toolbar/>
     </header>
     <NotebookPanel/>
+    <Legend/>
     <Caption/>
     <ul class="notes" aria-label="Notes found">
       for label in stage.status.labels key label.name {

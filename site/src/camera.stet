@@ -17,6 +17,8 @@ pub fn Camera.view(self) -> Camera2d {
 // `place` runs from (0, 0) to (1, 1) across the window.
 pub fn Camera.point_under(self, place: Vec2) -> Vec2 { @view().top_left + @view().size * place }
 
+pub fn Camera.place_of(self, point: Vec2) -> Vec2 { (point - @view().top_left) / @view().size }
+
 // Glides toward a close view of a subject, or back to the whole stage if there's none.
 pub fn Camera.follow(edit self, subject: Vec2?, seconds: F32) {
   (center, zoom, rate) = if subject is some(at) {

@@ -72,6 +72,8 @@ pub view NotebookPanel() {
 }
 
 view Card(entry: Entry) {
+  live is_compared = stage.notebook.compared == entry.number
+
   trial = entry.trial
 
   <li id="trial-{entry.number}">
@@ -97,6 +99,14 @@ view Card(entry: Entry) {
         on.click={pick(:set_up(trial))}
       >
         "Set up again"
+      </button>
+      <button
+        class="small"
+        aria-label="Compare trial {entry.number}"
+        aria-pressed={@is_compared}
+        on.click={stage.compare(if @is_compared { none } else { entry.number })}
+      >
+        "Compare"
       </button>
       <button
         class="ghost small"

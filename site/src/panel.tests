@@ -2,9 +2,10 @@
 import shading { Vec2, vec2 }
 import test_tabs { BrowserTab, becomes_true, css, wait }
 import ./controls { commands }
+import ./rules/pitch
 import ./visitor {
-  advice, color_at, colors_along, headline, is_glassy, is_vivid, look, open_stage,
-  press_until_focused, slide_on_keys_to, slide_to, stroke,
+  Color, is_red, on_screen, pixel, window, advice, color_at, colors_along, headline, is_glassy,
+  is_vivid, look, open_stage, press_until_focused, slide_on_keys_to, slide_to, stroke,
 }
 
 with test_tabs
@@ -58,6 +59,44 @@ fn reassemble(tab: BrowserTab) {
   tab.click("Reassemble")
   expect becomes_true(5s, () => tab.is_visible("Melt it whole"))
 }
+
+fn is_minty(color: Color) -> Bool { color.g > color.r + 20 and color.g > color.b + 15 }
+
+// How high the compared trial's chart is at a pitch, in hundredths of the window's height.
+fn faint_height(tab: BrowserTab, note: F32) -> F32? {
+  x = pitch.share_of(note) * window.x
+  row = try List
+    .filled_by(56, i => pixel(tab, vec2(x, F32(421 + i))))
+    .find_where(it => is_minty(it))
+  100 - F32(421 + row) / 5
+}
+
+// The goblet's E5 peaks above the dashed line, which is 11 high.
+fn has_faint_peak(tab: BrowserTab, hertz: F64) -> Bool {
+  faint_height(tab, pitch.from_hertz(hertz)) is some(height) and height > 12
+}
+
+// The number that's by a ring at this point, if a ring is there.
+fn ring_at(tab: BrowserTab, at: Vec2) -> Text? {
+  numbers = tab.texts(css(".ring-number"))
+  sides = [vec2(0, 1), vec2(0, -1), vec2(1, 0), vec2(-1, 0)]
+  is_drawn = sides.all(
+    side => colors_along(tab, at + side * 1.5, at + side * 2.5)
+      .any(it => it.g > 190 and it.g > it.b)
+  )
+  expect is_drawn == (numbers.size == 1)
+  number = try numbers.first()
+  box = tab.bounding_box(css(".ring-number"))
+  middle = vec2(F32(box.x + box.width / 2.0), F32(box.y + box.height / 2.0))
+  expect (middle - on_screen(at)).length() < 40
+  number
+}
+
+fn is_origin_marked(tab: BrowserTab, at: Vec2) -> Bool {
+  colors_along(tab, at + vec2(0, 3), at + vec2(0, 5)).any(is_red)
+}
+
+fn comparison(tab: BrowserTab) -> List<Text> { tab.texts(css(".compared span")) }
 
 fn expect_empty(tab: BrowserTab) {
   expect titles(tab) == [] and tab.has_text(css("#trials"), "No trials yet. To make one, lead her")
@@ -114,14 +153,28 @@ fn break_puttied_goblet(tab: BrowserTab) {
   reassemble(tab)
   tab.click("Melt it whole")
 
+  tab.click("Compare trial 1")
+
   // The point is almost as near to another speck, so the camera has to be quite at rest.
   wait(5s)
   tab.click("Putty")
   for _ in 0..3 { stroke(tab, [vec2(16, -62)]) }
+  look(tab)
+  expect comparison(tab) == ["Comparing trial 1 · Goblet"] and is_resting(tab)
+  expect has_faint_peak(tab, 651.0) and not has_faint_peak(tab, 616.0)
+  expect tab.texts(css(".notes .breaks-it")).has("E♭5")
+  expect ring_at(tab, pictured(tab, 1, "crack")) == "1"
+
   tab.click("Sing")
   sing_out_on(tab, 75)
+  expect tab.count(css(".ring-number")) == 0
   count = shards(tab)
+  expect tab.count(css(".ring-number")) == 0
   reassemble(tab)
+  look(tab)
+  (left, right) = (pictured(tab, 2, "crack"), pictured(tab, 1, "crack"))
+  expect ring_at(tab, right) == "1"
+  expect is_origin_marked(tab, left) and not is_origin_marked(tab, right)
   expect trial(tab, 2) == [
     "Trial 2 · Goblet", "Not scratched, 3 presses of putty", "E♭5 · 622 Hz", "E♭5 · 616 Hz",
     "in unscratched glass", count,
@@ -141,8 +194,11 @@ const third_trial: List<Text> = [
 
 fn break_scratched_goblet(tab: BrowserTab) {
   choose(tab, "Swan")
+  look(tab)
   expect headline(tab) == "E♭5 · 622 Hz · 0 of 8 notes found"
+  expect has_faint_peak(tab, 651.0) and tab.count(css(".ring-number")) == 0
   choose(tab, "Goblet")
+  expect tab.texts(css(".ring-number")) == ["1"]
   tab.click("Scratch")
   slide_on_keys_to(tab, 72)
 
@@ -172,6 +228,7 @@ fn has_scratched_stem(tab: BrowserTab) -> Bool {
 fn set_up_scratched_goblet(tab: BrowserTab) {
   tab.click("Draw")
   wait(200ms)
+  expect tab.count(css(".ring-number")) == 0
   stroke(tab, [vec2(0, -2), vec2(0, -60)])
   tab.click("Set up again: trial 3")
   wait(200ms)
@@ -180,6 +237,7 @@ fn set_up_scratched_goblet(tab: BrowserTab) {
   expect tab.is_visible("Drawing 1")
   tab.press("escape")
 
+  tab.click("Compare trial 2")
   tab.click("Copy")
   tab.click("Close the notebook")
   wait(30s)
@@ -211,7 +269,23 @@ fn repeat_puttied_goblet(tab: BrowserTab) -> Text {
   expect trial(tab, 4) == [Text("Trial 4 · Goblet")] + trial(tab, 2)[1..5] + [count]
   for part in ["putty", "crack"] { expect pictured(tab, 4, part) == pictured(tab, 2, part) }
 
+  // The ring and the mark are now in the same place, and both show.
+  reassemble(tab)
+  look(tab)
+  crack = pictured(tab, 4, "crack")
+  expect ring_at(tab, crack) == "2" and is_origin_marked(tab, crack)
+
+  // The faint chart is hidden behind one that's the same, so this takes the putty off.
+  tab.click("Melt it whole")
+  wait(2s)
+  tab.click("Polish")
+  look(tab)
+  expect comparison(tab) == ["Comparing trial 2 · Goblet"] and has_faint_peak(tab, 616.0)
+
   tab.click("Remove trial 2")
+  look(tab)
+  expect ring_at(tab, crack) is none and not has_faint_peak(tab, 616.0)
+  expect comparison(tab) == [] and is_resting(tab)
   expect titles(tab) == ["Trial 4 · Goblet", "Trial 3 · Goblet", "Trial 1 · Goblet"]
   count
 }
@@ -268,6 +342,28 @@ test "a trial can be set up while a glass cracks, on Watch, or while the GPU is 
     expect is_resting(tab) and tab.is_enabled("Polish")
     expect titles(tab) == ["Trial 1 · Goblet"] and trial(tab, 1).last() == ""
   }
+}
+
+test "a trial's chart shows only as far as it was explored, through Watch, until it's turned off" {
+  set_time_limit(10m)
+  tab = open_with_fragile_trial()
+  choose(tab, "Goblet")
+  slide_to(tab, 76)
+  wait(2s)
+  sing_out_on(tab, 76)
+  choose(tab, "Tuning fork")
+  tab.click("Watch")
+  for off in ["Compare trial 2", "Stop comparing"] {
+    tab.click("Compare trial 2")
+    look(tab)
+    expect has_faint_peak(tab, 651.0) and faint_height(tab, 44) is none
+    expect tab.attribute("Compare trial 2", "aria-pressed") == "true"
+    tab.click(off)
+    look(tab)
+    expect comparison(tab) == [] and not has_faint_peak(tab, 651.0)
+  }
+
+  expect tab.attribute("Watch", "aria-pressed") == "true"
 }
 
 test "straight after a trial is set up, every key does what Help says" {

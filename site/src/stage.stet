@@ -6,6 +6,7 @@ import shading { Vec2, vec2 }
 import ./draw/painter { Painter }
 import ./notebook { Notebook }
 import ./recital { Recital }
+import ./ring { Ring }
 import ./status { Status }
 import ./trial { step_and_observe }
 import ./world { Input, World, step_seconds }
@@ -17,6 +18,9 @@ pub type Lead = opening | recital | person
 pub var lead = Lead.opening
 pub var status = Status {}
 pub var notebook = Notebook.new()
+
+// The ring's number, and its place from (0, 0) to (1, 1) across the window.
+pub var ring_label: (Int, Vec2)? = none
 
 var screen: HTMLCanvasElement? = none
 var has_gpu: Bool? = none
@@ -34,6 +38,8 @@ pub fn send(input: Input) {
 pub fn toggle_recital() {
   @lead = if @lead == :person { :recital } else { :person }
 }
+
+pub fn compare(number: Int?) { @notebook.compare(number) }
 
 pub fn remove_trial(number: Int) { @notebook.remove(number) }
 
@@ -92,8 +98,12 @@ task play {
 
     latest = Status.of(world)
     if latest != @status { @status = latest }
+    compared = @notebook.compared_entry()
+    ring = Ring.on(world, compared)
+    label = ring.map(it => (it.number, world.camera.place_of(it.number_at)))
+    if label != @ring_label { @ring_label = label }
     if painter is none { painter = Painter.new(world) }
-    if edit painter is some(ready) { ready.draw(world, canvas) }
+    if edit painter is some(ready) { ready.draw(world, compared?.trial.survey, ring?.at, canvas) }
   }
 }
 

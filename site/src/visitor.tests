@@ -27,7 +27,7 @@ pub fn look(tab: BrowserTab) {
 }
 
 // Where a point on the stage is in the window, while the camera is at rest.
-fn on_screen(at: Vec2) -> Vec2 {
+pub fn on_screen(at: Vec2) -> Vec2 {
   view = Camera {}.view()
   (at - view.top_left) / view.size * window
 }

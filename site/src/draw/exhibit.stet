@@ -1,7 +1,7 @@
 // Draws one glass, and keeps on the GPU the parts of it that seldom change.
 import gpu
 import graphics { RenderPass, Texture }
-import shading { Vec3, exp, smoothstep }
+import shading { Vec2, Vec3, exp, smoothstep }
 import ../rules/glass { Glass }
 import ../world { World }
 import ./crystal { Pane }
@@ -55,7 +55,14 @@ pub fn Exhibit.keep_up(edit self, world: World) {
   if @wear.break_count != world.glass.damage.breaks.size { @wear = Wear.of(world.glass, @skin) }
 }
 
-pub fn Exhibit.draw(self, edit pass: RenderPass, lens: Lens, backdrop: Texture, world: World) {
+pub fn Exhibit.draw(
+  self,
+  edit pass: RenderPass,
+  lens: Lens,
+  backdrop: Texture,
+  world: World,
+  ring: Vec2?,
+) {
   posed = poses_of(world.glass)
   poses = gpu.Buffer.of(posed)
   @stand.draw(edit pass, lens)
@@ -64,6 +71,9 @@ pub fn Exhibit.draw(self, edit pass: RenderPass, lens: Lens, backdrop: Texture, 
   marks.draw_seams(edit pass, lens, cracks_of(world), @wear.seams, poses)
   handiwork.draw_nicks(edit pass, lens, world.glass.piece.nicks, posed)
   handiwork.draw_dabs(edit pass, lens, world.glass.piece.dabs, posed)
+
+  // The ring goes under the origin's mark, so that it can't hide that.
+  if ring is some(at) { guides.draw_ring(edit pass, lens, at) }
   draw_overlays(edit pass, lens, world, poses)
 }
 

@@ -2,7 +2,8 @@
 import gpu
 import graphics { RenderPass }
 import shading { Quad, Rgba, Vec2, fract, rgb, smoothstep }
-import ./ink { Lens, bell, ice }
+import ../ring
+import ./ink { Lens, bell, ice, mint }
 import ./pose { Pose }
 
 const ring_radius: F32 = 3.4
@@ -28,6 +29,19 @@ pub fn draw_origin(edit pass: RenderPass, lens: Lens, origin: Vec2) {
     :alpha,
     at => Quad.square(at, 10),
     (pixel, at) => { sights(pixel.position_2d() - at, lens) },
+  )
+}
+
+// Beside the origin's mark, it's small, plain and still.
+pub fn draw_ring(edit pass: RenderPass, lens: Lens, center: Vec2) {
+  pass.draw_quads(
+    gpu.Buffer.of([center]),
+    :alpha,
+    at => Quad.square(at, 2 * ring.radius),
+    (pixel, at) => {
+      off = (pixel.position_2d() - at).length() - ring.radius
+      (mint * 1.5).with_alpha(bell(off, 0.08 + lens.pixel * 0.7))
+    },
   )
 }
 

@@ -5,6 +5,9 @@ import ../rules/pitch
 pub const candle = rgb(1, 0.52, 0.18)
 pub const ice = rgb(0.5, 0.8, 1)
 
+// Whatever belongs to the compared trial is this color, as it is in style.css.
+pub const mint = rgb(0.25, 1, 0.45)
+
 // `pixel` is the size of one pixel, in the stage's units.
 pub data Lens { view: Camera2d, pixel: F32, time: F32 }
 

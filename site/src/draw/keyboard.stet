@@ -7,7 +7,7 @@ import ../rules/pitch
 import ../rules/ringing { Voice }
 import ../survey { Survey, pitch_of, sample_count }
 import ./finish { expose }
-import ./ink { Lens, bell, color_of_pitch }
+import ./ink { Lens, bell, color_of_pitch, mint }
 
 // Heights are in hundredths of the window's. style.css places the notes' labels to suit them.
 const keys_height: F32 = 4.5
@@ -17,12 +17,24 @@ const total_height: F32 = 16
 // `pixel` is the size of one pixel, in semitones across and in hundredths up.
 data Keyboard { voice: Voice, pixel: Vec2, shown: F32 }
 
-pub fn draw(edit pass: RenderPass, lens: Lens, hunt: Survey, voice: Voice, shown: F32) {
-  // Each sample has a load, and how well that's known.
-  samples = gpu.Buffer.of(List.filled_by(sample_count, i => {
+// Each sample has a load, and how well that's known.
+fn samples_of(hunt: Survey) -> List<Vec2> {
+  List.filled_by(sample_count, i => {
     vec2(hunt.answer_to(pitch_of(i))?.load_at(pitch_of(i)) else 0, hunt.heard[i])
-  }))
+  })
+}
 
+pub fn draw(
+  edit pass: RenderPass,
+  lens: Lens,
+  hunt: Survey,
+  earlier: read Survey?,
+  voice: Voice,
+  shown: F32,
+) {
+  samples = gpu.Buffer.of(samples_of(hunt))
+  faint =
+    gpu.Buffer.of(earlier.map(it => samples_of(it)) else List.filled(sample_count, Vec2.zero()))
   span = vec2(pitch.highest - pitch.lowest, 100)
   board = Keyboard { voice, pixel: span * lens.pixel / lens.view.size, shown }
   size = lens.view.size * vec2(1, total_height / 100)
@@ -31,17 +43,20 @@ pub fn draw(edit pass: RenderPass, lens: Lens, hunt: Survey, voice: Voice, shown
     gpu.Buffer.of([board]),
     :premultiplied,
     _ => quad,
-    (pixel, it) => it.shade(pixel.uv, samples.items()),
+    (pixel, it) => it.shade(pixel.uv, samples.items(), faint.items()),
   )
 }
 
-fn Keyboard.shade(self, uv: Vec2, samples: [Vec2]) -> Rgba {
+fn Keyboard.shade(self, uv: Vec2, samples: [Vec2], faint: [Vec2]) -> Rgba {
   (note, height) = (pitch.at_share(uv.x), (1 - uv.y) * total_height)
   if height < keys_height { return expose(@keys(note, height / keys_height)).opaque() }
 
   place = uv.x * F32(sample_count - 1)
   left = place.to_int_clamped(0, sample_count - 2)
-  light = @chart(note, height, samples[left], samples[left + 1], place - F32(left))
+  between = place - F32(left)
+  behind = mint * 0.22 * @curve(height, faint[left], faint[left + 1], between)
+    * (1 - @curve(height, samples[left], samples[left + 1], between))
+  light = behind + @chart(note, height, samples[left], samples[left + 1], between)
   expose(light * @shown).with_alpha(0)
 }
 
@@ -80,17 +95,23 @@ fn height_of(load: F32) -> F32 {
   keys_height + (breaking_height - keys_height) * min(load, 1.6 - 0.6 / max(load, 1).powi(2))
 }
 
+// How much of a pixel the chart's line covers, between two samples. It's as faint as it's unknown.
+fn Keyboard.curve(self, height: F32, left: Vec2, right: Vec2, between: F32) -> F32 {
+  here = left.mix(right, between)
+  steepness = (height_of(right.x) - height_of(left.x)) * 4 * @pixel.x / @pixel.y
+  bell((height - height_of(here.x)) / @pixel.y, vec2(1, steepness).length()) * here.y * here.y
+}
+
 fn Keyboard.chart(self, note: F32, height: F32, left: Vec2, right: Vec2, between: F32) -> Rgb {
   here = left.mix(right, between)
-  (top, known) = (height_of(here.x), here.y * here.y)
-  steepness = (height_of(right.x) - height_of(left.x)) * 4 * @pixel.x / @pixel.y
-  curve = bell((height - top) / @pixel.y, vec2(1, steepness).length())
-  under = step(height, top) * (0.02 + (height - keys_height) * 0.05)
+  curve = @curve(height, left, right, between)
+  under = step(height, height_of(here.x)) * (0.02 + (height - keys_height) * 0.05) * here.y * here.y
   danger = step(breaking_height, height) * (curve + under)
   limit = bell((height - breaking_height) / @pixel.y, 0.7) * step(fract(note * 2), 0.5)
   needle = bell((note - @voice.pitch) / @pixel.x, 1) * exp((keys_height - height) * 0.15)
     * smoothstep(total_height, total_height - 2, height)
-  (color_of_pitch(note) * (curve * 1.6 + under) + rgb(2, 1.4, 0.4) * danger) * known
+  color_of_pitch(note) * (curve * 1.6 + under)
+    + rgb(2, 1.4, 0.4) * danger
     + rgb(0.09, 0.055, 0.025) * limit
     + rgb(1, 0.9, 0.8) * needle
 }

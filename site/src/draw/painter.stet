@@ -1,7 +1,8 @@
 // Draws the world, from far to near.
 import browser
 import graphics { Frame }
-import shading { black, transparent }
+import shading { Vec2, black, transparent }
+import ../survey { Survey }
 import ../world { World }
 import ./exhibit { Exhibit }
 import ./finish
@@ -18,7 +19,14 @@ pub fn Painter.new(world: World) -> Painter {
   Painter { portrait: Portrait.new(), exhibit: Exhibit.of(world) }
 }
 
-pub fn Painter.draw(edit self, world: World, canvas: HTMLCanvasElement) {
+// `earlier` is the compared trial's survey, and `ring` is where its crack is to be shown.
+pub fn Painter.draw(
+  edit self,
+  world: World,
+  earlier: read Survey?,
+  ring: Vec2?,
+  canvas: HTMLCanvasElement,
+) {
   @exhibit.keep_up(world)
   var frame = Frame.new(canvas)
   (width, height, view) = (frame.width, frame.height, world.camera.view())
@@ -42,7 +50,7 @@ pub fn Painter.draw(edit self, world: World, canvas: HTMLCanvasElement) {
     if world.sketch is some(drawing) {
       molten.draw(edit pass, lens, drawing)
     } else {
-      @exhibit.draw(edit pass, lens, backdrop, world)
+      @exhibit.draw(edit pass, lens, backdrop, world, ring)
     }
   })
 
@@ -50,6 +58,6 @@ pub fn Painter.draw(edit self, world: World, canvas: HTMLCanvasElement) {
   frame.render_to_screen(black, (edit pass) => {
     pass.camera = view
     pass.fill(pixel => finish.expose(finish.light_at(pixel.position_2d(), lens, scene, glow)))
-    keyboard.draw(edit pass, lens, world.survey, world.singer.voice, world.chart_shown)
+    keyboard.draw(edit pass, lens, world.survey, earlier, world.singer.voice, world.chart_shown)
   })
 }

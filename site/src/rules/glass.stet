@@ -2,7 +2,7 @@
 import shading { Vec2 }
 import ./cracking { Cracking, is_measured }
 import ./damage { Damage }
-import ./lattice { Lattice }
+import ./lattice { Lattice, only_parting_strains }
 import ./piece { Piece }
 import ./ringing { Ringing, Voice }
 import ./shard { longest_return }
@@ -157,6 +157,11 @@ fn Glass.tick(edit self, voice: Voice, seconds: F32) {
       @last_pitch = voice.pitch
       ring(edit ringing, @piece, voice, seconds, edit @offsets)
       if @damage.inspect(@piece.lattice.bonds, @offsets, @piece.strengths) is some(first) {
+        // A glass with no modes is still, so one that breaks has a note to blame.
+        proof if @piece.modes.is_empty() {
+          only_parting_strains(@piece.lattice.bonds[first.bond], @offsets)
+        }
+
         @own_note =
           ringing.most_stretching(@piece.modes, first.bond).map(i => @piece.modes[i].pitch)
         @phase = :cracking(Cracking.new(@piece))
@@ -180,6 +185,10 @@ fn ring(edit ringing: Ringing, piece: Piece, voice: Voice, seconds: F32, edit of
   proved require ringing.swings.size == piece.modes.size
   proved require offsets.size == piece.lattice.specks.size
   claim ringing.swings.size == piece.modes.size
+  claim if piece.modes.is_empty() {
+    every offset in offsets { offset == Vec2.zero() }
+  }
+
   claim never panics
 
   start = copy ringing

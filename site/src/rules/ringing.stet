@@ -49,6 +49,10 @@ fn Ringing.amount_of(self, mode: Size) -> F32 { @swings[mode].rotate(direction(@
 
 // Sets each speck's offset from its home.
 pub fn Ringing.displace(self, modes: [Mode], edit offsets: [Vec2]) {
+  claim if modes.is_empty() {
+    every offset in offsets { offset == Vec2.zero() }
+  }
+
   offsets.fill(Vec2.zero())
   for i, mode in modes {
     amount = @amount_of(i)
