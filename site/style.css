@@ -93,6 +93,8 @@ button[aria-pressed="true"] { color: #ffd595; }
 
 .legend p { display: flex; gap: 0.4rem; align-items: center; margin: 0; }
 .legend .compared { font-size: 0.8125rem; color: var(--mint); }
+.key b { font-weight: 600; color: #f3dfc0; }
+.key svg { width: 6rem; height: 0.5rem; border-radius: 0.25rem; outline: 1px solid #ffffff24; }
 .compared::before { content: ""; padding: 0.3rem; border: 1.5px solid; border-radius: 50%; }
 
 .ring-number {

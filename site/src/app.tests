@@ -386,3 +386,35 @@ test "a second finger doesn't take the pitch from the first" {
   wait(1s)
   expect headline(tab).starts_with("F♯3")
 }
+
+fn keys_shown(tab: BrowserTab) -> List<Text> { tab.texts(css(".key b")) }
+
+test "the strain's colors and the traced cracks' each have a key, just while they show" {
+  set_time_limit(10m)
+  tab = open_stage()
+  tab.click("Scratch")
+  wait(4s)
+  expect keys_shown(tab) == []
+
+  tab.click("Sing")
+  slide_to(tab, breaking_note())
+  wait(1s)
+  expect keys_shown(tab) == ["Strain"] and tab.texts(css(".key span")) == ["low", "high"]
+  tab.click("Draw")
+  wait(200ms)
+  expect keys_shown(tab) == []
+
+  tab.click("Cancel")
+  tab.press("up")
+  wait(3s)
+  expect headline(tab).ends_with("breaks it") and keys_shown(tab) == ["Strain"]
+  wait(6s)
+  expect tab.is_visible("Reassemble") and keys_shown(tab) == []
+
+  tab.click("Reassemble")
+  wait(4s)
+  expect keys_shown(tab) == ["Cracks"] and tab.texts(css(".key span")) == ["first", "last"]
+  tab.click("Melt it whole")
+  wait(200ms)
+  expect keys_shown(tab) == []
+}

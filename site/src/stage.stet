@@ -17,6 +17,7 @@ pub type Lead = opening | recital | person
 
 pub var lead = Lead.opening
 pub var status = Status {}
+pub var shows_strain = false
 pub var notebook = Notebook.new()
 
 // The ring's number, and its place from (0, 0) to (1, 1) across the window.
@@ -103,7 +104,10 @@ task play {
     label = ring.map(it => (it.number, world.camera.place_of(it.number_at)))
     if label != @ring_label { @ring_label = label }
     if painter is none { painter = Painter.new(world) }
-    if edit painter is some(ready) { ready.draw(world, compared?.trial.survey, ring?.at, canvas) }
+    if edit painter is some(ready) {
+      ready.draw(world, compared?.trial.survey, ring?.at, canvas)
+      if ready.shows_strain() != @shows_strain { @shows_strain = ready.shows_strain() }
+    }
   }
 }
 

@@ -99,9 +99,12 @@ fn shine(tilt: Vec2, depth: F32, at: Vec2) -> Rgb {
   body + edge + spotlight + streak + footlight
 }
 
+// A load that's less than this has no color that can be seen.
+pub const faintest_load: F32 = 0.07
+
 // Strained glass between polarizers shows bands of color, since it delays each color by a different
 // share of a wave.
-fn fringes(load: F32) -> Rgb {
+pub fn fringes(load: F32) -> Rgb {
   bands = (rgb(4.6, 5.4, 6.4) * load + rgb(-0.9, -1.7, 0.3)).map(delay => sin(delay).powi(6))
   bands * smoothstep(0.04, 0.45, load) * 1.2 + rgb(1.5, 1.1, 0.7) * smoothstep(0.7, 1.3, load)
 }

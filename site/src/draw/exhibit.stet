@@ -20,6 +20,7 @@ pub type Exhibit {
   panes: gpu.Buffer<Pane>,
   stand: Stand,
   wear: Wear,
+  poses: List<Pose> = [],
 }
 
 // The parts that have to be made again when a bond breaks.
@@ -53,7 +54,10 @@ pub fn Exhibit.of(world: World) -> Exhibit {
 pub fn Exhibit.keep_up(edit self, world: World) {
   if @glass_number != world.glass_number { self = Exhibit.of(world) }
   if @wear.break_count != world.glass.damage.breaks.size { @wear = Wear.of(world.glass, @skin) }
+  @poses = if world.sketch is none { poses_of(world.glass) } else { [] }
 }
+
+pub fn Exhibit.shows_strain(self) -> Bool { @poses.any(pose => pose.load > crystal.faintest_load) }
 
 pub fn Exhibit.draw(
   self,
@@ -63,14 +67,13 @@ pub fn Exhibit.draw(
   world: World,
   ring: Vec2?,
 ) {
-  posed = poses_of(world.glass)
-  poses = gpu.Buffer.of(posed)
+  poses = gpu.Buffer.of(@poses)
   @stand.draw(edit pass, lens)
   crystal.draw(edit pass, lens, backdrop, @panes, @wear.tears, poses, world.heat)
   marks.draw_springs(edit pass, lens, @wear.springs, poses)
   marks.draw_seams(edit pass, lens, cracks_of(world), @wear.seams, poses)
-  handiwork.draw_nicks(edit pass, lens, world.glass.piece.nicks, posed)
-  handiwork.draw_dabs(edit pass, lens, world.glass.piece.dabs, posed)
+  handiwork.draw_nicks(edit pass, lens, world.glass.piece.nicks, @poses)
+  handiwork.draw_dabs(edit pass, lens, world.glass.piece.dabs, @poses)
 
   // The ring goes under the origin's mark, so that it can't hide that.
   if ring is some(at) { guides.draw_ring(edit pass, lens, at) }

@@ -72,9 +72,12 @@ fn seam_color(seam: Seam, along: Vec2, cracks: Cracks) -> Rgb {
   ember = rgb(9, 4, 1.2) * cracks.heat * exp(-max(age, 0) / 22)
   if cracks.traced_count == 0 { return ice * (0.4 + 1.6 * glint) + ember }
 
-  lateness = seam.order / cracks.traced_count
-  tint = rgb(3, 1.3, 0.1)
+  (ice * 0.08).mix(traced_tint(seam.order / cracks.traced_count) + ember, smoothstep(0, 1, age))
+}
+
+// `lateness` runs from 0 for the first break to 1 for the last.
+pub fn traced_tint(lateness: F32) -> Rgb {
+  rgb(3, 1.3, 0.1)
     .mix(rgb(2.2, 0.15, 0.7), smoothstep(0, 0.3, lateness))
     .mix(rgb(0.1, 0.6, 2.4), smoothstep(0.3, 0.9, lateness))
-  (ice * 0.08).mix(tint + ember, smoothstep(0, 1, age))
 }

@@ -61,3 +61,6 @@ pub fn Painter.draw(
     keyboard.draw(edit pass, lens, world.survey, earlier, world.singer.voice, world.chart_shown)
   })
 }
+
+// Whether the latest frame had the strain's colors in it.
+pub fn Painter.shows_strain(self) -> Bool { @exhibit.shows_strain() }
