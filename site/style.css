@@ -78,7 +78,16 @@ button[aria-pressed="true"] { color: #ffd595; }
 .next-steps .count { min-width: 8em; font-variant-numeric: tabular-nums; color: #b4bbd4; }
 
 .notes { inset: auto 0 11.2%; margin: 0; padding: 0; list-style: none; }
-.notes li { position: absolute; bottom: 0; translate: -50%; font-size: 0.75rem; color: #b4bbd4; }
+
+.notes li {
+  position: absolute;
+  bottom: 0;
+  left: clamp(1.4em, var(--along), 100% - 1.4em);
+  translate: -50%;
+  font-size: 0.75rem;
+  color: #b4bbd4;
+}
+
 .notes .breaks-it { bottom: 1.8vh; font-weight: 600; color: #ffd595; }
 
 .legend {

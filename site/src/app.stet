@@ -36,7 +36,7 @@ view Page() {
     <Caption/>
     <ul class="notes" aria-label="Notes found">
       for label in stage.status.labels key label.name {
-        <li style.left="{label.percent}%" class.breaks-it={label.breaks_it}>{label.name}</li>
+        <li style.--along="{label.percent}%" class.breaks-it={label.breaks_it}>{label.name}</li>
       }
     </ul>
     <toasts.ToastList/>

@@ -418,3 +418,22 @@ test "the strain's colors and the traced cracks' each have a key, just while the
   wait(200ms)
   expect keys_shown(tab) == []
 }
+
+test "the pitch line stops below a note's label, and on a phone no label touches the edge" {
+  set_time_limit(5m)
+  tab = open_stage()
+  slide_to(tab, 106.8)
+  wait(2s)
+  look(tab)
+  expect tab.texts(css(".notes li")) == ["B7"]
+  (label, x) = (tab.bounding_box(css(".notes li")), pitch.share_of(106.8) * window.x)
+  expect label.x < F64(x) < label.x + label.width
+  expect pixel(tab, vec2(x, 452)).r > 120
+  for row in 0..label.height.to_int_clamped() {
+    expect pixel(tab, vec2(x, F32(label.y) + F32(row))).r < 50
+  }
+
+  tab.resize(390, 800)
+  narrow = tab.bounding_box(css(".notes li"))
+  expect 370.0 < narrow.x and narrow.x + narrow.width < 386.0
+}

@@ -108,8 +108,10 @@ fn Keyboard.chart(self, note: F32, height: F32, left: Vec2, right: Vec2, between
   under = step(height, height_of(here.x)) * (0.02 + (height - keys_height) * 0.05) * here.y * here.y
   danger = step(breaking_height, height) * (curve + under)
   limit = bell((height - breaking_height) / @pixel.y, 0.7) * step(fract(note * 2), 0.5)
+
+  // The needle stops at the dashed line, since the notes' labels are above that.
   needle = bell((note - @voice.pitch) / @pixel.x, 1) * exp((keys_height - height) * 0.15)
-    * smoothstep(total_height, total_height - 2, height)
+    * smoothstep(breaking_height, breaking_height - 1, height)
   color_of_pitch(note) * (curve * 1.6 + under)
     + rgb(2, 1.4, 0.4) * danger
     + rgb(0.09, 0.055, 0.025) * limit
