@@ -1,5 +1,6 @@
 import shading { vec2 }
 import test_tabs { BrowserTab, becomes_true, css, open_tab, wait }
+import ./camera { Camera }
 import ./rules/ornaments { Ornament }
 import ./rules/piece { Piece }
 import ./rules/pitch
@@ -436,4 +437,16 @@ test "the pitch line stops below a note's label, and on a phone no label touches
   tab.resize(390, 800)
   narrow = tab.bounding_box(css(".notes li"))
   expect 370.0 < narrow.x and narrow.x + narrow.width < 386.0
+}
+
+test "on an upright phone her face is in the picture" {
+  set_time_limit(5m)
+  tab = open_stage()
+  tab.resize(390, 800)
+  look(tab)
+  camera = Camera { aspect: 390.0 / 800.0 }
+  [brow, air] = [vec2(-66, -56), vec2(-54, -58)].map(
+    at => pixel(tab, camera.place_of(at) * vec2(390, 800))
+  ) else panic("there are two")
+  expect brow.r < 40 and air.r > 50
 }

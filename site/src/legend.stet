@@ -33,7 +33,12 @@ view Key(title: Str, from: Str, to: Str, colors: List<Rgb>) {
     <span>{from}</span>
     <svg viewBox="0 0 {colors.size} 1" preserveAspectRatio="none" aria-hidden="true">
       for i, color in colors key i {
-        <rect x={i} width="2" height="1" fill="rgb({color.r * 100}% {color.g * 100}% {color.b * 100}%)"/>
+        <rect
+          x={i}
+          width="2"
+          height="1"
+          fill="rgb({color.r * 100}% {color.g * 100}% {color.b * 100}%)"
+        />
       }
     </svg>
     <span>{to}</span>
