@@ -130,7 +130,7 @@ button[aria-pressed="true"] { color: #ffd595; }
   max-height: calc(76% - var(--header-height));
   container-type: inline-size;
   font-size: 0.8125rem;
-  background: #12111cf5;
+  background: #12111c;
   border: 1px solid #ffffff24;
   border-radius: 0.6rem;
 }
@@ -185,21 +185,22 @@ button[aria-pressed="true"] { color: #ffd595; }
 dialog p { color: inherit; }
 
 /* There's no room beside the glass, so the notebook lies over it. */
-@media (max-aspect-ratio: 5/4) {
+@media (orientation: portrait) {
   .notebook { width: min(22rem, 100% - 1rem); }
 }
 
-@media (max-width: 1100px) {
+@media (max-width: 1150px) {
   .toolbar button > span { display: none; }
 }
 
 /* The toolbar has gone below the title. */
-@media (max-width: 700px) {
+@media (max-width: 720px) {
   main { --header-height: 6.5rem; }
 }
 
 @media (max-width: 640px) {
   main > header { justify-content: center; padding-inline: 0.25rem; }
+  .toolbar button { width: min(2.75rem, 9.8vw); min-width: 0; padding-inline: 0; }
   .notebook { width: calc(100% - 1rem); }
   .caption p { min-height: 3em; }
   .notes li { font-size: 0.55rem; }

@@ -22,6 +22,16 @@ pub view Help() {
         "Linger on a pitch, and the chart above the keys fills in. "
         "A peak that crosses the dashed line breaks the glass when she sings out."
       </p>
+      <p>
+        "Each glass that you break is written in the Notebook as a trial. "
+        "Set up again brings that glass back as it was, and she rests on the pitch that she sang. "
+        "Compare draws its chart faintly, and a green ring with its number shows where its crack began. "
+        "Remove deletes it, and Copy gives you all of them for a lab report. A reload clears them."
+      </p>
+      <p>
+        "While the focus is in the notebook, Tab goes through its buttons, "
+        "the arrow keys only scroll it, and Escape closes it."
+      </p>
       <shortcuts.Sheet commands={commands}/>
       <footer><button on.click={@is_open = false}>"Close"</button></footer>
     </dialog.Dialog>

@@ -1,6 +1,7 @@
 // The notebook on the page.
 import shading { Vec2, vec2 }
-import test_tabs { BrowserTab, becomes_true, css, wait }
+import test_tabs { BoundingBox, BrowserTab, becomes_true, css, wait }
+import ./camera { Camera }
 import ./controls { commands }
 import ./rules/pitch
 import ./visitor {
@@ -318,8 +319,8 @@ test "a student breaks a goblet bare, puttied and scratched, and goes back over 
 }
 
 // Trial 1 is a goblet that a hum would break.
-fn open_with_fragile_trial() -> BrowserTab {
-  tab = open_stage()
+fn open_with_fragile_trial(has_touch_screen: Bool = false) -> BrowserTab {
+  tab = open_stage(has_touch_screen: has_touch_screen)
   tab.click("Scratch")
   for _ in 0..3 { stroke(tab, [vec2(-9, -10), vec2(9, -10)]) }
   tab.click("Sing")
@@ -412,4 +413,97 @@ test "N and Escape open and close the notebook, and the arrows only sing from ou
   tab.click("Shelf")
   tab.press("escape")
   expect tab.is_visible("Trials")
+}
+
+// Scratches the drawing that's been cooled across its foot, and breaks it.
+fn cool_and_break(tab: BrowserTab) {
+  tab.click("Cool it")
+  wait(200ms)
+  tab.click("Scratch")
+  for _ in 0..3 { stroke(tab, [vec2(-30, -10), vec2(30, -10)]) }
+  tab.click("Sing")
+  for note in 37..=107 {
+    if not headline(tab).ends_with("notes found") { return }
+    slide_on_keys_to(tab, F32(note))
+    wait(300ms)
+  }
+
+  panic("a hum breaks it")
+}
+
+fn has_arm(tab: BrowserTab) -> Bool {
+  wait(5s)
+  look(tab)
+  expect colors_along(tab, vec2(-20, -30), vec2(5, -30)).any(is_glassy)
+  colors_along(tab, vec2(8, -45), vec2(8, -60)).any(is_glassy)
+}
+
+test "a drawing's trial keeps its name and its outline, though the drawing is added to" {
+  set_time_limit(15m)
+  tab = open_stage()
+  tab.click("Draw")
+  wait(200ms)
+  stroke(tab, [vec2(0, -2), vec2(0, -60)])
+  cool_and_break(tab)
+  choose(tab, "Drawing 1")
+  wait(5s)
+  stroke(tab, [vec2(0, -40), vec2(25, -55)])
+  cool_and_break(tab)
+  tab.click("Notebook")
+  expect titles(tab) == ["Trial 2 · Drawing 2", "Trial 1 · Drawing 1"]
+
+  tab.click("Compare trial 1")
+  tab.click("Set up again: trial 2")
+  expect has_arm(tab) and tab.count(css(".ring-number")) == 0
+  tab.click("Set up again: trial 1")
+  expect not has_arm(tab) and tab.texts(css(".ring-number")) == ["1"]
+}
+
+fn holds(outer: BoundingBox, inner: BoundingBox) -> Bool {
+  outer.x <= inner.x
+    and inner.x + inner.width <= outer.x + outer.width
+    and outer.y <= inner.y
+    and inner.y + inner.height <= outer.y + outer.height
+}
+
+test "with 50 trials on a phone, every button can be reached, and nothing is cut off" {
+  set_time_limit(20m)
+  tab = open_with_fragile_trial(has_touch_screen: true)
+  tab.resize(390, 800)
+  for number in 1..50 {
+    tab.click("Set up again: trial {number}")
+    tab.press("up")
+    expect becomes_true(3s, () => tab.count(css("#trials li")) == number + 1)
+  }
+
+  phone = BoundingBox { x: 0.0, y: 0.0, width: 390.0, height: 800.0 }
+  expect tab.bounding_boxes(css(".toolbar button, .notebook, .notebook header button"))
+    .all(box => holds(phone, box))
+  expect not tab.overflows_horizontally(css("#trials"))
+
+  for _ in 0..2 { tab.press("n") }
+  list = tab.bounding_box(css("#trials"))
+  for number in reverse 1..=50 {
+    for action in ["Set up again:", "Compare", "Remove"] {
+      button = "{action} trial {number}"
+      tab.press("tab")
+      expect tab.is_focused(button) and holds(list, tab.bounding_box(button))
+    }
+  }
+
+  // The focus stays in the notebook when its button goes.
+  tab.press("enter")
+  expect titles(tab).last() == "Trial 2 · Goblet" and tab.is_focused(css("#trials"))
+}
+
+test "in a wide window the notebook leaves the widest glass and the chart in view" {
+  set_time_limit(5m)
+  tab = open_with_fragile_trial()
+  for (width, height) in [(800, 500), (1024, 768), (1280, 720), (1920, 1080)] {
+    tab.resize(width, height)
+    (box, camera) =
+      (tab.bounding_box(css(".notebook")), Camera { aspect: F32(width) / F32(height) })
+    expect box.x > F64(camera.place_of(vec2(44.1, 0)).x) * F64(width)
+    expect box.y + box.height < 0.84 * F64(height)
+  }
 }

@@ -9,8 +9,9 @@ import ./rules/shapes { Shape }
 pub const window = vec2(800, 500)
 
 // Drawing is slow without a real GPU, so it's off except in `look`.
-pub fn open_stage() -> BrowserTab {
+pub fn open_stage(has_touch_screen: Bool = false) -> BrowserTab {
   tab = open_blank_tab()
+  if has_touch_screen { tab.add_touch_screen() }
   tab.add_gpu()
   tab.resize(800, 500)
   tab.visit("/")
