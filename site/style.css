@@ -200,7 +200,7 @@ dialog p { color: inherit; }
 
 @media (max-width: 640px) {
   main > header { justify-content: center; padding-inline: 0.25rem; }
-  .toolbar button { width: min(2.75rem, 9.8vw); min-width: 0; padding-inline: 0; }
+  :is(.toolbar, .segmented) > button { width: min(2.75rem, 9.8vw); min-width: 0; padding-inline: 0; }
   .notebook { width: calc(100% - 1rem); }
   .caption p { min-height: 3em; }
   .notes li { font-size: 0.55rem; }

@@ -507,3 +507,17 @@ test "in a wide window the notebook leaves the widest glass and the chart in vie
     expect box.y + box.height < 0.84 * F64(height)
   }
 }
+
+test "on a small phone the toolbar fits, and the Shelf and Help keep their widths" {
+  set_time_limit(5m)
+  tab = open_stage(has_touch_screen: true)
+  tab.resize(320, 600)
+  phone = BoundingBox { x: 0.0, y: 0.0, width: 320.0, height: 600.0 }
+  expect tab.bounding_boxes(css(".toolbar button")).all(box => holds(phone, box))
+  tab.click("Shelf")
+  expect tab.bounding_box("Snowflake").width > 80.0
+  tab.press("escape")
+  tab.click("Help")
+  expect tab.has_text(css("dialog"), "written in the Notebook as a trial")
+  expect tab.bounding_box("Close").width > 50.0
+}
