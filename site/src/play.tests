@@ -203,6 +203,27 @@ fn Play.jot_down(edit self, bond: Size) {
   @awaited = @jotted
   (found, sung) = (@world.survey.found(), @world.singer.voice.pitch)
   @jottings.push(Jotting { number: @jotted, piece: @world.glass.piece, found, sung, bond })
+
+  // Rounding may settle a near tie either way.
+  own_note = @notebook.get(@jotted)?.trial.own_note
+  stretches = stretches_by_note(@world.glass, bond)
+  (_, blamed) = stretches.first_where(((note, _)) => note == own_note) else panic("it's a note")
+  expect stretches.all(((_, stretch)) => stretch < blamed + 1e-5)
+}
+
+// Works out how far each note is stretching a bond from the specks' offsets alone. That can be done
+// because the modes are at right angles to each other, once they're weighted by mass.
+fn stretches_by_note(glass: Glass, bond: Size) -> List<(F32, F64)> {
+  masses = glass.piece.masses()
+  glass.piece.modes.map(mode => {
+    var along = 0.0, whole = 0.0
+    for speck, swing in mode.shape {
+      along += F64(masses[speck] * swing.dot(glass.offsets[speck]))
+      whole += F64(masses[speck] * swing.dot(swing))
+    }
+
+    (mode.pitch, along / whole * F64(glass.piece.lattice.bonds[bond].stretch(mode.shape)))
+  })
 }
 
 fn Play.expect_the_trials(self) {

@@ -132,6 +132,15 @@ pub fn World.handle(edit self, input: Input) {
     else => not @has_new_glass(old self)
   }
 
+  // A glass is named for its place on the shelf, and keeps that name until it's replaced.
+  claim match input {
+    :choose(shape) => @source == :shape(shape)
+    :cool if @has_new_glass(old self) => @source is :drawing(index)
+      and @drawings.get(index) is some(kept)
+      and (identical(some(kept), old @sketch) or some(kept) == old @sketch)
+    else => input is :set_up(_) or @source == old @source
+  }
+
   // A trial's glass comes back in sight with its name and its found notes, and she's silent on the
   // pitch that she sang.
   claim if input is :set_up(trial) {
@@ -241,6 +250,10 @@ fn World.reopen(edit self, index: Size) {
 }
 
 fn World.shelve_drawing(edit self) {
+  claim if old @sketch is some(drawing) and drawing.can_cool() {
+    (old @drawings.find(drawing) else old @drawings.size) < @drawings.size
+  }
+
   drawing = @sketch.take() else return
   if drawing.can_cool() and not @drawings.has(drawing) { @drawings.push(drawing) }
 }
