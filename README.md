@@ -11,11 +11,14 @@ A silent singer faces a glass that stands on a piano. The glass is a lattice of 
 - **Scratch** it, so that a milder note will do, or add **Putty** to lower its pitches. A dab of putty, or **Polish**, also stills it.
 - **Reassemble** the shards, by hand or all at once. The first crack is marked, and a slider traces the others in order.
 - **Melt** it whole to try again, with its scratches, its putty and the notes that you found. She then rests, so that you can change something or choose a note first.
+- The **Notebook** keeps each break as a trial, to compare and to set up again.
 - **Watch** her work through the shelf by herself, as she does until you first move the pointer.
 
 The Help button lists keys for singing, and for most of the buttons. Left and Right move her by half a semitone, or by a tenth with Shift. A pick from the Shelf moves the focus to the stage, so the keys work straight after one.
 
 While she rests, she's silent and the glass is still, though her pitch follows the pointer. She starts on Sing, on a press on the stage with Sing in hand, on any arrow key that sings, and on Watch, and she hums at a glass that's taken from the shelf or cooled. Nothing else starts her. While a drawing is open, the keys don't sing, so they don't start her either.
+
+The strain's colors and the traced cracks' each have a key at the top left, while they show. In an upright window the glass stands right of the middle, to leave room for her face.
 
 ## The notebook
 
@@ -28,10 +31,14 @@ While she rests, she's silent and the glass is still, though her pitch follows t
 
 Once written, a trial never changes, except that its shards are counted once. Opening the notebook, comparing, removing and copying don't touch the glass, end her rest or stop Watch.
 
+N, or Enter on its button, puts the focus in the notebook. There Tab goes through the buttons, and the arrow keys scroll and don't sing. After a click, the keys are the stage's again. Escape closes it. In an upright window it lies over the glass, and stays open until it's closed.
+
 ## Limits
 
 - Drawing, scratching, placing putty and moving one shard need a pointer.
 - A reload starts afresh, with an empty notebook. Scratches and putty go when their glass is replaced, but a melt keeps them, and so does a trial.
+- A trial counts only the presses of putty that stuck. One that missed the glass, or came down on a full dab, isn't among them.
+- Where a compared chart is the same as the present one, it's hidden behind it.
 - Only a line that ends where it began is filled in. An outline of several lines stays a hollow frame, and so does one line that runs well past its start.
 - A drawing may have no note that breaks it, and the page then doesn't promise one. A level line or a low brick has no note in her range, and a very floppy drawing needs a scratch.
 - Even with Shift, the keys can step over a note that breaks a glass with less than 1% to spare. That they reach the others is tested on the shelf's glasses, bare and scratched.
@@ -45,11 +52,14 @@ Once written, a trial never changes, except that its shards are counted once. Op
 | Bonds break only from measured strain. | A bond breaks only if its strain, measured from the glass's own offsets, is over its strength. For the first bond that's its own strength, which scratches can lower from 4% to 0.4%. For a later one it's between a fortieth of its own and all of it, and it's all of it unless the bond is under the stress or beside a crack. Whenever a glass that isn't yet in shards is moved, if any whole bond is over its own strength, one does break. A bond whose specks have moved alike isn't stretched. No input breaks a bond, and when putty or polish gives a glass new modes, they start at rest. | The rest of the formula for strain, the motion that's measured, which bonds a scratch crosses, where the stress is, and how far a bond is weakened within those bounds. |
 | The marked origin is the first bond that failed. Of several that give way in one step, it's the one that passed its strength first. | Bonds break one at a time, each is recorded once, and the record is only added to. If several are overloaded when they're measured, the one that breaks is the most stretched beyond its strength, and of equals the first in the lattice. The origin is halfway between the homes of the first broken bond's specks. The overlays ask for the mark just when the glass is mended, and only at that point. | Which of several bonds passed its strength first within one step, which is found to a 64th of that step. That the mark then shows there in the picture. |
 | After a melt, no bond breaks until she's asked to sing. | A melt makes her rest. That ends just when another glass is chosen or cooled, or when, with no drawing open, she's sent Sing, a key that sings or a press with Sing in hand. While she rests, no bond is broken and every speck is at home, however the glass is scratched. | That she's silent meanwhile, that the page says so, and that she does sing afterward. That the buttons, the keys and Watch ask her to sing, and that nothing else on the page does. |
+| Once written, a trial never changes, except that its shards are counted once. | Nothing that's done to the notebook changes a trial, or a count that's been filled in. Only Remove drops one, and then just that one. They're numbered from 1, and no number is used twice. A step gives a trial just when a first bond fails, and it's written just when the notebook is told that a person is leading her. Shards are counted just when that same glass falls apart. | That the page tells it who is leading, and all that the page lists, pictures and copies. |
+| Set up again gives exactly the glass that broke, with no bond broken until she's asked to sing. | A trial has the piece as it was when it broke, with its scratches and putty, its name on the shelf, what had been explored, and the last pitch that it heard. Setting it up, at any time, puts just those on the stage, whole. She's then silent on that pitch, and rests as after a melt. | That each button sets up its own trial, that she stays on that pitch and finds nothing new, and that the keys work afterward. |
+| A trial's first crack is the first bond that failed in that break. | It has the first bond in that glass's record, and the same point as the origin's mark. Every break has an own note, and the search for it finds a mode that no other outranks. The compared trial has a ring just when the glass is in sight, whole or reassembled, and of the same outline. The ring is at that trial's point, and has its number. | How far each note is stretching the bond, and that the note which was found is the one that's written. That the ring and the faint chart show in the picture, and leave the origin's mark clear. |
 | An unscratched glass that's broken by its strongest note shatters, with putty or without. | Nothing. | It leaves at least 12 shards of five or more specks, no shard has over half of the specks, and fewer than one speck in twenty is alone. The cracks run on from each other, through six seconds of slow motion. That's tried on the shelf, and on drawn outlines of many shapes, sizes and tilts. |
 
 A drawing that's little more than one short line has so few specks, about 250, that it can fall just short of 12 such shards. A scratched glass may come apart in fewer too.
 
-The main claims are on the types `Glass` and `World`, so they hold for any inputs in any order. It's also proved that a glass is only replaced by choosing, cooling or melting one, and that a cooled glass has the outline that its drawing cools to. No input but the pen, Undo and Mirror changes or loses a drawing that's large enough to cool, and no input or step makes the world panic or run forever. Nor does working out the page's words or the specks' poses ever panic.
+The main claims are on the types `Glass`, `World` and `Notebook`, so they hold for any inputs in any order. It's also proved that a glass is only replaced by choosing, cooling, melting or setting up one, and that a cooled glass has the outline that its drawing cools to. No input but the pen, Undo and Mirror changes or loses a drawing that's large enough to cool, and no input or step makes the world panic or run forever. Nor does working out the page's words or the specks' poses ever panic.
 
 Where the proofs stop:
 
@@ -59,9 +69,9 @@ Where the proofs stop:
 - They leave out the page's handlers, the recital, and all of the drawing but the poses and the call for the mark. Indexes there are checked at run time.
 - They take it that memory doesn't run out, and that Stet's libraries do as they say.
 
-site/src/play.tests sends generated inputs to the world, starting from each part of a glass's life. It checks the shards against a plain flood fill, the origin against the first break that it saw, that she rests just when she should, and that the glass can always be mended.
+site/src/play.tests sends generated inputs to the world, starting from each part of a glass's life. It checks the shards against a plain flood fill, the origin against the first break that it saw, the notebook against jottings of its own, that she rests just when she should, and that the glass can always be mended.
 
-Tests also compare the modes with the theory of beams, sing at random scribbles, take the GPU away at awkward moments, press every key after a pick from the Shelf, and look in the picture for the singer, her song, the glass, its springs, colors, scratches, putty, cracks and shards, and the chart. None looks for the glitter or the lamps. It has only been seen on a GPU that's drawn in software, so its frame rate on a real one hasn't been measured.
+Tests also compare the modes with the theory of beams, sing at random scribbles, take the GPU away at awkward moments, press every key after a pick from the Shelf or Set up again, and look in the picture for the singer, her song, the glass, its springs, colors, scratches, putty, cracks and shards, and the chart. None looks for the glitter or the lamps, or sees the page say that a copy failed, since a test's browser never refuses one. It has only been seen on a GPU that's drawn in software, so its frame rate on a real one hasn't been measured.
 
 ## What's physics, and what's theater
 
@@ -78,6 +88,10 @@ The rest is staged:
 
 ## The code
 
-It's all in site/src. Start with rules/glass.stet, which takes a glass through its life. world.stet adds the singer and the pointer, and draw/painter.stet draws it all. stage.stet runs those on the canvas, and app.stet lays the words over it.
+It's all in site/src. Start with rules/glass.stet, which takes a glass through its life. world.stet adds the singer and the pointer, and draw/painter.stet draws it all. stage.stet runs those on the canvas, and app.stet lays the words over it. trial.stet takes a trial from the world, notebook.stet keeps them, and panel.stet shows them.
 
-The page uses Stet's look, icons, menus, dialog, tooltips and shortcuts. It leaves out tabs, since the tools switch no panel; toasts, since its advice has to stay in view; and extra/zoomable, since sliding the pointer is how you sing, and the camera moves by itself.
+The page uses Stet's look, icons, menus, dialog, tooltips and shortcuts, and toasts for what Copy did. It leaves out tabs, since the tools switch no panel, and extra/zoomable, since sliding the pointer is how you sing, and the camera moves by itself. The notebook leaves out these:
+
+- The dialog's Sheet is modal, and the stage has to stay in play.
+- extra/panes would narrow the stage, whose keyboard spans the window.
+- extra/data_table is for tables, and the trials are pictured cards in one fixed order. Its clipboard_text ends every line with a carriage return, so that a blank count wouldn't end with its tab.
