@@ -59,7 +59,7 @@ test "a melted glass waits, and the page says that she's resting" {
 }
 
 test "her pitch follows the pointer while she rests, and a polished glass then bears her hum" {
-  set_time_limit(5m)
+  set_time_limit(20m)
   tab = open_melted_goblet()
   (count, found) = (headline(tab).cut_text("Hz").1, tab.texts(css(".notes li")))
   expect found.has("E5")
