@@ -7,7 +7,7 @@ A silent singer faces a glass that stands on a piano. The glass is a lattice of 
     stet prove
 
 - **Hunt.** Slide the pointer to change her pitch. Where you linger, a chart of the glass's notes rises from the keys. Press and hold on a peak that crosses the dashed line, and she sings out and breaks it.
-- **Draw** a glass of your own, with a mirror if you like, or take one of six from the **Shelf**. Lines become rods, a line that ends where it began is filled in, and stray parts are joined on by the shortest rods that will do. Your drawings stay on the shelf until the page is reloaded.
+- **Draw** a glass of your own, with a mirror if you like, or take one of six from the **Shelf**. Lines become rods, a line that ends where it began is filled in, and stray parts are joined on by the shortest rods that will do. Your drawings stay on the shelf until the page is reloaded, and **Rename** gives one a name.
 - **Scratch** it, so that a milder note will do, or add **Putty** to lower its pitches. A dab of putty, or **Polish**, also stills it.
 - **Reassemble** the shards, by hand or all at once. The first crack is marked, and a slider traces the others in order.
 - **Melt** it whole to try again, with its scratches, its putty and the notes that you found. She then rests, so that you can change something or choose a note first.
@@ -19,6 +19,22 @@ The Help button lists keys for singing, and for most of the buttons. Left and Ri
 While she rests, she's silent and the glass is still, though her pitch follows the pointer. She starts on Sing, on a press on the stage with Sing in hand, on any arrow key that sings, and on Watch, and she hums at a glass that's taken from the shelf or cooled. Nothing else starts her. While a drawing is open, the keys don't sing, so they don't start her either.
 
 The strain's colors and the traced cracks' each have a key at the top left, while they show. In an upright window the glass stands right of the middle, to leave room for her face.
+
+## Naming a drawing
+
+While a cooled drawing is on the stage, whole or broken, the Shelf's menu ends with **Rename**. That opens a box with the present name selected. Save or Enter gives it the new name, and Cancel, Escape or a click outside leaves the old one. The focus then moves to the stage. The drawing keeps its place on the Shelf.
+
+White space at the ends is dropped, and any run of it inside becomes one space. The box then refuses a name, and says why, if:
+
+- it's empty, or has more than 24 characters. A letter with its accents, or an emoji, counts as one.
+- another glass on the Shelf has it, ignoring case, and however its accents were typed.
+- it's "Drawing", a space and a number in the digits 0 to 9, ignoring case, unless this drawing began with that name.
+
+A drawing that's reopened and cooled unchanged keeps its name. One that's changed is a new drawing, numbered by its place. A reload forgets the names.
+
+**A trial keeps the name that it was written with,** since a trial never changes. So a new name is in the notebook, in the line that says what's compared and in what Copy gives only for the trials that come after it. Setting up an older trial doesn't bring its name back: the drawing goes by its present one.
+
+Renaming doesn't touch the glass, end her rest or stop Watch. If Watch moves on while the box is open, the name still goes to the drawing that it was opened for.
 
 ## The notebook
 
