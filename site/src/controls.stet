@@ -6,7 +6,7 @@ import ./help { Help }
 import ./panel
 import ./rules/shapes { Shape }
 import ./stage { send }
-import ./world { Input, Source, Tool }
+import ./world { Input, Tool }
 
 // What a key does. The notebook's key sends nothing to the world.
 pub type Order = send(Input) | toggle_notebook
@@ -68,7 +68,7 @@ pub view Toolbar() {
       }
       for index in 0..stage.status.drawing_count {
         <menus.MenuItem on.click={pick(:reopen(index))}>
-          {Source.drawing(index).label()}
+          {stage.names.of(:drawing(index))}
         </menus.MenuItem>
       }
     </menus.Menu>

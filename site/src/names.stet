@@ -19,8 +19,10 @@ pub type Names { given: Map<Size, Text> = Map() }
 pub fn Names.new() -> Names { Names {} }
 
 pub fn Names.of(self, glass: Source) -> Text {
-  if glass is :drawing(index) and @given.get(index) is some(name) { return name }
-  glass.label()
+  match glass {
+    :shape(shape) => shape.label
+    :drawing(index) => @given.get(index) else "Drawing {index + 1}"
+  }
 }
 
 // Returns why not, if the name is refused.

@@ -1,3 +1,4 @@
+import ./names { Names }
 import ./trial { step_and_observe }
 import ./world { World }
 
@@ -7,7 +8,9 @@ fn goblet_trial() -> Trial {
   world.handle(:slide(14))
   world.handle(:sing_out(true))
   loop {
-    if step_and_observe(edit world) is some(:cracked(trial)) { return trial.into_owned() }
+    if step_and_observe(edit world, Names.new()) is some(:cracked(trial)) {
+      return trial.into_owned()
+    }
   }
 }
 

@@ -77,7 +77,7 @@ view Card(entry: Entry) {
   trial = entry.trial
 
   <li id="trial-{entry.number}">
-    <h3>"Trial {entry.number} · {trial.source.label()}"</h3>
+    <h3>"Trial {entry.number} · {trial.name}"</h3>
     <Thumbnail trial={trial}/>
     <p>{handiwork_text(trial)}</p>
     <dl>

@@ -1,6 +1,7 @@
 // Plays the world by generated inputs, and checks the spec's rules from outside as it goes. That
 // also covers what the claims leave open, such as a speck that's lost to a NaN.
 import shading { Vec2, vec2 }
+import ./names { Names }
 import ./notebook { Notebook }
 import ./rules/glass { Glass }
 import ./rules/piece { Piece }
@@ -9,7 +10,7 @@ import ./rules/shapes { Shape }
 import ./status { Status }
 import ./survey { Note }
 import ./trial { step_and_observe }
-import ./world { Input, Tool, World }
+import ./world { Input, Source, Tool, World }
 
 // A pointer that's held down can leave the window, so these reach a little way beyond it.
 type Spot = (i8, i8)
@@ -34,6 +35,7 @@ type Action =
   | compare(u8?)
   | remove(u8)
   | change_lead
+  | rename(u8)
   | start_drawing
   | reopen(u8)
   | mirror
@@ -53,6 +55,7 @@ type Start = drawing | whole | cracking | falling | returning | mended | melted
 // What a student would write down by hand, on seeing a glass crack.
 data Jotting {
   number: Int,
+  name: Text,
   piece: Piece,
   found: List<Note>,
   sung: F32,
@@ -63,6 +66,7 @@ data Jotting {
 // `first` is the first bond that was seen to be broken in this glass. `should_rest` is whether
 // it came from a melt or a trial, and she hasn't been asked to sing since. `jottings` and
 // `compared` are what the notebook should have, and `awaited` is this glass's number in it.
+// `stickers` has the names that drawings have been given.
 type Play {
   world: World,
   first: Size? = none,
@@ -73,6 +77,8 @@ type Play {
   jotted: Int = 0,
   awaited: Int? = none,
   compared: Int? = none,
+  names: Names = Names.new(),
+  stickers: Map<Source, Text> = Map(),
 }
 
 fn Play.from(start: Start) -> Play {
@@ -143,6 +149,12 @@ fn Play.act(edit self, action: Action) {
       if @compared == number { @compared = none }
     }
     :change_lead => @is_led_by_person = not @is_led_by_person
+    :rename(pick) => if @world.source is :drawing(index) {
+      name = "Rod {pick % 4}"
+      is_free = @stickers.all((glass, sticker) => glass == @world.source or sticker != name)
+      expect (@names.rename(index, name) is none) == is_free
+      if is_free { @stickers[@world.source] = name }
+    }
     :start_drawing => @send(:start_drawing)
     :reopen(pick) => @send(:reopen(Int(pick) % (@world.drawings.size + 1)))
     :mirror => @send(:mirror)
@@ -179,7 +191,7 @@ fn starts_her(input: Input, in_hand: Tool) -> Bool {
 
 fn Play.wait(edit self, steps: Int) {
   for _ in 0..steps {
-    if step_and_observe(edit @world) is some(found) {
+    if step_and_observe(edit @world, @names) is some(found) {
       @notebook.take_down(found, @is_led_by_person)
     }
 
@@ -202,7 +214,12 @@ fn Play.jot_down(edit self, bond: Size) {
   @jotted += 1
   @awaited = @jotted
   (found, sung) = (@world.survey.found(), @world.singer.voice.pitch)
-  @jottings.push(Jotting { number: @jotted, piece: @world.glass.piece, found, sung, bond })
+  name = @stickers.get(@world.source) else match @world.source {
+    :shape(shape) => Text(shape.label)
+    :drawing(index) => "Drawing {index + 1}"
+  }
+
+  @jottings.push(Jotting { number: @jotted, name, piece: @world.glass.piece, found, sung, bond })
 
   // Rounding may settle a near tie either way.
   own_note = @notebook.get(@jotted)?.trial.own_note
@@ -235,7 +252,7 @@ fn Play.expect_the_trials(self) {
       and trial.piece.dabs == jotting.piece.dabs
     expect trial.survey.found() == jotting.found and trial.sung == jotting.sung
     expect trial.origin == jotting.piece.lattice.middle_of(jotting.bond)
-    expect entry.shards == jotting.shards
+    expect entry.shards == jotting.shards and trial.name == jotting.name
   }
 }
 
@@ -333,6 +350,19 @@ test "the rules hold through any inputs, and the glass can then be mended" (
   }
 
   play.expect_to_mend()
+}
+
+test "a trial keeps the name that it was written with, and a later one has the new name" {
+  set_time_limit(2m)
+  var play = Play.from(:whole)
+  play.act(:draw_and_cool([(0, 45), (0, -70)]))
+  for pick in [u8(1), 2] {
+    for action in [Action.sing_strongest_note, :rename(pick), :set_up(0)] { play.act(action) }
+  }
+
+  play.act(:sing_strongest_note)
+  play.expect_the_rules()
+  expect play.notebook.entries().map(it => it.trial.name) == ["Drawing 1", "Rod 1", "Rod 2"]
 }
 
 type Work = List<(Tool, u16, Spots)> where it.size <= 4

@@ -7,7 +7,7 @@ const headings: List<Text> = [
   "Trial", "Glass", "Scratched", "Putty", "Sung (Hz)", "Own note (Hz)", "Began", "Shards",
 ]
 
-// Every cell is a number or the page's own words, so none has to be quoted.
+// No cell has a tab or a line break, not even a name, so each is given just as the page shows it.
 pub fn of(entries: [Entry]) -> Text {
   rows = [headings] + entries.map(entry => cells_of(entry))
   rows.map(cells => cells.join("\t")).join("\n")
@@ -17,7 +17,7 @@ fn cells_of(entry: Entry) -> List<Text> {
   trial = entry.trial
   [
     "{entry.number}",
-    trial.source.label(),
+    trial.name,
     if trial.is_scratched() { "yes" } else { "no" },
     "{trial.putty_presses()}",
     "{hertz(trial.sung)}",

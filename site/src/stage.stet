@@ -4,6 +4,7 @@ import gpu
 import graphics
 import shading { Vec2, vec2 }
 import ./draw/painter { Painter }
+import ./names { Names }
 import ./notebook { Notebook }
 import ./recital { Recital }
 import ./ring { Ring }
@@ -19,6 +20,7 @@ pub var lead = Lead.opening
 pub var status = Status {}
 pub var shows_strain = false
 pub var notebook = Notebook.new()
+pub var names = Names.new()
 
 // The ring's number, and its place from (0, 0) to (1, 1) across the window.
 pub var ring_label: (Int, Vec2)? = none
@@ -90,7 +92,7 @@ task play {
         world.handle(input)
       }
 
-      if step_and_observe(edit world) is some(finding) {
+      if step_and_observe(edit world, @names) is some(finding) {
         @notebook.take_down(finding, @lead == :person)
       }
 

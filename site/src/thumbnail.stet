@@ -15,7 +15,7 @@ pub view Thumbnail(trial: Frozen<Trial>) {
   <svg
     viewBox="{pair(corner)} {pair(size)}"
     role="img"
-    aria-label="{trial.source.label()}, with its first crack marked"
+    aria-label="{trial.name}, with its first crack marked"
   >
     for i, stroke in piece.outline.strokes key i {
       if stroke.is_filled { <path class="solid" d={inside(stroke)}/> }

@@ -1,14 +1,17 @@
 // What's known of a break at the moment when its first bond fails.
 import shading { Vec2 }
+import ./names { Names }
 import ./rules/damage { Break }
 import ./rules/piece { Piece }
 import ./survey { Survey }
 import ./world { Source, World }
 
-// `sung` and `own_note` are pitches. `origin` is where the bond that failed `first` belongs.
+// `name` is what the glass was called at that moment, whatever it's called later. `sung` and
+// `own_note` are pitches. `origin` is where the bond that failed `first` belongs.
 pub data Trial {
   glass_number: Int,
   source: Source,
+  name: Text,
   piece: Piece,
   survey: Survey,
   sung: F32,
@@ -37,7 +40,7 @@ spec fn Trial.is_of(self, world: World) -> Bool {
 }
 
 // Steps the world, and says what became of its glass.
-pub fn step_and_observe(edit world: World) -> Finding? {
+pub fn step_and_observe(edit world: World, names: Names) -> Finding? {
   claim never panics
 
   // There's a trial just when the first bond fails, and it has the piece as it was before that.
@@ -46,6 +49,8 @@ pub fn step_and_observe(edit world: World) -> Finding? {
   claim if result is some(:cracked(trial)) {
     trial.is_of(world) and identical(trial.piece, old world.glass.piece)
   }
+
+  claim if result is some(:cracked(trial)) { trial.name == names.of(world.source) }
 
   // The shards are counted just when the cracks stop running.
   claim (result is some(:fell_apart(_, _)))
@@ -59,18 +64,19 @@ pub fn step_and_observe(edit world: World) -> Finding? {
   was_whole = world.glass.phase is :ringing(_)
   was_cracking = world.glass.phase is :cracking(_)
   world.step()
-  if was_whole { return :cracked(Frozen.of(try trial_of(world))) }
+  if was_whole { return :cracked(Frozen.of(try trial_of(world, names))) }
   :shattered(wreck) = world.glass.phase else return none
   if was_cracking { :fell_apart(world.glass_number, wreck.shards.size) } else { none }
 }
 
 // It's none while the glass is whole.
-fn trial_of(world: World) -> Trial? {
+fn trial_of(world: World, names: Names) -> Trial? {
   glass = world.glass
   (first, origin, own_note) = (try glass.damage.origin(), try glass.origin(), try glass.own_note)
   Trial {
     glass_number: world.glass_number,
     source: world.source,
+    name: names.of(world.source),
     piece: glass.piece,
     survey: world.survey,
     sung: glass.last_pitch,

@@ -9,7 +9,7 @@ fn send(edit world: World, inputs: [Input]) {
 fn run(edit world: World, seconds: Int) -> List<Finding> {
   var findings = List<Finding>()
   for _ in 0..60 * seconds {
-    if step_and_observe(edit world) is some(finding) { findings.push(finding) }
+    if step_and_observe(edit world, Names.new()) is some(finding) { findings.push(finding) }
   }
 
   findings
@@ -49,7 +49,7 @@ test "a break gives a trial, and then the count of its shards" {
   var world = World.new()
   settle_on(edit world, 76)
   trial = sing_out(edit world)
-  expect trial.source.label() == "Goblet" and hertz(trial.sung) == 659
+  expect trial.name == "Goblet" and hertz(trial.sung) == 659
   expect hertz(trial.own_note) == 651 and (trial.origin - vec2(17, -44)).length() < 1.5
 
   findings = run(edit world, 8)
@@ -91,7 +91,7 @@ test "a drawn glass is named for its place on the shelf, through a melt too" {
   first = break_on_strongest_note(edit world)
   send(edit world, [Input.reopen(0)] + arm + [:cool])
   second = break_on_strongest_note(edit world)
-  expect first.source.label() == "Drawing 1" and second.source.label() == "Drawing 2"
+  expect first.name == "Drawing 1" and second.name == "Drawing 2"
 
   send(edit world, [:reopen(0), :cool])
   expect break_on_strongest_note(edit world).source == first.source

@@ -25,13 +25,6 @@ pub type Tool = voice | scratcher | putty
 // Where a glass is on the shelf.
 pub type Source = shape(Shape) | drawing(Size)
 
-pub fn Source.label(self) -> Text {
-  match self {
-    :shape(shape) => shape.label
-    :drawing(index) => "Drawing {index + 1}"
-  }
-}
-
 // The pointer's places run from (0, 0) to (1, 1) across the window.
 pub type Input =
   | press(Vec2)
