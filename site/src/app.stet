@@ -5,6 +5,7 @@ import widgets/tooltips
 import ./controls { NextSteps, Toolbar, carry_out, commands }
 import ./legend { Legend }
 import ./panel { NotebookPanel }
+import ./renaming { RenameBox }
 import ./stage { Stage }
 
 var keys = shortcuts.Listener()
@@ -32,6 +33,7 @@ view Page() {
       <Toolbar/>
     </header>
     <NotebookPanel/>
+    <RenameBox/>
     <Legend/>
     <Caption/>
     <ul class="notes" aria-label="Notes found">

@@ -4,6 +4,7 @@ import widgets/menus
 import widgets/shortcuts { Command }
 import ./help { Help }
 import ./panel
+import ./renaming
 import ./rules/shapes { Shape }
 import ./stage { send }
 import ./world { Input, Tool }
@@ -70,6 +71,10 @@ pub view Toolbar() {
         <menus.MenuItem on.click={pick(:reopen(index))}>
           {stage.names.of(:drawing(index))}
         </menus.MenuItem>
+      }
+      if stage.status.cooled_drawing is some(index) {
+        <hr/>
+        <menus.MenuItem on.click={renaming.open(index)}>"Rename"</menus.MenuItem>
       }
     </menus.Menu>
     <button

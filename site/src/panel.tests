@@ -6,7 +6,8 @@ import ./controls { commands }
 import ./rules/pitch
 import ./visitor {
   Color, is_red, on_screen, pixel, window, advice, color_at, colors_along, headline, is_glassy,
-  is_vivid, look, open_stage, press_until_focused, slide_on_keys_to, slide_to, stroke,
+  is_vivid, look, open_stage, press_until_focused, slide_on_keys_to, slide_to, stroke, choose,
+  comparison, expect_break, holds, is_resting, sing_out_on, titles,
 }
 
 with test_tabs
@@ -15,8 +16,6 @@ with test_tabs
 fn trial(tab: BrowserTab, number: Int) -> List<Text> {
   tab.texts(css("#trial-{number} :is(h3, p, dd)"))
 }
-
-fn titles(tab: BrowserTab) -> List<Text> { tab.texts(css("#trials h3")) }
 
 // Where a trial's picture has this circle, in the stage's units.
 fn pictured(tab: BrowserTab, number: Int, part: Str) -> Vec2 {
@@ -31,23 +30,6 @@ fn is_near(at: Vec2, x: F32, y: F32) -> Bool { (at - vec2(x, y)).length() < 1.5 
 
 fn has_scratches_pictured(tab: BrowserTab, number: Int) -> Bool {
   tab.attribute(css("#trial-{number} .scratches"), "d") is some(path) and not path.is_empty()
-}
-
-fn choose(tab: BrowserTab, name: Str) {
-  tab.click("Shelf")
-  tab.click(name)
-  wait(200ms)
-}
-
-fn expect_break(tab: BrowserTab, within: Duration) {
-  expect becomes_true(within, () => headline(tab).ends_with("Hz breaks it"))
-}
-
-fn sing_out_on(tab: BrowserTab, note: F32) {
-  slide_on_keys_to(tab, note)
-  wait(1s)
-  tab.press("up")
-  expect_break(tab, 5s)
 }
 
 // Waits for the glass to fall apart, and gives the page's count.
@@ -96,8 +78,6 @@ fn ring_at(tab: BrowserTab, at: Vec2) -> Text? {
 fn is_origin_marked(tab: BrowserTab, at: Vec2) -> Bool {
   colors_along(tab, at + vec2(0, 3), at + vec2(0, 5)).any(is_red)
 }
-
-fn comparison(tab: BrowserTab) -> List<Text> { tab.texts(css(".compared span")) }
 
 fn expect_empty(tab: BrowserTab) {
   expect titles(tab) == [] and tab.has_text(css("#trials"), "No trials yet. To make one, lead her")
@@ -213,10 +193,6 @@ fn break_scratched_goblet(tab: BrowserTab) {
   choose(tab, "Swan")
   expect trial(tab, 3) == third_trial and has_scratches_pictured(tab, 3)
   expect is_near(pictured(tab, 3, "crack"), -1.5, -10)
-}
-
-fn is_resting(tab: BrowserTab) -> Bool {
-  headline(tab).ends_with("notes found") and advice(tab).starts_with("She's resting.")
 }
 
 fn has_scratched_stem(tab: BrowserTab) -> Bool {
@@ -457,13 +433,6 @@ test "a drawing's trial keeps its name and its outline, though the drawing is ad
   expect has_arm(tab) and tab.count(css(".ring-number")) == 0
   tab.click("Set up again: trial 1")
   expect not has_arm(tab) and tab.texts(css(".ring-number")) == ["1"]
-}
-
-fn holds(outer: BoundingBox, inner: BoundingBox) -> Bool {
-  outer.x <= inner.x
-    and inner.x + inner.width <= outer.x + outer.width
-    and outer.y <= inner.y
-    and inner.y + inner.height <= outer.y + outer.height
 }
 
 test "with 50 trials on a phone, every button can be reached, and nothing is cut off" {

@@ -4,7 +4,7 @@ import gpu
 import graphics
 import shading { Vec2, vec2 }
 import ./draw/painter { Painter }
-import ./names { Names }
+import ./names { Names, Refusal }
 import ./notebook { Notebook }
 import ./recital { Recital }
 import ./ring { Ring }
@@ -45,6 +45,8 @@ pub fn toggle_recital() {
 pub fn compare(number: Int?) { @notebook.compare(number) }
 
 pub fn remove_trial(number: Int) { @notebook.remove(number) }
+
+pub fn rename(drawing: Size, typed: Str) -> Refusal? { @names.rename(drawing, typed) }
 
 pub fn take_focus() { Window.focus("stage") }
 

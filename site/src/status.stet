@@ -10,6 +10,7 @@ pub type Act = drawing | hunting | cracking | shattered | mended
 // A found note's name, and how far along the keyboard it is.
 pub data Label { name: Text, percent: F64, breaks_it: Bool }
 
+// `cooled_drawing` is the place on the shelf of the glass that's in sight, if that's a drawing.
 pub data Status {
   act: Act = :hunting,
   tool: Tool = :voice,
@@ -22,12 +23,17 @@ pub data Status {
   traced: Int = 0,
   break_count: Int = 0,
   drawing_count: Size = 0,
+  cooled_drawing: Size? = none,
 }
 
 pub fn Status.of(world: World) -> Status {
   claim never panics
 
-  Status { ..of_act(world), drawing_count: world.drawings.size }
+  Status {
+    ..of_act(world),
+    drawing_count: world.drawings.size,
+    cooled_drawing: if world.sketch is none and world.source is :drawing(at) { at } else { none },
+  }
 }
 
 fn of_act(world: World) -> Status {

@@ -1,6 +1,6 @@
 // What the page's tests do to it, and how they look at it.
 import shading { Vec2, vec2 }
-import test_tabs { BrowserTab, css, open_blank_tab, wait }
+import test_tabs { BoundingBox, BrowserTab, becomes_true, css, open_blank_tab, wait }
 import ./camera { Camera }
 import ./rules/piece { Piece }
 import ./rules/pitch
@@ -98,4 +98,36 @@ pub fn press_until_focused(tab: BrowserTab, key: Str, target: Str) {
   }
 
   expect tab.is_focused(target)
+}
+
+pub fn choose(tab: BrowserTab, name: Str) {
+  tab.click("Shelf")
+  tab.click(name)
+  wait(200ms)
+}
+
+pub fn expect_break(tab: BrowserTab, within: Duration) {
+  expect becomes_true(within, () => headline(tab).ends_with("Hz breaks it"))
+}
+
+pub fn sing_out_on(tab: BrowserTab, note: F32) {
+  slide_on_keys_to(tab, note)
+  wait(1s)
+  tab.press("up")
+  expect_break(tab, 5s)
+}
+
+pub fn is_resting(tab: BrowserTab) -> Bool {
+  headline(tab).ends_with("notes found") and advice(tab).starts_with("She's resting.")
+}
+
+pub fn titles(tab: BrowserTab) -> List<Text> { tab.texts(css("#trials h3")) }
+
+pub fn comparison(tab: BrowserTab) -> List<Text> { tab.texts(css(".compared span")) }
+
+pub fn holds(outer: BoundingBox, inner: BoundingBox) -> Bool {
+  outer.x <= inner.x
+    and inner.x + inner.width <= outer.x + outer.width
+    and outer.y <= inner.y
+    and inner.y + inner.height <= outer.y + outer.height
 }

@@ -1,0 +1,53 @@
+// The box that gives a drawing a name.
+import browser
+import widgets/dialog
+import ./names { Refusal }
+import ./stage
+
+// Watch may move on while the box is open, so this needn't be the glass that's on the stage.
+var drawing: Size? = none
+var typed = ""
+var refusal: Refusal? = none
+
+pub fn open(index: Size) {
+  (@drawing, @typed, @refusal) = (index, stage.names.of(:drawing(index)), none)
+}
+
+// Up and Down would open the Shelf again, if the focus went back there.
+fn close() {
+  @drawing = none
+  stage.take_focus()
+}
+
+fn save(index: Size) {
+  @refusal = stage.rename(index, @typed)
+  if @refusal is none { close() } else { Window.focus("new-name") }
+}
+
+pub view RenameBox() {
+  if @drawing is some(index) {
+    <dialog.Dialog aria-labelledby="rename-title" on.close={close()}>
+      <h2 id="rename-title">"Rename this drawing"</h2>
+      <form on.submit={save(index)}>
+        <label>
+          "Name"
+          <input
+            id="new-name"
+            autofocus
+            autocomplete="off"
+            aria-invalid={@refusal is not none}
+            value={edit @typed}
+            on.mount={element.select()}
+            on.input={@refusal = none}
+          />
+        </label>
+        if @refusal is some(why) { <p class="alert danger" role="alert">{why.reason}</p> }
+        <small class="muted">"Trials that are already written keep the name they have."</small>
+        <footer>
+          <button type="button" on.click={close()}>"Cancel"</button>
+          <button class="primary">"Save"</button>
+        </footer>
+      </form>
+    </dialog.Dialog>
+  }
+}

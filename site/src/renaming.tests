@@ -1,0 +1,203 @@
+// Naming a drawing on the page.
+import shading { vec2 }
+import test_tabs { BoundingBox, BrowserTab, becomes_true, css, role, wait }
+import ./rules/pitch
+import ./visitor {
+  choose, color_at, comparison, expect_break, headline, holds, is_resting, look, open_stage,
+  press_until_focused, sing_out_on, slide_on_keys_to, slide_to, stroke, titles,
+}
+
+with test_tabs
+
+const ready_made: List<Text> = ["Goblet", "Swan", "Snowflake", "Stag", "Heart", "Tuning fork"]
+
+// What the Shelf lists after the six glasses.
+fn shelf(tab: BrowserTab) -> List<Text> {
+  tab.click("Shelf")
+  items = tab.texts(role(:menuitem))
+  tab.press("escape")
+  expect items[..6] == ready_made
+  items[6..]
+}
+
+fn is_box_open(tab: BrowserTab) -> Bool { tab.is_visible(role(:dialog, "Rename this drawing")) }
+
+fn rename(tab: BrowserTab, name: Str) {
+  choose(tab, "Rename")
+  tab.type("Name", name)
+  tab.click("Save")
+  expect not is_box_open(tab)
+}
+
+// Tries a name in the box that's open, and gives the reason why it's refused.
+fn refusal_of(tab: BrowserTab, name: Str) -> Text {
+  tab.type("Name", name)
+  expect tab.count(role(:alert)) == 0
+  tab.click("Save")
+  expect is_box_open(tab) and tab.value("Name") == name and tab.is_focused("Name")
+  tab.texts(role(:alert)).join("")
+}
+
+fn draw_rod(tab: BrowserTab) {
+  tab.click("Draw")
+  wait(200ms)
+  stroke(tab, [vec2(0, -2), vec2(0, -60)])
+}
+
+fn cool(tab: BrowserTab) {
+  tab.click("Cool it")
+  wait(200ms)
+}
+
+fn open_with_rod() -> BrowserTab {
+  tab = open_stage()
+  draw_rod(tab)
+  cool(tab)
+  tab
+}
+
+// The second cell of each trial's line.
+fn copied_names(tab: BrowserTab) -> List<Text> {
+  tab.click("Copy")
+  wait(200ms)
+  (tab.copied() else "").lines()[1..].map(line => Text(line.split('\t').list()[1]))
+}
+
+fn name_first_drawing(tab: BrowserTab) {
+  choose(tab, "Goblet")
+  expect shelf(tab) == []
+  draw_rod(tab)
+  expect shelf(tab) == []
+  cool(tab)
+  expect shelf(tab) == ["Drawing 1", "Rename"]
+
+  // It's all selected, so the first key replaces it.
+  choose(tab, "Rename")
+  expect tab.value("Name") == "Drawing 1"
+  tab.press("x")
+  expect tab.value("Name") == "x"
+  tab.type("Name", "  Tall   rod ")
+  tab.press("enter")
+  expect not is_box_open(tab) and shelf(tab) == ["Tall rod", "Rename"]
+}
+
+fn has_putty(tab: BrowserTab) -> Bool {
+  look(tab)
+  color_at(tab, 0, -55).r > color_at(tab, 0, -55).b + 40
+}
+
+fn rename_puttied_rod(tab: BrowserTab) {
+  for note in 37..=107 by 2 {
+    slide_on_keys_to(tab, F32(note))
+    wait(400ms)
+  }
+
+  expect headline(tab).ends_with("4 of 4 notes found") and not has_putty(tab)
+  tab.click("Putty")
+  stroke(tab, [vec2(0, -55)])
+  choose(tab, "Rename")
+  expect tab.value("Name") == "Tall rod"
+  tab.type("Name", "Post")
+  tab.press("escape")
+  expect not is_box_open(tab) and shelf(tab) == ["Tall rod", "Rename"]
+  for name in [Text("TALL ROD"), "Tall rod"] {
+    rename(tab, name)
+    expect shelf(tab) == [name, "Rename"]
+  }
+
+  wait(1s)
+  expect headline(tab).ends_with("4 of 4 notes found") and has_putty(tab)
+}
+
+const taken = "Another glass on the Shelf has that name."
+const reserved = "“Drawing” and a number is kept for the drawing that begins with that name."
+
+fn try_odd_names(tab: BrowserTab) {
+  choose(tab, "Rename")
+  for name in ["", "   "] { expect refusal_of(tab, name) == "Type a name for it." }
+  for name in ["swan", "Tuning  Fork"] { expect refusal_of(tab, name) == taken }
+  expect refusal_of(tab, "drawing 2") == reserved
+  expect refusal_of(tab, "abcdefghijklmnopqrstuvwxy") == "A name can have at most 24 characters."
+  tab.click("Cancel")
+  expect not is_box_open(tab) and shelf(tab) == ["Tall rod", "Rename"]
+
+  accepted: List<Text> = [
+    "abcdefghijklmnopqrstuvwx", "Drawing 1", "Drawing board", "<b>Zoë's</b> rod", "Tall rod",
+  ]
+  for name in accepted {
+    rename(tab, name)
+    expect shelf(tab) == [name, "Rename"]
+  }
+}
+
+fn name_second_drawing(tab: BrowserTab) {
+  choose(tab, "Tall rod")
+  expect shelf(tab) == ["Tall rod"]
+  cool(tab)
+  expect shelf(tab) == ["Tall rod", "Rename"]
+  choose(tab, "Tall rod")
+  stroke(tab, [vec2(0, -40), vec2(20, -55)])
+  cool(tab)
+  expect shelf(tab) == ["Tall rod", "Drawing 2", "Rename"]
+
+  choose(tab, "Rename")
+  expect tab.value("Name") == "Drawing 2" and tab.count(role(:alert)) == 0
+  expect refusal_of(tab, "tall rod") == taken and refusal_of(tab, "Drawing 1") == reserved
+  tab.type("Name", "Rod with a branch")
+  tab.press("enter")
+  expect shelf(tab) == ["Tall rod", "Rod with a branch", "Rename"]
+}
+
+fn break_named_rod(tab: BrowserTab) {
+  choose(tab, "Tall rod")
+  cool(tab)
+  sing_out_on(tab, pitch.from_hertz(963.0))
+  tab.click("Notebook")
+  tab.click("Compare trial 1")
+  expect titles(tab) == ["Trial 1 · Tall rod"] and copied_names(tab) == ["Tall rod"]
+  expect comparison(tab) == ["Comparing trial 1 · Tall rod"]
+  choose(tab, "Swan")
+  expect shelf(tab) == ["Tall rod", "Rod with a branch"]
+  tab.click("Set up again: trial 1")
+  wait(200ms)
+  expect shelf(tab) == ["Tall rod", "Rod with a branch", "Rename"]
+}
+
+test "a student names two drawings, and breaks them" {
+  set_time_limit(15m)
+  tab = open_stage()
+  name_first_drawing(tab)
+  rename_puttied_rod(tab)
+  try_odd_names(tab)
+  name_second_drawing(tab)
+  break_named_rod(tab)
+
+  tab.reload()
+  tab.set_gpu_drawing(false)
+  wait(300ms)
+  draw_rod(tab)
+  cool(tab)
+  expect shelf(tab) == ["Drawing 1", "Rename"]
+}
+
+test "renaming a broken drawing leaves its trial as it was, and the next has the new name" {
+  set_time_limit(10m)
+  tab = open_with_rod()
+  sing_out_on(tab, pitch.from_hertz(963.0))
+  tab.click("Notebook")
+  tab.click("Compare trial 1")
+  rename(tab, "Post")
+  expect headline(tab).ends_with("Hz breaks it")
+  expect becomes_true(10s, () => tab.is_visible("Reassemble"))
+  rename(tab, "6\" post")
+  wait(200ms)
+  expect tab.is_visible("Reassemble") and titles(tab) == ["Trial 1 · Drawing 1"]
+  expect comparison(tab) == ["Comparing trial 1 · Drawing 1"]
+
+  tab.click("Set up again: trial 1")
+  tab.press("up")
+  expect_break(tab, 5s)
+  expect shelf(tab) == ["6\" post", "Rename"]
+  expect titles(tab) == ["Trial 2 · 6\" post", "Trial 1 · Drawing 1"]
+  expect copied_names(tab) == ["Drawing 1", "6\" post"]
+}
