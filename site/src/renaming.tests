@@ -1,6 +1,7 @@
 // Naming a drawing on the page.
 import shading { vec2 }
 import test_tabs { BoundingBox, BrowserTab, becomes_true, css, role, wait }
+import ./controls { commands }
 import ./rules/pitch
 import ./visitor {
   choose, color_at, comparison, expect_break, headline, holds, is_resting, look, open_stage,
@@ -200,4 +201,139 @@ test "renaming a broken drawing leaves its trial as it was, and the next has the
   expect shelf(tab) == ["6\" post", "Rename"]
   expect titles(tab) == ["Trial 2 · 6\" post", "Trial 1 · Drawing 1"]
   expect copied_names(tab) == ["Drawing 1", "6\" post"]
+}
+
+// Only keys are used, from wherever the focus is.
+fn open_box_by_keys(tab: BrowserTab, key: Str) {
+  press_until_focused(tab, "tab", "Shelf")
+  tab.press("down")
+  tab.press("end")
+  tab.press(key)
+  expect is_box_open(tab) and tab.is_focused("Name")
+}
+
+type Exit = enter | escape | save | cancel | outside
+
+fn leave_box(tab: BrowserTab, exit: Exit) {
+  match exit {
+    :enter | :escape => tab.press(exit.name)
+    :save => tab.click("Save")
+    :cancel => {
+      press_until_focused(tab, "tab", "Cancel")
+      tab.press("space")
+    }
+    :outside => {
+      tab.point_at(role(:dialog), -40.0, 40.0)
+      tab.pointer_down()
+      tab.pointer_up()
+    }
+  }
+
+  expect not is_box_open(tab) and tab.is_focused(css("canvas"))
+}
+
+// Trial 1 is the rod, which is whole again, and she rests on its strongest note.
+fn open_with_rod_set_up() -> BrowserTab {
+  tab = open_with_rod()
+  sing_out_on(tab, pitch.from_hertz(963.0))
+  tab.click("Notebook")
+  tab.click("Set up again: trial 1")
+  wait(200ms)
+  tab
+}
+
+test "only Save and Enter rename it, and any way out of the box leaves her resting" {
+  set_time_limit(10m)
+  tab = open_with_rod_set_up()
+  for exit in Exit.all {
+    [before, _] = shelf(tab) else panic("it lists the drawing, and Rename")
+    choose(tab, "Rename")
+    tab.type("Name", exit.name)
+    leave_box(tab, exit)
+    wait(200ms)
+    expect shelf(tab)[0] == if exit is :enter | :save { Text(exit.name) } else { before }
+    expect is_resting(tab)
+  }
+}
+
+test "straight after the box is closed, every key does what Help says" {
+  set_time_limit(20m)
+  (tab, exit) = (open_with_rod_set_up(), each(Exit.enter, :escape))
+  for command in commands {
+    tab.click("Set up again: trial 1")
+    wait(200ms)
+    resting = headline(tab)
+    choose(tab, "Rename")
+    leave_box(tab, exit)
+    tab.press(command.keys.replace("mod", "ctrl"))
+    expect tab.count(role(:menu)) == 0
+    wait(500ms)
+    match command.id {
+      :send(:slide(_)) => expect headline(tab) != resting and not is_resting(tab)
+      :send(:sing_out(true)) => expect_break(tab, 5s)
+      :send(:sing_out(false)) => expect headline(tab) == resting and not is_resting(tab)
+      :send(:use(_)) => expect tab.attribute(command.label, "aria-pressed") == "true"
+      :send(:start_drawing) => expect headline(tab) == "Draw in molten glass"
+      :toggle_notebook => expect not tab.is_visible("Trials") and is_resting(tab)
+      else => expect headline(tab) == resting and is_resting(tab)
+    }
+  }
+}
+
+test "keys in the Shelf's menu and in the box don't reach the stage or the notebook" {
+  set_time_limit(10m)
+  tab = open_with_rod_set_up()
+  resting = headline(tab)
+  for key in ["enter", "space"] {
+    open_box_by_keys(tab, key)
+    expect tab.value("Name") == "Drawing 1"
+    for target in ["Name", "Cancel"] {
+      for command in commands { tab.press_in(target, command.keys.replace("mod", "ctrl")) }
+    }
+
+    tab.press("escape")
+  }
+
+  // These letters find items, and D would otherwise open a drawing.
+  for (key, item) in [("d", "Drawing 1"), ("r", "Rename")] {
+    tab.press_in("Shelf", "down")
+    tab.press(key)
+    expect tab.is_focused(item)
+    tab.press("escape")
+  }
+
+  wait(2s)
+  expect headline(tab) == resting and is_resting(tab) and tab.is_visible("Trials")
+  expect tab.attribute("Sing", "aria-pressed") == "true" and shelf(tab) == ["Drawing 1", "Rename"]
+}
+
+test "a scratched drawing is renamed as it is, even while the GPU is away" {
+  set_time_limit(10m)
+  tab = open_with_rod_set_up()
+  tab.click("Scratch")
+  for _ in 0..3 { stroke(tab, [vec2(-9, -10), vec2(9, -10)]) }
+  tab.click("Sing")
+  expect_break(tab, 5s)
+  tab.click("Set up again: trial 2")
+  rename(tab, "Post")
+  wait(2s)
+  expect is_resting(tab) and shelf(tab) == ["Post", "Rename"]
+
+  tab.lose_gpu(missing_for: 1s)
+  wait(500ms)
+  rename(tab, "Pole")
+  expect shelf(tab) == ["Pole", "Rename"]
+  wait(4s)
+  expect is_resting(tab) and tab.is_enabled("Polish")
+}
+
+test "if Watch moves on while the box is open, the name still goes to its own drawing" {
+  set_time_limit(15m)
+  tab = open_with_rod()
+  tab.click("Watch")
+  choose(tab, "Rename")
+  tab.type("Name", "Post")
+  expect becomes_true(90s, () => headline(tab).ends_with("of 8 notes found"))
+  tab.press("enter")
+  expect shelf(tab) == ["Post"] and tab.attribute("Watch", "aria-pressed") == "true"
 }
