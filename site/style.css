@@ -93,6 +93,7 @@ button[aria-pressed="true"] { color: #ffd595; }
 .legend {
   top: var(--header-height);
   left: 1.4rem;
+  right: 0.5rem;
   display: grid;
   gap: 0.25rem;
   justify-items: start;
@@ -183,6 +184,9 @@ button[aria-pressed="true"] { color: #ffd595; }
 .toasts { --toasts-inset: auto 0.5rem 16% auto; }
 
 dialog p { color: inherit; }
+
+/* A drawing's name may be one long word. */
+[role="menuitem"], #trials h3, .compared span { white-space: normal; overflow-wrap: anywhere; }
 
 /* There's no room beside the glass, so the notebook lies over it. */
 @media (orientation: portrait) {

@@ -23,6 +23,10 @@ pub view Help() {
         "A peak that crosses the dashed line breaks the glass when she sings out."
       </p>
       <p>
+        "While a drawing that you've cooled is on the stage, Rename, at the end of the Shelf, gives it a name. "
+        "Enter saves it, and Escape leaves the old one. Trials that are already written keep the name they have."
+      </p>
+      <p>
         "Each glass that you break is written in the Notebook as a trial. "
         "Set up again brings that glass back as it was, and she rests on the pitch that she sang. "
         "Compare draws its chart faintly, and a green ring with its number shows where its crack began. "

@@ -164,6 +164,44 @@ fn break_named_rod(tab: BrowserTab) {
   expect shelf(tab) == ["Tall rod", "Rod with a branch", "Rename"]
 }
 
+// Whether it shows, and neither it nor what's in it runs off the side of a phone.
+fn fits_phone(tab: BrowserTab, selector: Str) -> Bool {
+  phone = BoundingBox { x: 0.0, y: 0.0, width: 390.0, height: 800.0 }
+  tab.is_visible(css(selector))
+    and not tab.overflows_horizontally(css(selector))
+    and tab.bounding_boxes(css("{selector}, {selector} :not(svg *)")).all(box => holds(phone, box))
+}
+
+fn name_branch_on_phone(tab: BrowserTab) {
+  choose(tab, "Rod with a branch")
+  cool(tab)
+  slide_on_keys_to(tab, 75.5)
+  tab.resize(390, 800)
+  wait(2s)
+  expect headline(tab).starts_with("E5 · 640 Hz")
+
+  wide = "W".repeat(24)
+  open_box_by_keys(tab, "enter")
+  for _ in 0..25 { tab.press("W") }
+  tab.press("enter")
+  expect tab.count(role(:alert)) == 1 and fits_phone(tab, "dialog")
+  tab.press("backspace")
+  expect tab.value("Name") == wide and fits_phone(tab, "dialog")
+  tab.press("enter")
+  tab.press("right")
+  wait(2s)
+  expect headline(tab).starts_with("E5 · 659 Hz")
+
+  tab.press("up")
+  expect_break(tab, 5s)
+  tab.click("Compare trial 2")
+  expect titles(tab) == ["Trial 2 · {wide}", "Trial 1 · Tall rod"] and fits_phone(tab, "#trials")
+  tab.click("Close the notebook")
+  expect comparison(tab) == ["Comparing trial 2 · {wide}"] and fits_phone(tab, ".compared")
+  tab.click("Shelf")
+  expect tab.is_visible(wide) and fits_phone(tab, "[role=menu]")
+}
+
 test "a student names two drawings, and breaks them" {
   set_time_limit(15m)
   tab = open_stage()
@@ -172,7 +210,9 @@ test "a student names two drawings, and breaks them" {
   try_odd_names(tab)
   name_second_drawing(tab)
   break_named_rod(tab)
+  name_branch_on_phone(tab)
 
+  tab.resize(800, 500)
   tab.reload()
   tab.set_gpu_drawing(false)
   wait(300ms)
@@ -336,4 +376,37 @@ test "if Watch moves on while the box is open, the name still goes to its own dr
   expect becomes_true(90s, () => headline(tab).ends_with("of 8 notes found"))
   tab.press("enter")
   expect shelf(tab) == ["Post"] and tab.attribute("Watch", "aria-pressed") == "true"
+}
+
+test "on a touch phone, Rename is reached past 20 drawings, and the widest name fits the Shelf" {
+  set_time_limit(10m)
+  tab = open_stage(has_touch_screen: true)
+  for i in 0..20 {
+    tab.click("Draw")
+    wait(200ms)
+    stroke(tab, [vec2(F32(i), -2), vec2(0, -60)])
+    cool(tab)
+  }
+
+  tab.resize(390, 800)
+  for target in ["Shelf", "Rename"] { tab.tap(target) }
+  expect tab.value("Name") == "Drawing 20"
+  tab.paste("Name", "W ".repeat(50_000))
+  tab.tap("Save")
+  expect tab.count(role(:alert)) == 1 and fits_phone(tab, "dialog")
+
+  wide = "⸻".repeat(12) + "W".repeat(12)
+  tab.type("Name", wide)
+  tab.tap("Save")
+  expect shelf(tab)[18..] == ["Drawing 19", wide, "Rename"]
+  tab.tap("Shelf")
+  expect not tab.overflows_horizontally(role(:menu))
+  expect tab.bounding_boxes(role(:menuitem)).all(box => 0.0 <= box.x <= 390.0 - box.width)
+}
+
+test "Help says where Rename is" {
+  set_time_limit(5m)
+  tab = open_stage()
+  tab.click("Help")
+  expect tab.has_text(css("dialog"), "Rename, at the end of the Shelf, gives it a name.")
 }
