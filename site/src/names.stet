@@ -15,6 +15,16 @@ pub table Refusal | reason: Str {
 
 // `given` has the drawings that have been renamed, by their places on the shelf.
 pub type Names { given: Map<Size, Text> = Map() }
+  // A name that was given isn't a ready-made glass's or another given one, even ignoring case.
+  claim every drawing, name in @given { @is_free(name, drawing) }
+  claim every drawing, name in @given { not is_reserved(name, drawing) }
+
+spec fn are_alike(a: Str, b: Str) -> Bool { unicode.name_key(a) == unicode.name_key(b) }
+
+spec fn Names.is_free(self, name: Str, drawing: Size) -> Bool {
+  (every shape: Shape { not are_alike(shape.label, name) })
+    and every other, given in @given { other == drawing or not are_alike(given, name) }
+}
 
 pub fn Names.new() -> Names { Names {} }
 
@@ -27,6 +37,17 @@ pub fn Names.of(self, glass: Source) -> Text {
 
 // Returns why not, if the name is refused.
 pub fn Names.rename(edit self, drawing: Size, typed: Str) -> Refusal? {
+  spec tidy = unicode.words(typed).join(" ")
+  claim (result is none)
+    == (not tidy.is_empty()
+      and unicode.grapheme_count(tidy) <= 24
+      and (old self).is_free(tidy, drawing)
+      and not is_reserved(tidy, drawing))
+  claim if result is none { @of(:drawing(drawing)) == tidy } else { identical(self, old self) }
+  claim every other: Source {
+    other == :drawing(drawing) or @of(other) == (old self).of(other)
+  }
+
   name = unicode.words(typed).join(" ")
   if name.is_empty() { return :empty }
   if unicode.grapheme_count(name) > most_characters { return :too_long }
@@ -48,4 +69,25 @@ fn is_reserved(name: Str, drawing: Size) -> Bool {
   lower = name.lower_ascii()
   number = lower.strip_prefix("drawing ") else return false
   number.bytes.all(it => it.is_digit()) and number != "{drawing + 1}"
+}
+
+// This counts the drawings that are yet to be drawn, so a new one's name is always free.
+pub proof fn no_two_glasses_share_a_name(names: Names, a: Source, b: Source) {
+  require a != b
+  claim if names.of(a) returns first and names.of(b) returns second { first != second }
+
+  if a is :drawing(i) and b is :drawing(j) {
+    distinct_ints_print_differently(i + 1, j + 1)
+    first_name_is_reserved(i, j)
+    first_name_is_reserved(j, i)
+  }
+}
+
+proof fn first_name_is_reserved(owner: Size, other: Size) {
+  require owner != other
+  claim is_reserved("Drawing {owner + 1}", other)
+
+  distinct_ints_print_differently(owner + 1, other + 1)
+  number_reads_back(owner + 1, 0)
+  prove "Drawing {owner + 1}".lower_ascii() == "drawing {owner + 1}"
 }

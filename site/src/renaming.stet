@@ -25,6 +25,10 @@ fn save(index: Size) {
 }
 
 pub view RenameBox() {
+  // Nothing that's done in the box sends the world an input, or changes who is leading her.
+  claim never uses stage.send
+  claim never uses stage.toggle_recital
+
   if @drawing is some(index) {
     <dialog.Dialog aria-labelledby="rename-title" on.close={close()}>
       <h2 id="rename-title">"Rename this drawing"</h2>
