@@ -77,17 +77,13 @@ pub proof fn no_two_glasses_share_a_name(names: Names, a: Source, b: Source) {
   claim if names.of(a) returns first and names.of(b) returns second { first != second }
 
   if a is :drawing(i) and b is :drawing(j) {
-    distinct_ints_print_differently(i + 1, j + 1)
     first_name_is_reserved(i, j)
     first_name_is_reserved(j, i)
   }
 }
 
+// No drawing can be given the name that another begins with.
 proof fn first_name_is_reserved(owner: Size, other: Size) {
   require owner != other
   claim is_reserved("Drawing {owner + 1}", other)
-
-  distinct_ints_print_differently(owner + 1, other + 1)
-  number_reads_back(owner + 1, 0)
-  prove "Drawing {owner + 1}".lower_ascii() == "drawing {owner + 1}"
 }
