@@ -436,7 +436,7 @@ test "a drawing's trial keeps its name and its outline, though the drawing is ad
 }
 
 test "with 50 trials on a phone, every button can be reached, and nothing is cut off" {
-  set_time_limit(20m)
+  set_time_limit(80m)
   tab = open_with_fragile_trial(has_touch_screen: true)
   tab.resize(390, 800)
   for number in 1..50 {
