@@ -62,31 +62,74 @@ N, or Enter on its button, puts the focus in the notebook. There Tab goes throug
 
 ## The rules
 
-| Rule | Proved | Only tested |
-|-|-|-|
-| Every speck belongs to exactly one shard. | Each of a shattered glass's specks is listed once, by one shard, and stays in it. No shard is empty. Two specks share a shard just when a chain of that glass's unbroken bonds joins them. | That a cracking glass does come apart, and that each speck and its skin move with their shard. |
-| Reassembly restores the original outline. | Within 200 steps of Reassemble, every shard is home, not counting steps while a drawing hides the glass. No touch holds up a shard that's on its way, or takes one from home. Once all are home, by hand or not, every speck has no offset from where it began. Nothing changes a glass's outline or lattice. Picking up takes at most one shard, a loose one, and only a held one is dragged or dropped. | That the pointer picks up, drags and drops, that it takes the nearest shard, that one which is dragged to its place slips in, and that the lattice and its skin follow the outline. |
-| Bonds break only from measured strain. | A bond breaks only if its strain, measured from the glass's own offsets, is over its strength. For the first bond that's its own strength, which scratches can lower from 4% to 0.4%. For a later one it's between a fortieth of its own and all of it, and it's all of it unless the bond is under the stress or beside a crack. Whenever a glass that isn't yet in shards is moved, if any whole bond is over its own strength, one does break. A bond whose specks have moved alike isn't stretched. No input breaks a bond, and when putty or polish gives a glass new modes, they start at rest. | The rest of the formula for strain, the motion that's measured, which bonds a scratch crosses, where the stress is, and how far a bond is weakened within those bounds. |
-| The marked origin is the first bond that failed. Of several that give way in one step, it's the one that passed its strength first. | Bonds break one at a time, each is recorded once, and the record is only added to. If several are overloaded when they're measured, the one that breaks is the most stretched beyond its strength, and of equals the first in the lattice. The origin is halfway between the homes of the first broken bond's specks. The overlays ask for the mark just when the glass is mended, and only at that point. | Which of several bonds passed its strength first within one step, which is found to a 64th of that step. That the mark then shows there in the picture. |
-| After a melt, no bond breaks until she's asked to sing. | A melt makes her rest. That ends just when another glass is chosen or cooled, or when, with no drawing open, she's sent Sing, a key that sings or a press with Sing in hand. While she rests, no bond is broken and every speck is at home, however the glass is scratched. | That she's silent meanwhile, that the page says so, and that she does sing afterward. That the buttons, the keys and Watch ask her to sing, and that nothing else on the page does. |
-| Once written, a trial never changes, except that its shards are counted once. | Nothing that's done to the notebook changes a trial, with the name that's in it, or a count that's been filled in. Only Remove drops one, and then just that one. They're numbered from 1, and no number is used twice. A step gives a trial just when a first bond fails, under the name that its glass has then, and it's written just when the notebook is told that a person is leading her. Shards are counted just when that same glass falls apart. | That the page tells it who is leading, and all that the page lists, pictures and copies. |
-| Set up again gives exactly the glass that broke, with no bond broken until she's asked to sing. | A trial has the piece as it was when it broke, with its scratches and putty, its place on the shelf, what had been explored, and the last pitch that it heard. Setting it up, at any time, puts just those on the stage, whole. She's then silent on that pitch, and rests as after a melt. | That each button sets up its own trial, that she stays on that pitch and finds nothing new, and that the keys work afterward. |
-| A trial's first crack is the first bond that failed in that break. | It has the first bond in that glass's record, and the same point as the origin's mark. Every break has an own note, and the search for it finds a mode that no other outranks. The compared trial has a ring just when the glass is in sight, whole or reassembled, and of the same outline. The ring is at that trial's point, and has its number. | How far each note is stretching the bond, and that the note which was found is the one that's written. That the ring and the faint chart show in the picture, and leave the origin's mark clear. |
-| No two glasses on the Shelf ever have the same name. | After any renamings, no two glasses have the same name, counting drawings that are yet to be drawn. A name that was given differs by more than case from the six glasses' and from any other that was given. A renaming changes only its own drawing's name, and none if it's refused. It's refused just when the tidied name is empty, too long, taken or reserved. | How white space is tidied and characters are counted, just which names are reserved, and that they are in any case. That the right reason is given, and that the Shelf shows these names. |
-| Renaming never replaces the glass on the stage, or loses its scratches, putty or found notes. | The names are kept apart from the world. The compiler checks that nothing in the box sends the world an input, or turns Watch on or off. | That opening the box doesn't either, that keys which are pressed in it stay there, and that the glass is as it was afterward. When Rename is offered, and for which drawing. |
-| An unscratched glass that's broken by its strongest note shatters, with putty or without. | Nothing. | It leaves at least 12 shards of five or more specks, no shard has over half of the specks, and fewer than one speck in twenty is alone. The cracks run on from each other, through six seconds of slow motion. That's tried on the shelf, and on drawn outlines of many shapes, sizes and tilts. |
+A bond is the spring between two specks, and its strain is how far it's stretched. A step is a sixtieth of a second.
 
-A drawing that's little more than one short line has so few specks, about 250, that it can fall just short of 12 such shards. A scratched glass may come apart in fewer too.
+The proofs are about the glass, the singer, the notebook and the names, and hold for any inputs in any order. **The page around them is only tested:** that it keeps the steps running, that the buttons, the keys, the pointer and Watch send the right inputs and no others, and that it shows, lists and copies the right things. That goes for every rule below.
 
-The main claims are on the types `Glass`, `World`, `Notebook` and `Names`, so they hold for any inputs in any order. It's also proved that a glass is only replaced by choosing, cooling, melting or setting up one, and that a cooled glass has the outline that its drawing cools to. No input but the pen, Undo and Mirror changes or loses a drawing that's large enough to cool, and no input or step makes the world panic or run forever. Nor does working out the page's words or the specks' poses ever panic.
+**Every speck belongs to exactly one shard.**
 
-Where the proofs stop:
+- Proved: in a shattered glass, each speck is in just one shard, and stays in it. No shard is empty. Two specks share a shard just when unbroken bonds join them.
+- Only tested: that a cracking glass does come apart, and that each speck moves with its shard.
 
-- Strain is measured at each step, which is a sixtieth of a second, or at each of a step's ticks while cracks run. So to the proofs, "first" means first to break. A step that would overload several bonds of a whole glass is gone through again in 64 parts, and that's only tested. A bond that passes its strength and falls back between two measurements doesn't break.
-- They don't say that her voice moves the glass, or that a speck's offset is a sensible number before it's home. Tests look for those.
-- They don't say that a drawing cools to the right outline, that the shelf opens the right one, or that the page is right about which notes break a glass. Tests look for those too.
-- They leave out the page's handlers, the recital, and all of the drawing but the poses and the call for the mark. Indexes there are checked at run time.
-- They take it that memory doesn't run out, and that Stet's libraries do as they say.
+**Reassembly restores the original outline.**
+
+- Proved: every shard is home within 200 steps of Reassemble, not counting time while a drawing hides the glass. No touch delays a shard that's on its way, or takes one from home again. Once all are home, by hand or not, every speck is exactly where it began. A hand picks up at most one loose shard, and drags or drops only what it holds.
+- Only tested: that the hand takes the nearest shard, that a shard slips in when it's dragged to its place, and that the specks fill the outline in the first place.
+
+**Bonds break only from measured strain.**
+
+- Proved: a bond breaks only when its strain, measured from where its specks are, is over its strength. No input breaks one, and nor does moving both of its specks alike. Until the glass is in shards, a measurement that finds any bond over its own strength does break a bond. When putty or Polish changes the notes, they start from stillness.
+- Proved: a bond's own strength is 4%, and scratches can lower that to 0.4%. The first bond to fail has all of its own strength. A later one can be weaker, down to a fortieth of that, but only beside a crack or under the staged stress that's described below.
+- Only tested: the rest of the formula for strain, which bonds a scratch crosses, where the stress is, and how far a bond is weakened within those bounds.
+
+**The marked origin is the first bond that failed.** Of several that give way in one step, it's the one that passed its strength first.
+
+- Proved: bonds break one at a time, and the record of their order is only ever added to. The point that's marked on a reassembled glass is the middle of the first one. If one measurement finds several overloaded, the one that's furthest past its strength breaks.
+- Only tested: which bond passed its strength first within a step. That's found to a 64th of the step. A bond that passes its strength and falls back between two measurements doesn't break.
+
+**After a melt, no bond breaks until she's asked to sing.**
+
+- Proved: a melt makes her rest. While she rests, the glass is whole and still, however it's scratched. Choosing or cooling a glass ends her rest. With no drawing open, so do Sing, a key that sings, and a press with Sing in hand. No other input does, and nor does waiting.
+- Only tested: that she's silent meanwhile, and that she does sing afterward.
+
+**Once written, a trial never changes, except that its shards are counted once.**
+
+- Proved: nothing changes a trial, its name included, or a count that's been filled in. Only Remove drops a trial, and only that one. Trials are numbered from 1, and no number is used twice. One is written just when a first bond fails while a person is leading her, under the name that its glass has then. Shards are counted just when a glass falls apart.
+- Only tested: knowing who is leading her, and that a count never goes to an earlier trial that was left blank.
+
+**Set up again gives exactly the glass that broke, with no bond broken until she's asked to sing.**
+
+- Proved: a trial keeps its glass as it was when it broke, with its scratches, putty, found notes and place on the Shelf. Setting it up, at any time, brings back just those, with the glass whole. She's then silent on the trial's pitch, and rests as after a melt.
+- Only tested: that the trial's pitch is the one that she sang, and that she stays on it and finds no new notes.
+
+**A trial's first crack is the first bond that failed in that break.**
+
+- Proved: it's the same bond and the same point as that glass's marked origin. A compared trial has a ring just when the glass is in sight, whole or reassembled, and of the same outline. The ring is at that trial's first crack, and has its number.
+- Only tested: that the trial's own note is the one that was stretching that bond most, and that the ring leaves the origin's mark clear.
+
+**No two glasses on the Shelf ever have the same name.**
+
+- Proved: no renaming can give two glasses the same name, even counting drawings that are yet to be drawn. A name that you give differs by more than case from the six glasses' names and from your others. Renaming changes only that drawing's name, and a refusal changes none. A name is refused just when it's empty, too long, taken or reserved.
+- Only tested: just which names are reserved as "Drawing" and a number, how white space is tidied and characters are counted, and that the right reason is given.
+- Two names can still look the same, as when one has an invisible character.
+
+**Renaming never replaces the glass on the stage, or loses its scratches, putty or found notes.**
+
+- Checked by the compiler: nothing in the box sends the stage an input, or turns Watch on or off.
+- Only tested: the rule as a whole, including opening the box, keys that are pressed in it, and which drawing it renames.
+
+**An unscratched glass that's broken by its strongest note shatters, with putty or without.**
+
+- Only tested: it leaves at least 12 shards of five or more specks, no shard has over half of the specks, and fewer than one speck in twenty is alone. The cracks run on from each other, through six seconds of slow motion. That's tried on the shelf, and on drawn outlines of many shapes, sizes and tilts.
+- A drawing that's little more than one short line has so few specks, about 250, that it can fall just short of 12 such shards. A scratched glass may come apart in fewer too.
+
+It's also proved that:
+
+- A glass keeps its shape until it's replaced, and it's only replaced by choosing, cooling, melting or setting up one.
+- Only the pen, Undo and Mirror can change or lose a drawing that's large enough to cool.
+- No input or step makes the simulation crash or run forever. Working out the caption, or where to draw the specks, can't crash either. That isn't proved of the rest of the page, such as the notebook's text, Copy and renaming.
+
+The proofs don't say that her voice moves the glass, that specks move sensibly before they're home, that a drawing cools to the shape that was drawn, that the Shelf opens the right drawing, or that the page is right about which notes break a glass. Those are only tested. The proofs also assume that memory doesn't run out, and that Stet's libraries do as they say.
 
 site/src/play.tests sends generated inputs to the world, starting from each part of a glass's life. It checks the shards against a plain flood fill, the origin against the first break that it saw, the notebook against jottings of its own while drawings are renamed, that she rests just when she should, and that the glass can always be mended.
 
