@@ -18,6 +18,8 @@ The Help button lists keys for singing, and for most of the buttons. Left and Ri
 
 While she rests, she's silent and the glass is still, though her pitch follows the pointer. She starts on Sing, on a press on the stage with Sing in hand, on any arrow key that sings, and on Watch, and she hums at a glass that's taken from the shelf or cooled. Nothing else starts her. While a drawing is open, the keys don't sing, so they don't start her either.
 
+A double click on a button or a menu's item never presses the stage. After a click or a tap on one, or one that closes a box, a press on the stage within half a second and 20 pixels of it does nothing. Every other press counts, however quick.
+
 The strain's colors and the traced cracks' each have a key at the top left, while they show. In an upright window the glass stands right of the middle, to leave room for her face.
 
 ## Naming a drawing
@@ -150,7 +152,7 @@ The rest is staged:
 
 ## The code
 
-It's all in site/src. Start with rules/glass.stet, which takes a glass through its life. world.stet adds the singer and the pointer, and draw/painter.stet draws it all. stage.stet runs those on the canvas, and app.stet lays the words over it. trial.stet takes a trial from the world, notebook.stet keeps them, and panel.stet shows them. names.stet has what the glasses are called, and renaming.stet is the box that changes that.
+It's all in site/src. Start with rules/glass.stet, which takes a glass through its life. world.stet adds the singer and the pointer, and draw/painter.stet draws it all. stage.stet runs those on the canvas, clicks.stet keeps double clicks off it, and app.stet lays the words over it. trial.stet takes a trial from the world, notebook.stet keeps them, and panel.stet shows them. names.stet has what the glasses are called, and renaming.stet is the box that changes that.
 
 The page uses Stet's look, icons, menus, dialog, tooltips and shortcuts, and toasts for what Copy did. It leaves out tabs, since the tools switch no panel, and extra/zoomable, since sliding the pointer is how you sing, and the camera moves by itself. The notebook leaves out these:
 

@@ -1,7 +1,9 @@
 // The page: the stage, with its words and controls on top.
+import browser
 import widgets/shortcuts
 import widgets/toasts
 import widgets/tooltips
+import ./clicks
 import ./controls { NextSteps, Toolbar, carry_out, commands }
 import ./legend { Legend }
 import ./panel { NotebookPanel }
@@ -13,6 +15,7 @@ var keys = shortcuts.Listener()
 view Page() {
   <main
     class="dark"
+    on.mount={clicks.listen_in(element)}
     on.keydown={if @keys.press(event, commands) is some(order) { carry_out(order) }}
     on.keydown.escape={if panel.is_open { panel.toggle() }}
   >

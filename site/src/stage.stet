@@ -3,6 +3,7 @@ import browser
 import gpu
 import graphics
 import shading { Vec2, vec2 }
+import ./clicks
 import ./draw/painter { Painter }
 import ./names { Names, Refusal }
 import ./notebook { Notebook }
@@ -132,10 +133,21 @@ pub view Stage() {
   // While one finger is down, any others are ignored.
   var pressed_by: Int? = none
 
+  // A finger whose press was ignored doesn't lead her either. A mouse does that without pressing.
+  var stray_finger: Int? = none
+
   fn press(event: PointerEvent) {
     if event.button != 0 or (@pressed_by else event.id) != event.id { return }
+    is_stray = clicks.is_second_half(event.client_x, event.client_y, event.time_stamp)
+    @stray_finger = if is_stray and event.touch { event.id } else { none }
+    if is_stray { return }
     @pressed_by = event.id
     send(:press(place_of(event)))
+  }
+
+  fn move(event: PointerEvent) {
+    if (@pressed_by else event.id) != event.id or @stray_finger == event.id { return }
+    send(:move(place_of(event)))
   }
 
   fn release(event: PointerEvent) {
@@ -152,7 +164,7 @@ pub view Stage() {
     aria-label="A singer faces a glass that stands on a piano. Slide left and right to change her pitch, and press to make her sing out."
     on.mount={@screen = element}
     on.pointerdown={press(event)}
-    on.pointermove={if (@pressed_by else event.id) == event.id { send(:move(place_of(event))) }}
+    on.pointermove={move(event)}
     on.pointerup={release(event)}
     on.pointercancel={release(event)}
   ></canvas>
