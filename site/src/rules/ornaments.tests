@@ -1,6 +1,7 @@
 // Outlines that a student might draw, for the tests to break.
 import math { tau }
 import shading { Vec2, direction, vec2 }
+import ./outline { Outline }
 import ./piece { Piece }
 import ./sketch { Sketch }
 
@@ -36,4 +37,22 @@ pub fn drawn(corners: [Vec2]) -> Piece {
   drawing.begin(corners[0])
   for corner in corners + [corners[0]] { drawing.extend(corner) }
   Piece.new(drawing.cool() else panic("it's large enough to cool"))
+}
+
+// A mirrored post with a bar across its top, from which rods hang, this many on each side.
+pub fn comb(rods: Int, length: F32) -> Outline {
+  var lines: List<(Vec2, Vec2)> = [(vec2(0, -4), vec2(0, -70)), (vec2(0, -70), vec2(42, -70))]
+  for rod in 0..rods {
+    x = F32(42 - 7 * rod)
+    lines.push((vec2(x, -70), vec2(x, length - 70)))
+  }
+
+  var drawing = Sketch.new()
+  drawing.is_mirrored = true
+  for (from, to) in lines {
+    drawing.begin(from)
+    drawing.extend(to)
+  }
+
+  drawing.cool() else panic("it's large enough to cool")
 }

@@ -1,4 +1,6 @@
 import shading { vec2 }
+import ./ornaments { comb }
+import ./pitch
 import ./shapes { Shape }
 
 test "a scratch weakens just the bonds that it crosses, and leaves the pitches alone" {
@@ -40,4 +42,27 @@ test "putty only sticks to glass, and a dab only grows so large" {
   expect not piece.add_putty(vec2(0, -55))
   for i in 0..8 { expect piece.add_putty(vec2(0, -18)) == (i < 6) }
   expect piece.dabs.map(dab => dab.amount) == [6]
+}
+
+fn hertz_of(piece: Piece) -> List<Int> { piece.modes.map(mode => pitch.hertz(mode.pitch)) }
+
+test "the bare goblet and snowflake have their notes" {
+  expect hertz_of(Piece.new(Shape.goblet.outline())) == [104, 409, 651, 959, 1214, 2327, 2406, 3908]
+  expect hertz_of(Piece.new(Shape.snowflake.outline())) == [80, 349, 526, 543, 560, 643, 1841, 1896]
+}
+
+test "a comb under much putty still has eight notes" {
+  set_time_limit(120s)
+  var piece = Piece.new(comb(rods: 6, length: 62))
+  for presses in 1..=6 {
+    for rod in -6..=6 {
+      if rod != 0 { expect piece.add_putty(vec2(F32(7 * rod), -10)) }
+    }
+
+    expect piece.modes.size == 8
+    if presses != 4 { continue }
+    for i, wanted in [123, 140, 325, 351, 423, 430, 444, 446] {
+      expect (hertz_of(piece)[i] - wanted).abs() <= 1
+    }
+  }
 }
