@@ -120,6 +120,10 @@ The proofs are about the glass, the singer, the notebook and the names, and hold
 - Checked by the compiler: nothing in the box sends the stage an input, or turns Watch on or off.
 - Only tested: the rule as a whole, including opening the box, keys that are pressed in it, and which drawing it renames.
 
+**A glass's notes are its lowest eight in her range, or all that it has there, whatever putty is on it.**
+
+- Only tested: against a separate count of the modes below each note, on the shelf's glasses, combs, posts and the longest wire, with up to 25 times their weight.
+
 **An unscratched glass that's broken by its strongest note shatters, with putty or without.**
 
 - Only tested: it leaves at least 12 shards of five or more specks, no shard has over half of the specks, and fewer than one speck in twenty is alone. The cracks run on from each other, through six seconds of slow motion. That's tried on the shelf, and on drawn outlines of many shapes, sizes and tilts.

@@ -3,6 +3,12 @@
 import shading { random }
 import ./matrix { Factored, add_scaled, dot }
 
+// The small matrix begins with this many rows, which is enough for most glasses.
+const first_size = 40
+
+// A value is pinned down once it's certain to within this share of itself.
+const tolerance = 1e-5
+
 pub data Eigenpair { value: F64, vector: List<F64> }
 
 type Square = List<List<F64>>
@@ -11,24 +17,53 @@ spec fn has_side(square: Square, side: Int) -> Bool {
   square.size == side and every row in square { row.size == side }
 }
 
-// Returns up to `count` pairs, from the smallest value up. Each vector has a length of 1.
-pub fn smallest(system: Factored, count: Size) -> List<Eigenpair> {
+// Returns the `count` smallest pairs whose values are from `low` to `high`, or all that there are,
+// from the smallest up. Each vector has a length of 1.
+pub fn smallest(system: Factored, count: Size, low: F64, high: F64) -> List<Eigenpair> {
   claim every pair in result { pair.vector.size == system.size() }
   claim never panics
 
-  var (basis, small) = shrink(system, min(2 * count + 8, system.size()))
-  mixtures = diagonalize(edit small)
-  var order = List.filled_by(basis.size, i => i).sorted_by(i => -small[i][i])
-  order.truncate(count)
-  order.map(i => {
-    var vector = List.filled(system.size(), 0.0)
-    for j, direction in basis { add_scaled(edit vector, direction, mixtures[i][j]) }
-    Eigenpair { value: 1.0 / small[i][i], vector }
-  })
+  // Any number of values may lie below `low`, so there's no telling how large a search will do.
+  var size = min(first_size, system.size())
+  loop {
+    (pairs, is_settled) = search(system, size, count, low, high)
+    if is_settled or size >= system.size() { return pairs }
+    size = min(2 * size, system.size())
+  }
 }
 
-// Returns directions at right angles to each other, and what the inverse does to them.
-fn shrink(system: Factored, size: Size) -> (List<List<F64>>, Square) {
+// Also returns whether it has pinned down every value up to the last that matters. Until then, one
+// may stand for several, or lie too high.
+fn search(
+  system: Factored,
+  size: Size,
+  count: Size,
+  low: F64,
+  high: F64,
+) -> (List<Eigenpair>, Bool) {
+  claim every pair in result.0 { pair.vector.size == system.size() }
+  claim never panics
+
+  var (basis, small, left_over) = shrink(system, size)
+  mixtures = diagonalize(edit small)
+  var pairs = List<Eigenpair>(), is_settled = true
+  for i in List.filled_by(basis.size, i => i).sorted_by(i => -small[i][i]) {
+    if pairs.size == count { break }
+    value = 1.0 / small[i][i]
+    if (left_over * mixtures[i][basis.size - 1] * value).abs() > tolerance { is_settled = false }
+    if value > high { break }
+    if value < low { continue }
+    var vector = List.filled(system.size(), 0.0)
+    for j, direction in basis { add_scaled(edit vector, direction, mixtures[i][j]) }
+    pairs.push(Eigenpair { value, vector })
+  }
+
+  (pairs, is_settled)
+}
+
+// Returns directions at right angles to each other, what the inverse does to them, and how far it
+// takes the last one outside them all.
+fn shrink(system: Factored, size: Size) -> (List<List<F64>>, Square, F64) {
   claim result.0.size <= size and has_side(result.1, size)
   claim never panics
 
@@ -49,7 +84,7 @@ fn shrink(system: Factored, size: Size) -> (List<List<F64>>, Square) {
     }
   }
 
-  (basis, small)
+  (basis, small, dot(next, next).sqrt())
 }
 
 // Leaves the eigenvalues on the diagonal, and returns an eigenvector for each.

@@ -36,22 +36,26 @@ pub fn find(lattice: Lattice, masses: [F32]) -> List<Mode> {
   })
 
   var modes = List<Mode>()
-  for pair in eigen.smallest(stiffness(lattice, mobilities).factor(), 2 * most_modes) {
-    radians = max(pair.value - tether, 1e-15).sqrt()
-    note = pitch.from_hertz(radians * hertz_per_radian)
-    if modes.size == most_modes or not (pitch.lowest <= note <= pitch.highest) { continue }
+  system = stiffness(lattice, mobilities).factor()
+  for pair in eigen.smallest(system, most_modes, value_at(pitch.lowest), value_at(pitch.highest)) {
+    radians = (pair.value - tether).sqrt()
     shape = List.filled_by(masses.size, i => {
       vec2(F32(pair.vector[2 * i]), F32(pair.vector[2 * i + 1])) * F32(mobilities[i] / radians)
     })
 
     modes.push(Mode {
-      pitch: note,
+      pitch: pitch.from_hertz(radians * hertz_per_radian),
       stretches: lattice.bonds.map(bond => bond.stretch(shape)),
       shape,
     })
   }
 
   modes
+}
+
+// The eigenvalue of a mode that has this pitch.
+fn value_at(note: F32) -> F64 {
+  (pitch.exact_hertz(note) / hertz_per_radian).powi(2) + tether
 }
 
 // Rows 2i and 2i + 1 are for speck i's x and y. A speck's mobility is one over the root of its

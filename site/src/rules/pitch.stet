@@ -8,9 +8,9 @@ const names: List<Text> = ["C", "C♯", "D", "E♭", "E", "F", "F♯", "G", "A�
 
 pub fn from_hertz(frequency: F64) -> F32 { F32(69.0 + 12.0 * (frequency / 440.0).log2()) }
 
-pub fn hertz(pitch: F32) -> Int {
-  (440.0 * ((F64(pitch) - 69.0) / 12.0).exp2()).round().to_int_clamped()
-}
+pub fn exact_hertz(pitch: F32) -> F64 { 440.0 * ((F64(pitch) - 69.0) / 12.0).exp2() }
+
+pub fn hertz(pitch: F32) -> Int { exact_hertz(pitch).round().to_int_clamped() }
 
 // The name of the nearest note.
 pub fn name(pitch: F32) -> Text {
