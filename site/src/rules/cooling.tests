@@ -39,3 +39,136 @@ test "a small frame of four lines is hollow, and joined at every corner" {
   glass = cooled(List.filled_by(4, i => [corners[i], corners[(i + 1) % 4]]))
   expect hole_count(glass) == 1 and glass.depth_at(middle_of(glass)) < -15
 }
+
+// Where a point of a drawing is in its glass, which has been blown up and put on the stand.
+fn carried(drawing: Sketch, point: Vec2) -> Vec2 {
+  bounds = Outline { strokes: drawing.strokes() }.bounds()
+  (low, high) = (bounds.low + 2.1, bounds.high - 2.1)
+  scale = max(45 / max(high.x - low.x, high.y - low.y), 1)
+  (point - vec2((low.x + high.x) / 2, high.y)) * scale + vec2(0, stand_y - 2.1)
+}
+
+// Whether some chain of bonds goes all the way round a point. If one does, the turn from speck to
+// speck, as it's seen from that point, depends on the way that's taken.
+fn is_ringed(lattice: Lattice, point: Vec2) -> Bool {
+  var next_to = List.filled(lattice.specks.size, List<Size>())
+  for bond in lattice.bonds {
+    next_to[bond.a].push(bond.b)
+    next_to[bond.b].push(bond.a)
+  }
+
+  var turn_to = Map<Size, F32>(), waiting: List<Size> = [0]
+  turn_to[0] = 0
+  while waiting.pop() is some(speck) {
+    for other in next_to[speck] {
+      (from, to) = (lattice.specks[speck].home - point, lattice.specks[other].home - point)
+      turn = turn_to[speck] + from.cross(to).atan2(from.dot(to))
+      if not turn_to.has(other) { waiting.push(other) }
+      if (turn_to.get_or_insert(other, turn) - turn).abs() > pi { return true }
+    }
+  }
+
+  false
+}
+
+fn expect_closed_around(drawing: Sketch, points: [Vec2]) {
+  lattice = Lattice.of(drawing.cool() else return)
+  for point in points { expect is_ringed(lattice, carried(drawing, point)) }
+}
+
+type Degrees = Int where 0 <= it < 360
+type Tenths = Int where 40 <= it <= 160
+type Tail = Int where 0 <= it <= 4
+type Miss = Int where -2 <= it <= 2
+
+fn heading(degrees: Int) -> Vec2 { direction(F32(degrees) * tau / 360) }
+
+// It begins `tail` before one corner, so that the side before it ends part way along it.
+data Side { tail: Tail, is_backward: Bool }
+type Sides = List<Side> where 3 <= it.size <= 6
+
+test "a frame of any size, whose lines end on each other, cools closed and hollow" (
+  sides: Sides,
+  size: Tenths,
+  tilt: Degrees,
+  is_mirrored: Bool,
+) {
+  set_time_limit(5m)
+  (reach, count) = (F32(size) / 10, sides.size)
+  center = vec2(reach + 8, -37)
+  corners = List.filled_by(count + 1, i => center + heading(tilt + 360 * i / count) * reach)
+  var lines = List<Line>()
+  for i, side in sides {
+    along = (corners[i + 1] - corners[i]).normalize_or_zero()
+    points: Line = [corners[i] - along * F32(side.tail), corners[i + 1]]
+    lines.push(if side.is_backward { points.reversed() } else { points })
+  }
+
+  drawing = sketch_of(lines, is_mirrored)
+  expect_closed_around(drawing, [center, center * vec2(if is_mirrored { -1 } else { 1 }, 1)])
+  glass = drawing.cool() else return
+  expect glass.depth_at(carried(drawing, center)) < 0
+}
+
+test "a line of any size that ends on itself cools closed there" (
+  size: Tenths,
+  tilt: Degrees,
+  miss: Miss,
+  is_backward: Bool,
+) {
+  set_time_limit(5m)
+  (center, side) = (vec2(0, -37), F32(size) / 10 + 2)
+  letter_p = line([(-0.5, 1.5), (-0.5, -0.5), (0.5, -0.5), (0.5, 0.5)]).map(at => at * side)
+    + [vec2(F32(miss) - side / 2, side / 2)]
+  points = letter_p.map(at => center + at.rotate(heading(tilt)))
+  expect_closed_around(sketch_of([if is_backward { points.reversed() } else { points }]), [center])
+}
+
+test "a frame cools closed where its lines lie over each other, a little to one side" (
+  size: Tenths,
+  tilt: Degrees,
+  miss: Miss,
+  overlap: Tail,
+) {
+  set_time_limit(5m)
+  (center, reach, lap) = (vec2(0, -37), F32(size) / 10 + 4, F32(overlap))
+  upper = line([(-reach, lap), (-reach, -reach), (reach, -reach), (reach, lap)])
+  wider = reach + F32(miss)
+  lower = line([(wider, 0), (wider, reach), (-wider, reach), (-wider, 0)])
+  lines = [upper, lower].map(points => points.map(at => center + at.rotate(heading(tilt))))
+  expect_closed_around(sketch_of(lines), [center])
+}
+
+test "a zigzag cools joined wherever its corners came down on a line" (
+  size: Tenths,
+  tilt: Degrees,
+) {
+  set_time_limit(5m)
+  (center, step) = (vec2(0, -37), F32(size) / 20 + 1)
+  placed = [
+    line([(-2, 0), (2, 0)]),
+    line([(-2, 0), (-1, -1.5), (0, 0), (1, -1.5), (2, 0)]),
+    line([(-1, -0.5), (1, -0.5)]),
+  ].map(points => points.map(at => center + (at * step).rotate(heading(tilt))))
+  expect_closed_around(sketch_of(placed[..2]), placed[2])
+}
+
+test "a gap that shows in a drawing of any size is still there once it's cooled" (
+  size: Tenths,
+  tilt: Degrees,
+) {
+  set_time_limit(5m)
+  (center, reach) = (vec2(0, -37), F32(size) / 10)
+
+  // Rods touch at 4.2 apart. A larger drawing is blown up less, and its specks could span a gap
+  // that's only just wider.
+  gap = max(4.3, 0.45 * reach)
+  sides = [
+    line([(-reach, -reach), (reach, -reach)]),
+    line([(reach, -reach), (reach, reach)]),
+    line([(reach, reach), (-reach, reach)]),
+    line([(-reach, gap - reach), (-reach, reach)]),
+  ]
+  drawing = sketch_of(sides.map(points => points.map(at => center + at.rotate(heading(tilt)))))
+  expect not is_ringed(Lattice.of(drawing.cool() else return), carried(drawing, center))
+}
