@@ -7,7 +7,7 @@ A silent singer faces a glass that stands on a piano. The glass is a lattice of 
     stet prove
 
 - **Hunt.** Slide the pointer to change her pitch. Where you linger, a chart of the glass's notes rises from the keys. Press and hold on a peak that crosses the dashed line, and she sings out and breaks it.
-- **Draw** a glass of your own, with a mirror if you like, or take one of six from the **Shelf**. Lines become rods, a line that ends where it began is filled in, and stray parts are joined on by the shortest rods that will do. Your drawings stay on the shelf until the page is reloaded, and **Rename** gives one a name.
+- **Draw** a glass of your own, with a mirror if you like, or take one of six from the **Shelf**. Lines become rods, a line that ends where it began is filled in, and stray parts are joined on by the shortest rods that will do. A small drawing is enlarged as it cools, and wherever a line ends or turns on another, or on itself, so that they show as fused, they cool joined. Your drawings stay on the shelf until the page is reloaded, and **Rename** gives one a name.
 - **Scratch** it, so that a milder note will do, or add **Putty** to lower its pitches. A dab of putty, or **Polish**, also stills it.
 - **Reassemble** the shards, by hand or all at once. The first crack is marked, and a slider traces the others in order.
 - **Melt** it whole to try again, with its scratches, its putty and the notes that you found. She then rests, so that you can change something or choose a note first.

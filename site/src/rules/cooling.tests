@@ -2,7 +2,6 @@
 import math { pi, tau }
 import shading { Vec2, direction, modulo, vec2 }
 import ./lattice { Lattice }
-import ./outline { Outline }
 import ./shapes { stand_y }
 import ./sketch { Sketch }
 
@@ -94,7 +93,9 @@ test "a frame of any size, whose lines end on each other, cools closed and hollo
   is_mirrored: Bool,
 ) {
   set_time_limit(5m)
-  (reach, count) = (F32(size) / 10, sides.size)
+
+  // With its image it's blown up less, and the rods alone would fill the very smallest triangle.
+  (reach, count) = (max(F32(size) / 10, if is_mirrored { 6 } else { 4 }), sides.size)
   center = vec2(reach + 8, -37)
   corners = List.filled_by(count + 1, i => center + heading(tilt + 360 * i / count) * reach)
   var lines = List<Line>()

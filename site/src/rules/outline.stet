@@ -45,6 +45,24 @@ pub fn Stroke.rounded(self) -> Stroke {
   Stroke { beads, is_filled: @is_filled }
 }
 
+// The nearest place to a point on each of its segments, of those that come this near.
+pub fn Stroke.passes_within(self, reach: F32, point: Vec2) -> List<Bead> {
+  var passes = List<Bead>()
+  for i in 0..@segment_count() {
+    nearest = @nearest_on(i, point)
+    if (point - nearest.at).length() < reach { passes.push(nearest) }
+  }
+
+  passes
+}
+
+fn Stroke.nearest_on(self, segment: Size, point: Vec2) -> Bead {
+  proved require segment < @beads.size
+
+  (from, to) = (@beads[segment], @beads[(segment + 1) % @beads.size])
+  from.mix(to, share_along(point, from.at, to.at))
+}
+
 // A loop surrounds whatever it winds around, so one that crosses itself has no holes.
 fn Stroke.surrounds(self, point: Vec2) -> Bool {
   var turns = 0
@@ -61,8 +79,7 @@ fn Stroke.surrounds(self, point: Vec2) -> Bool {
 fn Stroke.depth_at(self, point: Vec2) -> F32 {
   var gap: F32 = 1e6, radius: F32 = 0
   for i in 0..@segment_count() {
-    (from, to) = (@beads[i], @beads[(i + 1) % @beads.size])
-    nearest = from.mix(to, share_along(point, from.at, to.at))
+    nearest = @nearest_on(i, point)
     distance = (point - nearest.at).length()
     if distance - nearest.radius < gap - radius { (gap, radius) = (distance, nearest.radius) }
   }

@@ -1,5 +1,6 @@
 // A drawing in molten glass, which cools into an outline.
 import shading { Vec2, vec2 }
+import ./cooling { weld }
 import ./outline { Bead, Outline, Stroke }
 import ./shapes { stand_y }
 
@@ -92,7 +93,9 @@ pub fn Sketch.cool(self) -> Outline? {
     for edit bead in stroke.beads { bead.at = (bead.at - foot) * scale + vec2(0, bottom_right.y) }
   }
 
-  Outline { strokes: drawn.strokes + bridges(drawn.strokes) }
+  var glass = Outline { strokes: drawn.strokes + bridges(drawn.strokes) }
+  weld(edit glass, drawn.strokes, scale)
+  glass
 }
 
 data Gap { from: Bead, to: Bead }

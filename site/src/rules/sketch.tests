@@ -96,7 +96,7 @@ fn reached_from(bead: Bead, strokes: [Stroke], widest: F32) -> List<Stroke> {
   reached
 }
 
-test "a rod is only added where the lines leave no narrower way across" (
+test "a rod is only added where lines touched, or where they leave no narrower way across" (
   lines: Scribbles,
   is_mirrored: Bool,
 ) {
@@ -107,11 +107,16 @@ test "a rod is only added where the lines leave no narrower way across" (
   }
 
   (strokes, count) = ((sketch.cool() else return).strokes, sketch.strokes().size)
-  for rod in strokes[count..] {
+  (bridged, welds) = (strokes[..2 * count - 1], strokes[2 * count - 1..])
+  for rod in bridged[count..] {
     (from, to) = (rod.beads[0], rod.beads[1])
     reached = reached_from(from, strokes[..count], (to.at - from.at).length() - 0.001)
     expect not reached[1..].any(stroke => stroke.beads.has(to))
   }
 
-  expect reached_from(strokes[0].beads[0], strokes, 0.001)[1..].size == strokes.size
+  expect reached_from(strokes[0].beads[0], bridged, 0.001)[1..].size == bridged.size
+  scale = max(45 / size_of(Outline { strokes: sketch.strokes() }), 1)
+  for rod in welds {
+    expect (rod.beads[1].at - rod.beads[0].at).length() < 4.2 * scale
+  }
 }
