@@ -173,3 +173,15 @@ test "a gap that shows in a drawing of any size is still there once it's cooled"
   drawing = sketch_of(sides.map(points => points.map(at => center + at.rotate(heading(tilt)))))
   expect not is_ringed(Lattice.of(drawing.cool() else return), carried(drawing, center))
 }
+
+// It ends exactly where it began.
+fn circle(center: Vec2, radius: F32, corners: Int = 40, tilt: Int = 0) -> Line {
+  List.filled_by(corners + 1, i => center + heading(tilt + 360 * (i % corners) / corners) * radius)
+}
+
+test "a very small circle cools into a solid disc, and a small U stays open" {
+  disc = cooled([circle(vec2(0, -30), 3.2)])
+  expect hole_count(disc) == 0 and disc.depth_at(middle_of(disc)) > 15
+  cup = cooled([line([(-4, -38), (-4, -30), (4, -30), (4, -38)])])
+  for up in 0..30 { expect cup.depth_at(middle_of(cup) - vec2(0, F32(up))) < -15 }
+}
