@@ -185,3 +185,42 @@ test "a very small circle cools into a solid disc, and a small U stays open" {
   cup = cooled([line([(-4, -38), (-4, -30), (4, -30), (4, -38)])])
   for up in 0..30 { expect cup.depth_at(middle_of(cup) - vec2(0, F32(up))) < -15 }
 }
+
+type SmallTenths = Int where 15 <= it <= 60
+type Corners = Int where 3 <= it <= 12
+
+test "a closed line is filled in however small it is, and so is its image" (
+  size: SmallTenths,
+  corners: Corners,
+  tilt: Degrees,
+  has_stem: Bool,
+  is_mirrored: Bool,
+) {
+  set_time_limit(5m)
+  center = vec2(if is_mirrored { 10 } else { 0 }, -37)
+  var lines: List<Line> = [circle(center, F32(size) / 10, corners, tilt)]
+  if has_stem { lines.push([center + vec2(0, 7), center + vec2(0, 9)]) }
+  drawing = sketch_of(lines, is_mirrored)
+  glass = drawing.cool() else return
+  for stroke in drawing.strokes() {
+    for bead in stroke.beads {
+      expect glass.depth_at(carried(drawing, bead.at.mix(mean_of(stroke), 0.7))) > 1
+    }
+  }
+}
+
+fn mean_of(stroke: Stroke) -> Vec2 {
+  count = F32(stroke.beads.size)
+  vec2(stroke.beads.sum(bead => bead.at.x), stroke.beads.sum(bead => bead.at.y)) / count
+}
+
+test "so is half of a small outline, which closes with its image" (
+  size: SmallTenths,
+  corners: Corners,
+) {
+  set_time_limit(5m)
+  (center, radius) = (vec2(0, -37), F32(size) / 10 + 1.5)
+  half = circle(center, radius, 2 * corners, tilt: 270)[..=corners]
+  drawing = sketch_of([half], is_mirrored: true)
+  expect (drawing.cool() else return).depth_at(carried(drawing, center)) > 5
+}
