@@ -14,8 +14,9 @@ pub const bottom_right = vec2(42, stand_y - radius)
 const point_gap: F32 = 2
 const most_points = 400
 
-// A line is a loop if it ends this near to where it began.
+// A long line is a loop if it ends this near to where it began.
 const closing_gap: F32 = 7
+const most_short_points = 10
 
 // A drawing that's smaller than `least_size` can't be cooled, and one that's smaller than
 // `blown_size` is blown up to that, so that it has notes in the singer's range.
@@ -64,13 +65,22 @@ pub fn Sketch.strokes(self) -> List<Stroke> {
 }
 
 fn is_loop(line: [Vec2]) -> Bool {
-  line.size > 10 and (line[0] - line[line.size - 1]).length() < closing_gap
+  if line.is_empty() { return false }
+  (start, end) = (line[0], line[line.size - 1])
+  gap = (end - start).length()
+  if line.size > most_short_points { return gap < closing_gap }
+
+  // A short line's ends are never far apart, so it has to have turned back until they touch.
+  gap < 2 * radius and line.any(at => max((at - start).length(), (at - end).length()) > gap)
 }
 
 fn stroke_along(line: [Vec2]) -> Stroke {
   claim if line.size > 0 { result.beads.size > 0 }
 
-  Stroke { beads: line.map(at => Bead { at, radius }), is_filled: is_loop(line) }.rounded()
+  // A short loop keeps its ends, since rounding them off could leave it too small to cool.
+  (beads, is_filled) = (line.map(at => Bead { at, radius }), is_loop(line))
+  path = Stroke { beads, is_filled: is_filled and line.size > most_short_points }
+  Stroke { ..path.rounded(), is_filled }
 }
 
 pub fn Sketch.can_cool(self) -> Bool { size_of(Outline { strokes: @strokes() }) >= least_size }
