@@ -224,3 +224,24 @@ test "so is half of a small outline, which closes with its image" (
   drawing = sketch_of([half], is_mirrored: true)
   expect (drawing.cool() else return).depth_at(carried(drawing, center)) > 5
 }
+
+fn expect_solid(drawing: Sketch, insides: [Vec2]) {
+  glass = drawing.cool() else panic("it's large enough to cool")
+  expect hole_count(glass) == 0
+  for point in insides {
+    expect glass.depth_at(carried(drawing, point)) > 4
+    expect glass.depth_at(carried(drawing, point * vec2(-1, 1))) > 4
+  }
+}
+
+test "a bow tie has two solid wings, with the mirror or without" {
+  bow_tie = line([(0, -35), (30, -55), (30, -15), (-30, -55), (-30, -15), (0, -35)])
+  expect_solid(sketch_of([bow_tie], is_mirrored: each(false, true)), [vec2(20, -35)])
+}
+
+test "half of an outline is solid with its image, and a triangle and its image are too" {
+  half = line([(0, -20), (20, -45), (10, -60), (0, -50)])
+  expect_solid(sketch_of([half], is_mirrored: true), [vec2(0, -40), vec2(10, -47)])
+  triangle = line([(10, -20), (30, -20), (20, -50), (10, -20)])
+  expect_solid(sketch_of([triangle], is_mirrored: true), [vec2(20, -30)])
+}
