@@ -1,5 +1,6 @@
 // What's drawn closed cools closed, and one closed line cools solid.
 import math { pi, tau }
+import random
 import shading { Vec2, direction, modulo, vec2 }
 import ./lattice { Lattice }
 import ./shapes { stand_y }
@@ -244,4 +245,92 @@ test "half of an outline is solid with its image, and a triangle and its image a
   expect_solid(sketch_of([half], is_mirrored: true), [vec2(0, -40), vec2(10, -47)])
   triangle = line([(10, -20), (30, -20), (20, -50), (10, -20)])
   expect_solid(sketch_of([triangle], is_mirrored: true), [vec2(20, -30)])
+}
+
+// The air that can't be reached from outside, on squares half a unit wide. It's only counted if
+// it's wider than a crack, which might pass between the squares.
+fn trapped_air(glass: Outline) -> List<Vec2> {
+  (corner, size) = (glass.bounds().low - 2, glass.bounds().high - glass.bounds().low + 4)
+  (columns, rows) = ((2 * size.x).to_int_clamped(0, 999), (2 * size.y).to_int_clamped(0, 999))
+  places =
+    List.filled_by(columns * rows, i => corner + vec2(F32(i % columns), F32(i / columns)) / 2)
+  var depths = places.map(place => glass.depth_at(place)), waiting: List<Int> = [0]
+  while waiting.pop() is some(i) {
+    if i < 0 or i >= depths.size or depths[i] > 0.4 { continue }
+    depths[i] = 1
+    waiting.extend([i - 1, i + 1, i - columns, i + columns])
+  }
+
+  List.filled_by(places.size, i => i).filter(i => depths[i] < 0).map(i => places[i])
+}
+
+type Percent = Int where 10 <= it <= 100
+
+// A place in a square that's up to 60 wide, where x and y run from -1 to 1.
+fn in_square(x: F32, y: F32, size: Percent) -> Vec2 { vec2(x, y) * F32(size) * 0.3 + vec2(0, -37) }
+
+// Generated points would mostly lie on top of each other, so these come from a seed.
+fn tangle(seed: u32, size: Percent) -> Line {
+  var rng = random.new(seed)
+  var points = Line()
+  for _ in 0..3 + rng.below(8) {
+    points.push(in_square(F32(rng.float()) * 2 - 1, F32(rng.float()) * 2 - 1, size))
+  }
+
+  points
+}
+
+test "one closed line has no hole, however it crosses or touches itself" (
+  seed: u32,
+  size: Percent,
+) {
+  set_time_limit(10m)
+  points = tangle(seed, size)
+  expect trapped_air(sketch_of([points + [points[0]]]).cool() else return) == []
+}
+
+test "nor has half of an outline, however it crosses its image" (seed: u32, size: Percent) {
+  set_time_limit(10m)
+
+  // Its ends are too far apart for it to be closed by itself.
+  half = [vec2(0, -43)] + tangle(seed, size) + [vec2(0, -31)]
+  expect trapped_air(cooled([half], is_mirrored: true)) == []
+}
+
+test "the mirror takes nothing from a closed line's glass, and its image has the same" (
+  seed: u32,
+  start: Miss,
+  size: Percent,
+) {
+  set_time_limit(10m)
+  points = [vec2(F32(start), -37)] + tangle(seed, size) + [vec2(F32(start), -37)]
+  (plain, mirrored) = (sketch_of([points]), sketch_of([points], is_mirrored: true))
+  (alone, both) = (plain.cool() else return, mirrored.cool() else return)
+  for i in 0..21 * 21 {
+    point = in_square(F32(i % 21) / 10 - 1, F32(i / 21) / 10 - 1, size)
+
+    // What's further in than this is inside the line, and not just under it or in a bay.
+    if alone.depth_at(carried(plain, point)) < 4.5 { continue }
+    expect both.depth_at(carried(mirrored, point)) > 0
+    expect both.depth_at(carried(mirrored, point * vec2(-1, 1))) > 0
+  }
+}
+
+test "a line that's traced round and back again, or loops backward inside itself, is solid" {
+  square = line([(-20, -55), (20, -55), (20, -15), (-20, -15), (-20, -55)])
+  inner = line([(-10, -45), (-10, -25), (10, -25), (10, -45), (-20, -40), (-20, -55)])
+  points = each(square + square.reversed(), square + inner)
+  size = each(F32(1), 0.2)
+  drawing =
+    sketch_of([points.map(at => (at + vec2(0, 35)) * size - vec2(0, 35))], each(false, true))
+  glass = drawing.cool() else panic("it's large enough to cool")
+  expect hole_count(glass) == 0 and glass.depth_at(middle_of(glass)) > 0
+}
+
+test "a closed line and its image keep the air between them, unless they meet at a waist" {
+  half_ring = line([(0, -60), (25, -35), (0, -10), (0, -20), (15, -35), (0, -50), (0, -60)])
+  ring = cooled([half_ring], is_mirrored: true)
+  expect hole_count(ring) == 1 and ring.depth_at(middle_of(ring)) < -5
+  wing = line([(3, -38), (9, -41), (9, -29), (3, -32)])
+  expect_solid(sketch_of([wing], is_mirrored: true), [vec2(0, -35), vec2(6, -35)])
 }
