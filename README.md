@@ -58,7 +58,9 @@ N, or Enter on its button, puts the focus in the notebook. There Tab goes throug
 - A trial counts only the presses of putty that stuck. One that missed the glass, or came down on a full dab, isn't among them.
 - Copy gives a name just as it's shown, so a spreadsheet may take one that begins with =, + or - for a formula, or with " for a quoted cell.
 - Where a compared chart is the same as the present one, it's hidden behind it.
-- Only a line that ends where it began is filled in. An outline of several lines stays a hollow frame, and so does one line that runs well past its start.
+- Only a line that ends where it began is filled in, or half an outline that closes with its image. An outline of several lines stays a hollow frame, and so does one line that runs well past its start. So does the air between a closed line and its image.
+- A closed line can't have a hole in it, even where it doubles back to leave one. Draw a ring as several lines.
+- Straight lines that only lie side by side in a small drawing are joined at their ends, and can part in between as it's enlarged.
 - A drawing may have no note that breaks it, and the page then doesn't promise one. A level line or a low brick has no note in her range, and a very floppy drawing needs a scratch.
 - Even with Shift, the keys can step over a note that breaks a glass with less than 1% to spare. That they reach the others is tested on the shelf's glasses, bare and scratched.
 
@@ -120,6 +122,14 @@ The proofs are about the glass, the singer, the notebook and the names, and hold
 - Checked by the compiler: nothing in the box sends the stage an input, or turns Watch on or off.
 - Only tested: the rule as a whole, including opening the box, keys that are pressed in it, and which drawing it renames.
 
+**What's drawn closed cools closed, and one closed line cools solid,** at any size and with Mirror on or off.
+
+- Only tested: on generated frames, loops and tangles, from the smallest that can cool. The tests follow the bonds all the way round each frame, and search each solid for trapped air.
+
+**A double click on a button or a menu's item never presses the stage.**
+
+- Only tested: for the buttons that lie by the stage, the Shelf's items and each way to click a box shut, and for taps on two of those.
+
 **A glass's notes are its lowest eight in her range, or all that it has there, whatever putty is on it.**
 
 - Only tested: against a separate count of the modes below each note, on the shelf's glasses, combs, posts and the longest wire, with up to 25 times their weight.
@@ -156,7 +166,7 @@ The rest is staged:
 
 ## The code
 
-It's all in site/src. Start with rules/glass.stet, which takes a glass through its life. world.stet adds the singer and the pointer, and draw/painter.stet draws it all. stage.stet runs those on the canvas, clicks.stet keeps double clicks off it, and app.stet lays the words over it. trial.stet takes a trial from the world, notebook.stet keeps them, and panel.stet shows them. names.stet has what the glasses are called, and renaming.stet is the box that changes that.
+It's all in site/src. Start with rules/glass.stet, which takes a glass through its life. rules/sketch.stet cools a drawing, and rules/cooling.stet welds its joints and fills its holes. world.stet adds the singer and the pointer, and draw/painter.stet draws it all. stage.stet runs those on the canvas, clicks.stet keeps double clicks off it, and app.stet lays the words over it. trial.stet takes a trial from the world, notebook.stet keeps them, and panel.stet shows them. names.stet has what the glasses are called, and renaming.stet is the box that changes that.
 
 The page uses Stet's look, icons, menus, dialog, tooltips and shortcuts, and toasts for what Copy did. It leaves out tabs, since the tools switch no panel, and extra/zoomable, since sliding the pointer is how you sing, and the camera moves by itself. The notebook leaves out these:
 

@@ -1,6 +1,9 @@
-// The glass that's added to a drawing as it cools, so that what showed as closed is closed.
+// The glass that's added to a drawing as it cools, so that what showed as closed is closed, and a
+// loop is solid.
 import shading { Vec2 }
+import ./grid { Grid, side_of }
 import ./outline { Bead, Outline, Stroke }
+import ./shards { Link, Shards }
 
 // A line has come up to another if, this many beads before and after, it's this much further off.
 const tip_beads = 3
@@ -8,6 +11,12 @@ const tip_height: F32 = 0.2
 
 // A joint that's thinner than this share of a rod may get no bonds.
 const sound_share: F32 = 0.7
+
+// Holes are looked for at sites that are this far apart. One that's too small to have a site in it
+// still has one that's less than `thin_depth` inside the glass, and not that near to open air.
+const site_spacing: F32 = 1
+const thin_depth: F32 = 0.7
+const edge_reach: F32 = 2
 
 // Where a line ends, or a bead of it that has `flanks` on either side.
 data Tip { bead: Bead, flanks: List<Vec2> }
@@ -68,4 +77,43 @@ fn is_sound(glass: Outline, from: Bead, to: Bead) -> Bool {
   }
 
   true
+}
+
+// A loop is only filled where it winds around, so it can still shut in air by doubling back or by
+// touching itself. This returns the welds that close such holes, and level rods that fill them.
+pub fn plugs(line: Stroke, scale: F32) -> List<Stroke> {
+  var solid = Outline { strokes: [line] }
+  weld(edit solid, [line], scale)
+  net = Grid.over(solid, site_spacing)
+  outside = open_air(net)
+
+  var rods: List<Stroke> = solid.strokes[1..], was_in_hole = false
+  for site in net.sites {
+    is_in_hole =
+      site.depth < thin_depth and outside.all(air => (air - site.at).length() > edge_reach)
+    bead = Bead { at: site.at, radius: line.beads[0].radius }
+    if is_in_hole and was_in_hole {
+      rods[rods.size - 1].beads[1] = bead
+    } else if is_in_hole {
+      rods.push(Stroke { beads: [bead, bead] })
+    }
+
+    was_in_hole = is_in_hole
+  }
+
+  rods
+}
+
+// The sites that air can reach from the grid's first corner, which is outside the glass.
+fn open_air(net: Grid) -> List<Vec2> {
+  var links = List<Link>()
+  for facet in net.facets {
+    for corner in 0..3 {
+      (a, b) = side_of(facet, corner)
+      if net.sites[a].depth < 0 and net.sites[b].depth < 0 { links.push(Link { a, b }) }
+    }
+  }
+
+  pockets = Shards.new(net.sites.size, links)
+  pockets.members[pockets.shard_of[0]].map(site => net.sites[site].at)
 }

@@ -63,7 +63,7 @@ fn Stroke.nearest_on(self, segment: Size, point: Vec2) -> Bead {
   from.mix(to, share_along(point, from.at, to.at))
 }
 
-// A loop surrounds whatever it winds around, so one that crosses itself has no holes.
+// A loop surrounds whatever it winds around, whichever way and however often.
 fn Stroke.surrounds(self, point: Vec2) -> Bool {
   var turns = 0
   for i, bead in @beads {

@@ -1,6 +1,6 @@
 // A drawing in molten glass, which cools into an outline.
 import shading { Vec2, vec2 }
-import ./cooling { weld }
+import ./cooling { plugs, weld }
 import ./outline { Bead, Outline, Stroke }
 import ./shapes { stand_y }
 
@@ -53,15 +53,25 @@ pub fn Sketch.strokes(self) -> List<Stroke> {
   var strokes = List<Stroke>()
   for line in @lines {
     image = line.reversed().map(at => at * vec2(-1, 1))
-    if @is_mirrored and is_loop(line + image) and is_loop(image + line) {
+    meets_image = @is_mirrored and is_loop(line + image) and is_loop(image + line)
+    if meets_image and not is_loop(line) {
       strokes.push(stroke_along(line + image))
     } else {
       strokes.push(stroke_along(line))
       if @is_mirrored { strokes.push(stroke_along(image)) }
+      if meets_image { strokes.push(waist(line[0], line[line.size - 1])) }
     }
   }
 
   strokes
+}
+
+// What lies between a loop's ends and their images, when they're all near the mirror.
+fn waist(start: Vec2, end: Vec2) -> Stroke {
+  claim result.beads.size > 0
+
+  corners = [start, end, end * vec2(-1, 1), start * vec2(-1, 1)]
+  Stroke { beads: corners.map(at => Bead { at, radius }), is_filled: true }.rounded()
 }
 
 fn is_loop(line: [Vec2]) -> Bool {
@@ -104,6 +114,10 @@ pub fn Sketch.cool(self) -> Outline? {
   }
 
   var glass = Outline { strokes: drawn.strokes + bridges(drawn.strokes) }
+  for stroke in drawn.strokes {
+    if stroke.is_filled { glass.strokes.append(plugs(stroke, scale)) }
+  }
+
   weld(edit glass, drawn.strokes, scale)
   glass
 }
