@@ -62,6 +62,11 @@ N, or Enter on its button, puts the focus in the notebook. There Tab goes throug
 - A closed line can't have a hole in it, even where it doubles back to leave one. Draw a ring as several lines.
 - Straight lines that only lie side by side in a small drawing are joined at their ends, and can part in between as it's enlarged.
 - A drawing may have no note that breaks it, and the page then doesn't promise one. A level line or a low brick has no note in her range, and a very floppy drawing needs a scratch.
+- A hum can break a few unscratched glasses.
+- While Scratch or Putty keeps her silent, Up ends her rest, but she only sings out once she can sing again.
+- The caption and the trial give the pitch that she was on when the first bond failed, even if she was gliding away. The trial's own note is the one to trust.
+- The stand holds only one of two feet that are far apart.
+- A finger on the stage makes her sing out, and she hums on that pitch once it's lifted.
 - Even with Shift, the keys can step over a note that breaks a glass with less than 1% to spare. That they reach the others is tested on the shelf's glasses, bare and scratched.
 
 ## The rules

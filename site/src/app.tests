@@ -328,6 +328,27 @@ test "a drawn star falls in many shards, and its cracks are traced through its b
   expect is_vivid_across_middle(tab)
 }
 
+test "the page counts eight notes on a comb under 48 presses of putty" {
+  set_time_limit(10m)
+  tab = open_stage()
+  tab.click("Draw")
+  wait(200ms)
+  tab.click("Mirror")
+  stroke(tab, [vec2(0, -4), vec2(0, -70)])
+  stroke(tab, [vec2(0, -70), vec2(42, -70)])
+  rods: List<F32> = [42, 35, 28, 21, 14, 7]
+  for x in rods { stroke(tab, [vec2(x, -70), vec2(x, -8)]) }
+  tab.click("Cool it")
+  wait(200ms)
+  tab.click("Putty")
+  for x in rods + rods.map(it => -it) {
+    for _ in 0..4 { stroke(tab, [vec2(x, -10)]) }
+    wait(200ms)
+  }
+
+  expect tab.is_enabled("Polish") and headline(tab).ends_with(" of 8 notes found")
+}
+
 // A crack is thin, so this looks at short stretches.
 fn is_vivid_across_middle(tab: BrowserTab) -> Bool {
   starts: List<F32> = [-10, -5, 0, 5]
@@ -386,6 +407,26 @@ test "a second finger doesn't take the pitch from the first" {
   tab.finger_move(css("canvas"), 700.0, 300.0, finger: 2)
   wait(1s)
   expect headline(tab).starts_with("F♯3")
+}
+
+test "a finger makes her sing out until it's lifted, as Help says" {
+  set_time_limit(5m)
+  tab = open_stage()
+  tab.click("Help")
+  expect tab.has_text(
+    css("dialog"),
+    "A finger on the stage makes her sing out, and she hums on that pitch once it's lifted.",
+  )
+  tab.press("escape")
+
+  x = F64(pitch.share_of(breaking_note()) * window.x)
+  tab.finger_down(css("canvas"), x, 300.0)
+  tab.finger_up()
+  wait(4s)
+  expect headline(tab) == "E5 · 651 Hz · 1 of 8 notes found"
+  tab.finger_down(css("canvas"), x, 300.0)
+  wait(3s)
+  expect headline(tab) == "E5 · 651 Hz breaks it"
 }
 
 fn keys_shown(tab: BrowserTab) -> List<Text> { tab.texts(css(".key b")) }

@@ -20,7 +20,8 @@ pub view Help() {
       </p>
       <p>
         "Linger on a pitch, and the chart above the keys fills in. "
-        "A peak that crosses the dashed line breaks the glass when she sings out."
+        "A peak that crosses the dashed line breaks the glass when she sings out. "
+        "A finger on the stage makes her sing out, and she hums on that pitch once it's lifted."
       </p>
       <p>
         "While a drawing that you've cooled is on the stage, Rename, at the end of the Shelf, gives it a name. "
