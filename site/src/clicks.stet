@@ -10,8 +10,7 @@ data Click { x: F64, y: F64, time: F64 }
 
 var recent: List<Click> = []
 
-// Clicks in a menu or a box don't reach the page's own handlers, so this hears each on its way
-// down.
+// Clicks in a menu or a box don't bubble to the page's handlers, so this hears them on the way in.
 pub fn listen_in(page: HTMLElement) { page.on_click(event => note(event), capture: true) }
 
 fn note(event: browser.PointerEvent) {

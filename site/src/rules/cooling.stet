@@ -64,7 +64,8 @@ fn Tip.points_at(self, target: Vec2, scale: F32) -> Bool {
   @flanks.all(flank => (@bead.at - flank).dot(toward) > tip_height * scale)
 }
 
-// Whether the way from a tip to a target is past glass that's nearer.
+// Whether the way from a tip to a target is past glass that's nearer. It has to be well past, or an
+// end that lies alongside another line would be behind its own last beads.
 fn is_behind(target: Vec2, nearer: [Bead], tip: Vec2) -> Bool {
   nearer.any(other => (target - other.at).length() < 0.9 * (target - tip).length())
 }

@@ -107,7 +107,7 @@ test "a rod is only added where lines touched, or where they leave no narrower w
   }
 
   (strokes, count) = ((sketch.cool() else return).strokes, sketch.strokes().size)
-  (bridged, welds) = (strokes[..2 * count - 1], strokes[2 * count - 1..])
+  (bridged, others) = (strokes[..2 * count - 1], strokes[2 * count - 1..])
   for rod in bridged[count..] {
     (from, to) = (rod.beads[0], rod.beads[1])
     reached = reached_from(from, strokes[..count], (to.at - from.at).length() - 0.001)
@@ -116,10 +116,11 @@ test "a rod is only added where lines touched, or where they leave no narrower w
 
   expect reached_from(strokes[0].beads[0], bridged, 0.001)[1..].size == bridged.size
 
-  // A loop may also have rods that fill its holes.
-  if strokes.any(stroke => stroke.is_filled) { return }
+  // Any other rod spans a gap that showed as fused, or is one of the level ones that plug a loop.
   scale = max(45 / size_of(Outline { strokes: sketch.strokes() }), 1)
-  for rod in welds {
-    expect (rod.beads[1].at - rod.beads[0].at).length() < 4.2 * scale
+  has_loop = strokes.any(stroke => stroke.is_filled)
+  for rod in others {
+    span = rod.beads[1].at - rod.beads[0].at
+    expect span.length() < 4.2 * scale or (has_loop and span.y.abs() < 0.2)
   }
 }
