@@ -297,6 +297,13 @@ test "nor has half of an outline, however it crosses its image" (seed: u32, size
   expect trapped_air(cooled([half], is_mirrored: true)) == []
 }
 
+test "a small tangle and a small tangled half, which each shut in some air, are solid" {
+  points = tangle(29, 21)
+  expect trapped_air(cooled([points + [points[0]]])) == []
+  half = [vec2(0, -43)] + tangle(300_000_000, 11) + [vec2(0, -31)]
+  expect trapped_air(cooled([half], is_mirrored: true)) == []
+}
+
 test "the mirror takes nothing from a closed line's glass, and its image has the same" (
   seed: u32,
   start: Miss,
