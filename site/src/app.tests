@@ -2,6 +2,7 @@ import shading { vec2 }
 import test_tabs { BrowserTab, becomes_true, css, open_tab, wait }
 import ./camera { Camera }
 import ./rules/ornaments { Ornament }
+import ./rules/pen { closed }
 import ./rules/piece { Piece }
 import ./rules/pitch
 import ./rules/shapes { Shape }
@@ -306,8 +307,7 @@ test "a drawn star falls in many shards, and its cracks are traced through its b
   tab = open_stage()
   tab.click("Draw")
   wait(200ms)
-  corners = Ornament.star.corners()
-  stroke(tab, corners + [corners[0]])
+  stroke(tab, closed(Ornament.star.corners()))
   tab.click("Cool it")
   slide_to(tab, 55)
   tab.pointer_down()

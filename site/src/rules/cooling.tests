@@ -3,27 +3,9 @@ import math { pi, tau }
 import random
 import shading { Vec2, direction, modulo, vec2 }
 import ./lattice { Lattice }
+import ./pen { Line, closed, cooled, line, sketch_of }
 import ./shapes { stand_y }
 import ./sketch { Sketch }
-
-type Line = List<Vec2>
-
-fn line(pairs: [(F32, F32)]) -> Line { pairs.map(((x, y)) => vec2(x, y)) }
-
-fn sketch_of(lines: [Line], is_mirrored: Bool = false) -> Sketch {
-  var drawing = Sketch.new()
-  drawing.is_mirrored = is_mirrored
-  for points in lines {
-    drawing.begin(points[0])
-    for point in points { drawing.extend(point) }
-  }
-
-  drawing
-}
-
-fn cooled(lines: [Line], is_mirrored: Bool = false) -> Outline {
-  sketch_of(lines, is_mirrored).cool() else panic("it's large enough to cool")
-}
 
 fn middle_of(glass: Outline) -> Vec2 { glass.bounds().low.mix(glass.bounds().high, 0.5) }
 
@@ -285,8 +267,7 @@ test "one closed line has no hole, however it crosses or touches itself" (
   size: Percent,
 ) {
   set_time_limit(10m)
-  points = tangle(seed, size)
-  expect trapped_air(sketch_of([points + [points[0]]]).cool() else return) == []
+  expect trapped_air(sketch_of([closed(tangle(seed, size))]).cool() else return) == []
 }
 
 test "nor has half of an outline, however it crosses its image" (seed: u32, size: Percent) {
@@ -298,8 +279,7 @@ test "nor has half of an outline, however it crosses its image" (seed: u32, size
 }
 
 test "a small tangle and a small tangled half, which each shut in some air, are solid" {
-  points = tangle(29, 21)
-  expect trapped_air(cooled([points + [points[0]]])) == []
+  expect trapped_air(cooled([closed(tangle(29, 21))])) == []
   half = [vec2(0, -43)] + tangle(300_000_000, 11) + [vec2(0, -31)]
   expect trapped_air(cooled([half], is_mirrored: true)) == []
 }

@@ -1,8 +1,8 @@
 import ./matrix { add_scaled }
 import ./ornaments { comb }
 import ./outline { Bead, Outline, Stroke }
+import ./pen { cooled }
 import ./shapes { Shape }
-import ./sketch { Sketch }
 
 fn bare(lattice: Lattice) -> List<F32> { List.filled(lattice.specks.size, F32(1)) }
 
@@ -134,12 +134,7 @@ test "a post has all the notes that are in her range, though that's few or none"
 
 test "the longest wire keeps its notes under the most putty" {
   set_time_limit(120s)
-  var drawing = Sketch.new()
-  drawing.begin(vec2(-42, -4))
-  for turn in 0..24 {
-    drawing.extend(vec2(F32(turn / 2 * 7 - 42), F32(-4 - (turn + 1) / 2 % 2 * 66)))
-  }
-
-  lattice = Lattice.of(drawing.cool() else panic("it's large enough to cool"))
+  wire = List.filled_by(24, turn => vec2(F32(turn / 2 * 7 - 42), F32(-4 - (turn + 1) / 2 % 2 * 66)))
+  lattice = Lattice.of(cooled([wire]))
   expect_lowest_eight(lattice, weighted(lattice, [25]))
 }

@@ -2,7 +2,8 @@
 import math { tau }
 import shading { Vec2, direction, vec2 }
 import ./glass { Glass }
-import ./ornaments { Ornament, drawn, middle }
+import ./ornaments { Ornament, middle }
+import ./pen { closed, cooled }
 import ./piece { Piece }
 import ./pitch
 import ./ringing { Voice }
@@ -87,7 +88,8 @@ test "a drawn ornament shatters, from its own note and first bond" {
     (Ornament.bauble, "C6", 3507),
     (Ornament.pane, "C♯5", 7152),
   )
-  expect shatter_by_worst_mode(drawn(ornament.corners())) == (note, first)
+  piece = Piece.new(cooled([closed(ornament.corners())]))
+  expect shatter_by_worst_mode(piece) == (note, first)
 }
 
 test "each glass on the shelf shatters, from its own note and first bond" {
@@ -122,7 +124,8 @@ fn with_putty(take piece: Piece, putty: Putty) -> Piece {
 }
 
 fn tilted(arms: [Vec2], tilt: Degrees) -> Piece {
-  drawn(arms.map(arm => middle + arm.rotate(direction(F32(tilt) * tau / 360))))
+  corners = arms.map(arm => middle + arm.rotate(direction(F32(tilt) * tau / 360)))
+  Piece.new(cooled([closed(corners)]))
 }
 
 // A very squat drawing has no note in her range, and a very floppy one has none that breaks it.

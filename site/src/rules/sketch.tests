@@ -1,44 +1,37 @@
 import ./glass { Glass }
+import ./pen { Line, cooled, line, sketch_of }
 import ./piece { Piece }
 import ./ringing { Voice }
 
-fn Sketch.draw(edit self, points: [Vec2]) {
-  if points.first() is some(first) { @begin(first) }
-  for point in points { @extend(point) }
-}
-
-fn cooled(sketch: Sketch) -> Outline { sketch.cool() else panic("it's large enough to cool") }
-
 test "nothing, or a dot, can't be cooled" {
-  var sketch = Sketch.new()
-  expect sketch.cool() is none
-  sketch.draw([vec2(3, -30)])
-  expect sketch.cool() is none
+  expect Sketch.new().cool() is none
+  expect sketch_of([line([(3, -30)])]).cool() is none
 }
 
 test "a small loop is filled, blown up, and lowered onto the stand" {
-  var sketch = Sketch.new()
-  sketch.draw([vec2(10, -60), vec2(30, -60), vec2(30, -40), vec2(10, -40), vec2(10, -56)])
-  bounds = cooled(sketch).bounds()
-  expect (bounds.high - vec2(24.6, stand_y)).length() < 0.01
-  expect cooled(sketch).depth_at(vec2(0, -26)) > 20
+  outline = cooled([line([(10, -60), (30, -60), (30, -40), (10, -40), (10, -56)])])
+  expect (outline.bounds().high - vec2(24.6, stand_y)).length() < 0.01
+  expect outline.depth_at(vec2(0, -26)) > 20
 }
 
 test "half of a vase, drawn from the mirror and back to it, makes a solid vase" {
-  var sketch = Sketch { is_mirrored: true }
-  sketch.draw([vec2(1, -60), vec2(20, -60), vec2(10, -5), vec2(1, -5)])
-  expect cooled(sketch).depth_at(vec2(-8, -40)) > 5 and cooled(sketch).depth_at(vec2(8, -40)) > 5
+  vase = cooled([line([(1, -60), (20, -60), (10, -5), (1, -5)])], is_mirrored: true)
+  expect vase.depth_at(vec2(-8, -40)) > 5 and vase.depth_at(vec2(8, -40)) > 5
 }
 
 test "the pen runs out, and undoing a line gives the glass back" {
-  var sketch = Sketch.new()
-  sketch.draw(List.filled_by(40, i => vec2(F32(i % 2) * 900 - 450, -F32(i))))
-  expect sketch.is_full() and cooled(sketch).bounds().high.x < 45
+  zigzag = List.filled_by(40, i => vec2(F32(i % 2) * 900 - 450, -F32(i)))
+  var sketch = sketch_of([zigzag])
+  expect sketch.is_full() and cooled([zigzag]).bounds().high.x < 45
   sketch.undo()
   expect not sketch.is_full() and not sketch.can_cool()
 }
 
 type Scribble = List<(i8, i8)> where it.size <= 5
+
+fn scaled(scribble: Scribble, scale: F32) -> Line {
+  scribble.map(((x, y)) => vec2(F32(x), F32(y)) * scale - vec2(0, 37))
+}
 
 test "any scribble becomes one glass, which can be sung at and put back" (
   a: Scribble,
@@ -46,12 +39,7 @@ test "any scribble becomes one glass, which can be sung at and put back" (
   is_mirrored: Bool,
 ) {
   set_time_limit(300s)
-  var sketch = Sketch { is_mirrored }
-  for line in [a, b] {
-    sketch.draw(line.map(((x, y)) => vec2(F32(x), F32(y)) * 0.4 - vec2(0, 37)))
-  }
-
-  drawn = sketch.cool() else return
+  drawn = sketch_of([scaled(a, 0.4), scaled(b, 0.4)], is_mirrored).cool() else return
   var glass = Glass.new(Piece.new(drawn))
   lattice = copy glass.piece.lattice
   for bead in drawn.strokes.flat_map(stroke => stroke.beads) {
@@ -69,11 +57,11 @@ test "any scribble becomes one glass, which can be sung at and put back" (
 }
 
 test "an H is still an H when its bar is drawn last" {
-  var sketch = Sketch.new()
-  sketch.draw([vec2(-15, -65), vec2(-15, -5)])
-  sketch.draw([vec2(15, -65), vec2(15, -5)])
-  sketch.draw([vec2(-15, -35), vec2(15, -35)])
-  outline = cooled(sketch)
+  outline = cooled([
+    line([(-15, -65), (-15, -5)]),
+    line([(15, -65), (15, -5)]),
+    line([(-15, -35), (15, -35)]),
+  ])
   for y in -70..0 {
     expect (outline.depth_at(vec2(0, F32(y))) > 0) == (-36 <= y <= -32)
   }
@@ -101,11 +89,7 @@ test "a rod is only added where lines touched, or where they leave no narrower w
   is_mirrored: Bool,
 ) {
   set_time_limit(300s)
-  var sketch = Sketch { is_mirrored }
-  for line in lines {
-    sketch.draw(line.map(((x, y)) => vec2(F32(x), F32(y)) * 0.2 - vec2(0, 37)))
-  }
-
+  sketch = sketch_of(lines.map(scribble => scaled(scribble, 0.2)), is_mirrored)
   (strokes, count) = ((sketch.cool() else return).strokes, sketch.strokes().size)
   (bridged, others) = (strokes[..2 * count - 1], strokes[2 * count - 1..])
   for rod in bridged[count..] {

@@ -1,0 +1,27 @@
+// How the tests draw lines, and cool them.
+import shading { Vec2, vec2 }
+import ./outline { Outline }
+import ./sketch { Sketch }
+
+// The points that the pen is dragged through.
+pub type Line = List<Vec2>
+
+pub fn line(pairs: [(F32, F32)]) -> Line { pairs.map(((x, y)) => vec2(x, y)) }
+
+// It goes through the corners, and back to the first.
+pub fn closed(corners: [Vec2]) -> Line { corners + [corners[0]] }
+
+pub fn sketch_of(lines: [Line], is_mirrored: Bool = false) -> Sketch {
+  var drawing = Sketch.new()
+  drawing.is_mirrored = is_mirrored
+  for points in lines {
+    drawing.begin(points.first() else continue)
+    for point in points { drawing.extend(point) }
+  }
+
+  drawing
+}
+
+pub fn cooled(lines: [Line], is_mirrored: Bool = false) -> Outline {
+  sketch_of(lines, is_mirrored).cool() else panic("it's large enough to cool")
+}
