@@ -4,6 +4,7 @@ import shading { Vec2, vec2 }
 import ./names { Names }
 import ./notebook { Notebook }
 import ./rules/glass { Glass }
+import ./rules/notes { strongest_mode }
 import ./rules/piece { Piece }
 import ./rules/pitch
 import ./rules/shapes { Shape }
@@ -121,7 +122,8 @@ fn Play.act(edit self, action: Action) {
     :slide(halves) => @send(:slide(F32(halves) / 2))
     :sing_out(is_loud) => @send(:sing_out(is_loud))
     :sing_strongest_note => {
-      strongest = @world.survey.notes.max_by(note => note.load)?.pitch else return
+      if @world.glass.piece.modes.is_empty() { return }
+      strongest = strongest_mode(@world.glass.piece).pitch
       @send(:press(vec2(pitch.share_of(strongest), 0.9)))
       @wait(180)
     }

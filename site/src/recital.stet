@@ -4,7 +4,7 @@ import shading { clamp }
 import ./rules/shapes { Shape }
 import ./world { Input, World, step_seconds }
 
-// She hums this many of a glass's milder notes before she turns to the worst.
+// She hums this many of a glass's milder notes before she turns to the strongest.
 const warm_up_notes = 3
 
 // How many seconds she holds a note, and how long she looks at the shards and at the cracks.
@@ -50,10 +50,10 @@ fn Recital.hunt(edit self, world: World) -> Input? {
 }
 
 fn program_for(world: World) -> List<F32> {
-  worst = world.survey.notes.max_by(note => note.load) else return []
-  var pitches = world.survey.notes.filter(note => note != worst).map(note => note.pitch)
+  strongest = world.survey.notes.max_by(note => note.load) else return []
+  var pitches = world.survey.notes.filter(note => note != strongest).map(note => note.pitch)
   pitches.truncate(warm_up_notes)
-  pitches + [worst.pitch]
+  pitches + [strongest.pitch]
 }
 
 fn Recital.move_on_after(edit self, seconds: F32) -> Input? {

@@ -1,4 +1,5 @@
 import shading { vec2 }
+import ./rules/notes { strongest_mode }
 import ./rules/pitch { hertz }
 import ./world { Input }
 
@@ -32,7 +33,7 @@ fn sing_out(edit world: World) -> Frozen<Trial> {
 }
 
 fn break_on_strongest_note(edit world: World) -> Frozen<Trial> {
-  note = world.survey.notes.max_by(it => it.load)?.pitch else panic("it has notes")
+  note = strongest_mode(world.glass.piece).pitch
   settle_on(edit world, note)
   sing_out(edit world)
 }

@@ -2,6 +2,7 @@
 import shading { Vec2, vec2 }
 import test_tabs { BoundingBox, BrowserTab, becomes_true, css, open_blank_tab, wait }
 import ./camera { Camera }
+import ./rules/notes { most_stretching_mode }
 import ./rules/piece { Piece }
 import ./rules/pitch
 import ./rules/shapes { Shape }
@@ -54,9 +55,9 @@ pub fn slide_on_keys_to(tab: BrowserTab, note: F32) {
   point_at(tab, vec2(pitch.share_of(note), 0.98) * window)
 }
 
+// It's the goblet's E5.
 pub fn breaking_note() -> F32 {
-  modes = Piece.new(Shape.goblet.outline()).modes
-  modes.max_by(mode => mode.worst_stretch())?.pitch else panic("a goblet has modes")
+  most_stretching_mode(Piece.new(Shape.goblet.outline())).pitch
 }
 
 // The colors at even steps from one point on the stage to another.

@@ -1,4 +1,5 @@
 import shading { vec2 }
+import ./rules/notes { strongest_mode }
 import ./rules/outline { Stroke }
 
 fn run(edit world: World, seconds: Int) {
@@ -57,8 +58,8 @@ test "the keyboard leads the singer, whichever tool is in hand" {
 
 fn shattered_world() -> World {
   var world = World.new()
-  worst = world.survey.notes.max_by(note => note.load)?.pitch else panic("a goblet has notes")
-  world.handle(:press(vec2(pitch.share_of(worst), 0.5)))
+  note = strongest_mode(world.glass.piece).pitch
+  world.handle(:press(vec2(pitch.share_of(note), 0.5)))
   run(edit world, 20)
   world.handle(:release)
   world
@@ -108,8 +109,8 @@ test "Scratch, Putty and Polish work while she rests, and a melt keeps what they
   worked = copy world.glass.piece
   expect world.is_resting and worked.nicks.size > 4 and worked.dabs.size == 1
 
-  worst = world.survey.notes.max_by(note => note.load)?.pitch else panic("a goblet has notes")
-  send(edit world, [:use(:voice), :press(vec2(pitch.share_of(worst), 0.5))])
+  note = strongest_mode(world.glass.piece).pitch
+  send(edit world, [:use(:voice), :press(vec2(pitch.share_of(note), 0.5))])
   run(edit world, 12)
   world.handle(:gather)
   run(edit world, 4)

@@ -1,4 +1,5 @@
 import shading { vec2 }
+import ./notes { most_stretching_mode, strongest_mode }
 import ./shapes { Shape }
 
 fn crack(piece: Piece, take offsets: List<Vec2>) -> Damage {
@@ -9,7 +10,7 @@ fn crack(piece: Piece, take offsets: List<Vec2>) -> Damage {
 
 test "an overstrained glass goes to many shards, and not to dust" {
   piece = Piece.new(each(Shape.all).outline())
-  mode = piece.modes.max_by(it => it.worst_stretch()) else panic("it has no modes")
+  mode = most_stretching_mode(piece)
   damage = crack(piece, mode.shape.map(offset => offset * 0.85))
   shards = damage.shards(piece.lattice.bonds, piece.lattice.specks.size).members
   expect shards.count(shard => shard.size >= 5) >= 12
@@ -23,7 +24,7 @@ test "a glass that has neither strain nor a first crack stays whole" {
 
 // The damage that a mode does when it swings just far enough to break one bond.
 fn first_crack(piece: Piece) -> (Damage, List<Vec2>) {
-  mode = piece.modes.max_by(it => piece.load_at(it.pitch)) else panic("it has no modes")
+  mode = strongest_mode(piece)
   var damage = Damage.new(piece.lattice.bonds.size), swing: F32 = 0.01
   loop {
     offsets = mode.shape.map(offset => offset * swing)

@@ -1,4 +1,5 @@
 import shading { vec2 }
+import ./notes { most_stretching_mode }
 import ./pitch { hertz }
 import ./ringing { humming }
 import ./shapes { Shape }
@@ -7,13 +8,10 @@ fn sing(edit glass: Glass, pitch: F32, loudness: F32, steps: Int) {
   for _ in 0..steps { glass.step(Voice { pitch, loudness }, 1.0 / 60.0) }
 }
 
-fn worst_pitch(glass: Glass) -> F32 {
-  glass.piece.modes.max_by(mode => mode.worst_stretch())?.pitch else panic("it has no modes")
-}
-
 test "each glass has a note that shatters it, and can then be put back exactly" {
   var glass = Glass.new(Piece.new(each(Shape.all).outline()))
-  sing(edit glass, worst_pitch(glass), 1, 700)
+  note = most_stretching_mode(glass.piece).pitch
+  sing(edit glass, note, 1, 700)
   expect glass.phase is :shattered(wreck) and wreck.shards.size > 15
   expect glass.offsets.any(offset => offset.length() > 20)
 
@@ -30,9 +28,10 @@ test "humming breaks no sound glass on the shelf" {
 
 test "the origin is the bond that was most stretched when the glass gave way" {
   var glass = Glass.new(Piece.new(Shape.goblet.outline()))
+  note = most_stretching_mode(glass.piece).pitch
   while glass.phase is :ringing(_) {
     expect glass.piece.lattice.bonds.all(bond => bond.stretch(glass.offsets) < 0.040002)
-    sing(edit glass, worst_pitch(glass), 1, 1)
+    sing(edit glass, note, 1, 1)
   }
 
   lattice = copy glass.piece.lattice
@@ -40,7 +39,7 @@ test "the origin is the bond that was most stretched when the glass gave way" {
   expect worst.stretch(glass.offsets) > 0.04
   sing(edit glass, 40, 0, 400)
   expect glass.origin() == (lattice.specks[worst.a].home + lattice.specks[worst.b].home) / 2
-  expect glass.last_pitch == worst_pitch(glass)
+  expect glass.last_pitch == note
 }
 
 test "a harmless note breaks a scratched glass, at the scratch" {
@@ -72,7 +71,8 @@ test "of two scratches that give way in one step, the origin is at the one that 
   for _ in 0..2 { glass.touch(:scratch(vec2(0, -44), vec2(30, -44))) }
 
   // The left one passes its strength a fifth of the way through a step, and the right two fifths.
-  sing(edit glass, worst_pitch(glass), 1, 100)
+  note = most_stretching_mode(glass.piece).pitch
+  sing(edit glass, note, 1, 100)
   expect glass.origin() is some(at) and (at - vec2(-21, -46)).length() < 1
 }
 

@@ -2,6 +2,7 @@
 import math { tau }
 import shading { Vec2, direction, vec2 }
 import ./glass { Glass }
+import ./notes { most_stretching_mode, strongest_mode }
 import ./ornaments { Ornament, middle }
 import ./pen { closed, cooled }
 import ./piece { Piece }
@@ -9,15 +10,9 @@ import ./pitch
 import ./ringing { Voice }
 import ./shapes { Shape }
 
-// The note with the highest peak on the chart.
-fn strongest_note(piece: Piece) -> F32 {
-  piece.modes.max_by(mode => piece.load_at(mode.pitch))?.pitch else panic("it has no notes")
-}
-
-// Sings the pitch of the mode that's most strained by itself, and returns its name and the bond
-// that failed first.
-fn shatter_by_worst_mode(piece: Piece) -> (Text, Size) {
-  note = piece.modes.max_by(mode => mode.worst_stretch())?.pitch else panic("it has no notes")
+// Returns the name of the note that was sung, and the bond that failed first.
+fn shatter_by_most_stretching_note(piece: Piece) -> (Text, Size) {
+  note = most_stretching_mode(piece).pitch
   (pitch.name(note), expect_to_shatter(piece, note))
 }
 
@@ -89,7 +84,7 @@ test "a drawn ornament shatters, from its own note and first bond" {
     (Ornament.pane, "C♯5", 7152),
   )
   piece = Piece.new(cooled([closed(ornament.corners())]))
-  expect shatter_by_worst_mode(piece) == (note, first)
+  expect shatter_by_most_stretching_note(piece) == (note, first)
 }
 
 test "each glass on the shelf shatters, from its own note and first bond" {
@@ -102,7 +97,7 @@ test "each glass on the shelf shatters, from its own note and first bond" {
     (Shape.heart, "A♭4", 1900),
     (Shape.fork, "E5", 1731),
   )
-  expect shatter_by_worst_mode(Piece.new(shape.outline())) == (note, first)
+  expect shatter_by_most_stretching_note(Piece.new(shape.outline())) == (note, first)
 }
 
 type Percent = Int where 40 <= it <= 130
@@ -143,18 +138,18 @@ test "an ornament shatters at any size and tilt, with putty or without" (
   set_time_limit(10m)
   arms = ornament.corners().map(at => (at - middle) * vec2(F32(width), F32(height)) / 100)
   piece = with_putty(tilted(arms, tilt), putty)
-  if has_breaking_note(piece) { _ = expect_to_shatter(piece, strongest_note(piece)) }
+  if has_breaking_note(piece) { _ = expect_to_shatter(piece, strongest_mode(piece).pitch) }
 }
 
 test "any outline that's drawn around a point shatters" (radii: Radii, tilt: Degrees) {
   set_time_limit(10m)
   arms = List.filled_by(radii.size, i => direction(F32(i) * tau / F32(radii.size)) * F32(radii[i]))
   piece = tilted(arms, tilt)
-  if has_breaking_note(piece) { _ = expect_to_shatter(piece, strongest_note(piece)) }
+  if has_breaking_note(piece) { _ = expect_to_shatter(piece, strongest_mode(piece).pitch) }
 }
 
 test "a glass from the shelf shatters with any putty on it" (shape: Shape, putty: Putty) {
   set_time_limit(10m)
   piece = with_putty(Piece.new(shape.outline()), putty)
-  _ = expect_to_shatter(piece, strongest_note(piece))
+  _ = expect_to_shatter(piece, strongest_mode(piece).pitch)
 }

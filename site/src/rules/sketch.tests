@@ -1,4 +1,5 @@
 import ./glass { Glass }
+import ./notes { most_stretching_mode }
 import ./pen { Line, cooled, line, sketch_of }
 import ./piece { Piece }
 import ./ringing { Voice }
@@ -46,8 +47,8 @@ test "any scribble becomes one glass, which can be sung at and put back" (
     expect lattice.specks.any(speck => (speck.home - bead.at).length() < lattice.grid.spacing)
   }
 
-  mode = copy glass.piece.modes.max_by(it => it.worst_stretch()) else return
-  voice = Voice { pitch: mode.pitch, loudness: 1 }
+  if glass.piece.modes.is_empty() { return }
+  voice = Voice { pitch: most_stretching_mode(glass.piece).pitch, loudness: 1 }
   for _ in 0..500 { glass.step(voice, 1.0 / 60.0) }
   expect glass.offsets.all(offset => offset.length() < 150)
   if glass.phase is not :shattered(_) { return }
