@@ -109,8 +109,7 @@ fn Play.act(edit self, action: Action) {
     :press_on_speck(pick) => {
       speck = Int(pick) % @world.glass.offsets.size
       at = @world.glass.piece.lattice.specks[speck].home + @world.glass.offsets[speck]
-      view = @world.camera.view()
-      @send(:press((at - view.top_left) / view.size))
+      @send(:press(@world.camera.place_of(at)))
     }
     :move(spot) => @send(:move(place_of(spot)))
     :release => @send(:release)

@@ -1,7 +1,7 @@
 import shading { vec2 }
 import ./controls { commands }
+import ./driver { run, send }
 import ./rules/shapes { Shape }
-import ./world { Input }
 
 test "the advice leads toward a note, and then says what that can do" {
   (mild, deadly) = (Note { pitch: 70, load: 0.9 }, Note { pitch: 70, load: 1.1 })
@@ -34,7 +34,7 @@ const promise = "This is a note that breaks it."
 fn led_to(take world: World, sung: F32) -> World {
   world.handle(:move(vec2(pitch.share_of(sung), 0.5)))
   world.handle(:use(:putty))
-  for _ in 0..60 { world.step() }
+  run(edit world, 1)
   world.handle(:use(:voice))
   world
 }
@@ -71,10 +71,7 @@ fn scratched_world(shape: Shape, scratch_height: u8?) -> World {
   var world = world_with(shape)
   if scratch_height is some(height) {
     y = 0.2 + F32(height) / 500
-    for input in [Input.use(:scratcher), :press(vec2(0, y)), :move(vec2(0.5, y)), :release] {
-      world.handle(input)
-    }
-
+    send(edit world, [:use(:scratcher), :press(vec2(0, y)), :move(vec2(0.5, y)), :release])
     world.handle(:use(:voice))
   }
 

@@ -1,13 +1,11 @@
 import shading { vec2 }
+import ./driver { over, run, send }
 import ./rules/notes { strongest_mode }
 import ./rules/pitch { hertz }
 import ./world { Input }
 
-fn send(edit world: World, inputs: [Input]) {
-  for input in inputs { world.handle(input) }
-}
-
-fn run(edit world: World, seconds: Int) -> List<Finding> {
+// Runs the world, and returns what the notebook would be given meanwhile.
+fn observe(edit world: World, seconds: Int) -> List<Finding> {
   var findings = List<Finding>()
   for _ in 0..60 * seconds {
     if step_and_observe(edit world, Names.new()) is some(finding) { findings.push(finding) }
@@ -16,19 +14,14 @@ fn run(edit world: World, seconds: Int) -> List<Finding> {
   findings
 }
 
-// The pointer's place when it's over this point on the stage.
-fn over(world: World, x: F32, y: F32) -> Vec2 {
-  (vec2(x, y) - world.camera.view().top_left) / world.camera.view().size
-}
-
 fn settle_on(edit world: World, note: F32) {
   world.handle(:slide(note - world.singer.wanted_pitch))
-  expect run(edit world, 2).is_empty()
+  expect observe(edit world, 2).is_empty()
 }
 
 fn sing_out(edit world: World) -> Frozen<Trial> {
   world.handle(:sing_out(true))
-  [:cracked(trial)] = run(edit world, 5) else panic("it cracks once within five seconds")
+  [:cracked(trial)] = observe(edit world, 5) else panic("it cracks once within five seconds")
   trial
 }
 
@@ -53,7 +46,7 @@ test "a break gives a trial, and then the count of its shards" {
   expect trial.name == "Goblet" and hertz(trial.sung) == 659
   expect hertz(trial.own_note) == 651 and (trial.origin - vec2(17, -44)).length() < 1.5
 
-  findings = run(edit world, 8)
+  findings = observe(edit world, 8)
   :shattered(wreck) = world.glass.phase else panic("it has fallen apart")
   expect findings == [:fell_apart(trial.glass_number, wreck.shards.size)]
 }
@@ -66,7 +59,7 @@ test "a puttied goblet that's set up again breaks just as it did, however long s
   expect (trial.origin - vec2(-17, -46)).length() < 1.5
 
   send(edit world, [:choose(:swan), :slide(-20), :set_up(trial)])
-  expect run(edit world, each(0, 3)).is_empty()
+  expect observe(edit world, each(0, 3)).is_empty()
   again = sing_out(edit world)
   expect again.source == trial.source and again.piece == trial.piece
   expect hertz(again.sung) == 622 and again.own_note == trial.own_note
@@ -78,10 +71,10 @@ test "a trial that's set up while she's singing out has only the notes that it h
   send(edit world, [:slide(14), :sing_out(true)])
   trial = sing_out(edit world)
   send(edit world, [:choose(:swan), :slide(-24), :sing_out(true)])
-  expect run(edit world, 2).is_empty() and world.singer.voice.loudness > 0.9
+  expect observe(edit world, 2).is_empty() and world.singer.voice.loudness > 0.9
 
   world.handle(:set_up(trial))
-  expect run(edit world, 3).is_empty() and world.survey == trial.survey
+  expect observe(edit world, 3).is_empty() and world.survey == trial.survey
 }
 
 test "a drawn glass is named for its place on the shelf, through a melt too" {
@@ -99,9 +92,9 @@ test "a drawn glass is named for its place on the shelf, through a melt too" {
 
   world.handle(:set_up(second))
   _ = sing_out(edit world)
-  _ = run(edit world, 8)
+  run(edit world, 8)
   world.handle(:gather)
-  _ = run(edit world, 4)
+  run(edit world, 4)
   world.handle(:melt)
   expect sing_out(edit world).source == second.source
 }

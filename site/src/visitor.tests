@@ -29,10 +29,7 @@ pub fn look(tab: BrowserTab) {
 }
 
 // Where a point on the stage is in the window, while the camera is at rest.
-pub fn on_screen(at: Vec2) -> Vec2 {
-  view = Camera {}.view()
-  (at - view.top_left) / view.size * window
-}
+pub fn on_screen(at: Vec2) -> Vec2 { Camera {}.place_of(at) * window }
 
 pub data Color { r: Int, g: Int, b: Int }
 

@@ -1,10 +1,7 @@
 import shading { vec2 }
+import ./driver { over, run, send }
 import ./rules/notes { strongest_mode }
 import ./rules/outline { Stroke }
-
-fn run(edit world: World, seconds: Int) {
-  for _ in 0..60 * seconds { world.step() }
-}
 
 test "the pointer sets the pitch, and pressing it raises the voice" {
   var world = World.new()
@@ -15,11 +12,6 @@ test "the pointer sets the pitch, and pressing it raises the voice" {
   world.handle(:press(vec2(1.5, 0.5)))
   run(edit world, 3)
   expect pitch.name(world.singer.voice.pitch) == "C8" and world.singer.voice.loudness > 0.99
-}
-
-// The pointer's place when it's over this point on the stage.
-fn over(world: World, x: F32, y: F32) -> Vec2 {
-  (vec2(x, y) - world.camera.view().top_left) / world.camera.view().size
 }
 
 test "the scratcher only cuts while it's pressed, and the singer rests meanwhile" {
@@ -137,10 +129,6 @@ test "the camera leans in on the first crack, and then draws back" {
   expect (over(world, origin.x, origin.y) - 0.5).length() < 0.2
   run(edit world, 12)
   expect world.camera.zoom < 1.01
-}
-
-fn send(edit world: World, inputs: [Input]) {
-  for input in inputs { world.handle(input) }
 }
 
 fn lines_of(world: World) -> List<Stroke> { world.sketch?.strokes() else [] }
