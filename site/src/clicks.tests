@@ -1,7 +1,9 @@
 // The second half of a double click, which lands on the stage if the first took its button away.
 import shading { Vec2, vec2 }
 import test_tabs { BrowserTab, becomes_true, css, role, wait }
-import ./visitor { choose, headline, is_resting, open_stage, sing_out_on, stroke, titles }
+import ./visitor {
+  choose, headline, is_resting, make_fragile, open_stage, reassemble, sing_out_on, stroke, titles,
+}
 
 with test_tabs
 
@@ -29,23 +31,15 @@ fn double_click(tab: BrowserTab, target: Str) {
   wait(200ms)
 }
 
-// It's scratched so deeply that any press breaks it again. The window is left at this size.
+// It's fragile, so any press breaks it again. The window is left at this size.
 fn open_mended_goblet(width: Int, height: Int, has_touch_screen: Bool = false) -> BrowserTab {
   tab = open_stage(has_touch_screen)
-  tab.click("Scratch")
-  for _ in 0..3 { stroke(tab, [vec2(-9, -10), vec2(9, -10)]) }
-  tab.click("Sing")
+  make_fragile(tab)
   tab.resize(width, height)
   tab.point_at(css("canvas"), F64(width) * 40.0 / 72.0, F64(height) * 0.6)
   tab.press("up")
   reassemble(tab)
   tab
-}
-
-fn reassemble(tab: BrowserTab) {
-  expect becomes_true(15s, () => tab.is_visible("Reassemble"))
-  tab.click("Reassemble")
-  wait(4s)
 }
 
 test "a double click on Melt it whole leaves her resting, and one more press there starts her" {

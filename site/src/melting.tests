@@ -1,23 +1,14 @@
 // What the page does after a melt.
 import shading { vec2 }
-import test_tabs { BrowserTab, becomes_true, css, role, wait }
+import test_tabs { BrowserTab, css, role, wait }
 import ./visitor {
-  advice, colors_along, headline, is_glassy, is_vivid, look, open_stage, slide_on_keys_to, slide_to,
-  stroke,
+  advice, colors_along, expect_break, headline, is_glassy, is_resting, is_vivid, is_whole, look,
+  make_fragile, open_stage, reassemble, scratch_stem, slide_on_keys_to, slide_to,
 }
 
 with test_tabs
 
 const e5: F32 = 76
-
-fn scratch_stem(tab: BrowserTab) { stroke(tab, [vec2(-9, -10), vec2(9, -10)]) }
-
-fn is_whole(tab: BrowserTab) -> Bool { headline(tab).ends_with("notes found") }
-fn is_resting(tab: BrowserTab) -> Bool { advice(tab).starts_with("She's resting.") }
-
-fn breaks_within(tab: BrowserTab, time: Duration) -> Bool {
-  becomes_true(time, () => headline(tab).ends_with("Hz breaks it"))
-}
 
 fn stem_is_strained(tab: BrowserTab) -> Bool {
   look(tab)
@@ -26,24 +17,19 @@ fn stem_is_strained(tab: BrowserTab) -> Bool {
   stem.any(is_vivid)
 }
 
-// She has found E5, and her pitch is left there. It's scratched so deeply that a hum breaks it.
+// It's fragile. She has found E5, and her pitch is left there.
 fn open_melted_goblet() -> BrowserTab {
   tab = open_stage()
   slide_to(tab, e5)
   wait(2s)
-  tab.click("Scratch")
-  for _ in 0..3 { scratch_stem(tab) }
-  tab.click("Sing")
+  make_fragile(tab)
   slide_to(tab, e5)
   melt(tab)
   tab
 }
 
-// Waits for the glass to fall apart, and then reassembles and melts it.
 fn melt(tab: BrowserTab) {
-  expect becomes_true(15s, () => tab.is_visible("Reassemble"))
-  tab.click("Reassemble")
-  wait(4s)
+  reassemble(tab)
   tab.click("Melt it whole")
   wait(200ms)
 }
@@ -73,7 +59,7 @@ test "her pitch follows the pointer while she rests, and a polished glass then b
     wait(200ms)
   }
 
-  expect headline(tab).starts_with("C♯2") and is_whole(tab) and is_resting(tab)
+  expect headline(tab).starts_with("C♯2") and is_resting(tab)
   tab.click("Polish")
   wait(200ms)
   expect tab.is_disabled("Polish") and is_resting(tab)
@@ -100,7 +86,7 @@ test "she rests through a scratch and a canceled drawing, until Sing's key" {
   expect headline(tab).starts_with("E5 · 659 Hz · ") and is_whole(tab)
   expect advice(tab).starts_with("She's resting. Press Sing to start her. Drag across the glass")
   tab.press("v")
-  expect breaks_within(tab, 3s)
+  expect_break(tab, 3s)
 }
 
 test "a press on the stage starts her, and so does each key that sings" {
@@ -108,7 +94,7 @@ test "a press on the stage starts her, and so does each key that sings" {
   tab = open_melted_goblet()
   slide_to(tab, e5)
   tab.pointer_down()
-  expect breaks_within(tab, 3s)
+  expect_break(tab, 3s)
   tab.pointer_up()
 
   for key in ["up", "down", "left", "right", "shift+left", "shift+right"] {
@@ -117,7 +103,7 @@ test "a press on the stage starts her, and so does each key that sings" {
     wait(2s)
     expect is_resting(tab)
     tab.press(key)
-    expect breaks_within(tab, 3s)
+    expect_break(tab, 3s)
   }
 }
 
@@ -131,7 +117,7 @@ test "the keys that open the Shelf and move through it don't start her" {
   }
 
   wait(3s)
-  expect is_whole(tab) and is_resting(tab)
+  expect is_resting(tab)
 }
 
 test "she hums at a glass from the shelf, though she was resting" {
@@ -141,7 +127,8 @@ test "she hums at a glass from the shelf, though she was resting" {
   tab.click("Swan")
   slide_to(tab, 54)
   wait(200ms)
-  expect not is_resting(tab) and not tab.texts(css(".notes li")).has("C5")
+  expect is_whole(tab) and not is_resting(tab)
+  expect not tab.texts(css(".notes li")).has("C5")
   slide_to(tab, 72)
   wait(3s)
   expect tab.texts(css(".notes li")).has("C5")
@@ -151,7 +138,7 @@ test "Watch starts her, even from behind a drawing" {
   set_time_limit(10m)
   tab = open_melted_goblet()
   tab.click("Watch")
-  expect breaks_within(tab, 1m)
+  expect_break(tab, 1m)
 
   // A melt ends the recital too.
   melt(tab)
@@ -159,5 +146,5 @@ test "Watch starts her, even from behind a drawing" {
   expect is_resting(tab)
   tab.click("Draw")
   tab.click("Watch")
-  expect breaks_within(tab, 1m)
+  expect_break(tab, 1m)
 }

@@ -5,9 +5,10 @@ import ./camera { Camera }
 import ./controls { commands }
 import ./rules/pitch
 import ./visitor {
-  Color, is_red, on_screen, pixel, window, advice, color_at, colors_along, headline, is_glassy,
-  is_vivid, look, open_stage, press_until_focused, slide_on_keys_to, slide_to, stroke, choose,
-  comparison, expect_break, holds, is_resting, sing_out_on, titles,
+  Color, choose, color_at, colors_along, comparison, expect_break, headline, holds, is_glassy,
+  is_red, is_resting, is_vivid, is_whole, look, make_fragile, on_screen, open_stage, pixel,
+  press_until_focused, reassemble, scratch_stem, sing_out_on, slide_on_keys_to, slide_to, stroke,
+  titles, window,
 }
 
 with test_tabs
@@ -36,11 +37,6 @@ fn has_scratches_pictured(tab: BrowserTab, number: Int) -> Bool {
 fn shards(tab: BrowserTab) -> Text {
   expect becomes_true(10s, () => tab.is_visible("Reassemble"))
   headline(tab).cut_text(" specks in ").1?.strip_suffix(" shards") else panic("it's in shards")
-}
-
-fn reassemble(tab: BrowserTab) {
-  tab.click("Reassemble")
-  expect becomes_true(5s, () => tab.is_visible("Melt it whole"))
 }
 
 fn is_minty(color: Color) -> Bool { color.g > color.r + 20 and color.g > color.b + 15 }
@@ -186,7 +182,7 @@ fn break_scratched_goblet(tab: BrowserTab) {
   // She's silent once the scratcher has left the keys.
   slide_to(tab, 72)
   wait(4s)
-  for _ in 0..3 { stroke(tab, [vec2(-9, -10), vec2(9, -10)]) }
+  for _ in 0..3 { scratch_stem(tab) }
   tab.click("Sing")
   tab.press("up")
   expect_break(tab, 5s)
@@ -297,9 +293,7 @@ test "a student breaks a goblet bare, puttied and scratched, and goes back over 
 // Trial 1 is a goblet that a hum would break.
 fn open_with_fragile_trial(has_touch_screen: Bool = false) -> BrowserTab {
   tab = open_stage(has_touch_screen: has_touch_screen)
-  tab.click("Scratch")
-  for _ in 0..3 { stroke(tab, [vec2(-9, -10), vec2(9, -10)]) }
-  tab.click("Sing")
+  make_fragile(tab)
   slide_to(tab, 76)
   expect_break(tab, 5s)
   tab.click("Notebook")
@@ -399,7 +393,7 @@ fn cool_and_break(tab: BrowserTab) {
   for _ in 0..3 { stroke(tab, [vec2(-30, -10), vec2(30, -10)]) }
   tab.click("Sing")
   for note in 37..=107 {
-    if not headline(tab).ends_with("notes found") { return }
+    if not is_whole(tab) { return }
     slide_on_keys_to(tab, F32(note))
     wait(300ms)
   }

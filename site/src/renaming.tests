@@ -4,8 +4,8 @@ import test_tabs { BoundingBox, BrowserTab, becomes_true, css, role, wait }
 import ./controls { commands }
 import ./rules/pitch
 import ./visitor {
-  choose, color_at, comparison, expect_break, headline, holds, is_resting, look, open_stage,
-  press_until_focused, sing_out_on, slide_on_keys_to, slide_to, stroke, titles,
+  choose, color_at, comparison, expect_break, headline, holds, is_resting, look, make_fragile,
+  open_stage, press_until_focused, sing_out_on, slide_on_keys_to, slide_to, stroke, titles,
 }
 
 with test_tabs
@@ -350,9 +350,7 @@ test "keys in the Shelf's menu and in the box don't reach the stage or the noteb
 test "a scratched drawing is renamed as it is, even while the GPU is away" {
   set_time_limit(10m)
   tab = open_with_rod_set_up()
-  tab.click("Scratch")
-  for _ in 0..3 { stroke(tab, [vec2(-9, -10), vec2(9, -10)]) }
-  tab.click("Sing")
+  make_fragile(tab)
   expect_break(tab, 5s)
   tab.click("Set up again: trial 2")
   rename(tab, "Post")

@@ -115,8 +115,27 @@ pub fn sing_out_on(tab: BrowserTab, note: F32) {
   expect_break(tab, 5s)
 }
 
+pub fn is_whole(tab: BrowserTab) -> Bool { headline(tab).ends_with("notes found") }
+
 pub fn is_resting(tab: BrowserTab) -> Bool {
-  headline(tab).ends_with("notes found") and advice(tab).starts_with("She's resting.")
+  is_whole(tab) and advice(tab).starts_with("She's resting.")
+}
+
+pub fn scratch_stem(tab: BrowserTab) { stroke(tab, [vec2(-9, -10), vec2(9, -10)]) }
+
+// Scratches the stem so deeply that a hum on its note breaks it, and leaves Sing in hand.
+pub fn make_fragile(tab: BrowserTab) {
+  tab.click("Scratch")
+  for _ in 0..3 { scratch_stem(tab) }
+  tab.click("Sing")
+}
+
+// Waits for the glass to fall apart, and then for all of its shards to fly home.
+pub fn reassemble(tab: BrowserTab) {
+  expect becomes_true(15s, () => tab.is_visible("Reassemble"))
+  tab.click("Reassemble")
+  wait(4s)
+  expect tab.is_visible("Melt it whole")
 }
 
 pub fn titles(tab: BrowserTab) -> List<Text> { tab.texts(css("#trials h3")) }
