@@ -2,7 +2,7 @@
 import shading { vec2 }
 import test_tabs { BrowserTab, becomes_true, css, role, wait }
 import ./controls { commands }
-import ./rules/pitch
+import ./typist { Scene, chord_of, expect_key_to_work }
 import ./visitor { advice, headline, open_stage, press_until_focused, slide_to, stroke }
 
 with test_tabs
@@ -38,24 +38,12 @@ fn pick(tab: BrowserTab, item: Str, way: Way) {
 test "straight after a glass is picked in any way, every key does what Help says" {
   set_time_limit(15m)
   (tab, way) = (open_stage(), each(Way.pointer, :enter, :space))
+  humming = Scene { note: 76, headline: "E5 · 659 Hz · 1 of 8 notes found" }
   for command in commands {
     pick(tab, "Swan", :pointer)
     slide_to(tab, 76)
     pick(tab, "Goblet", way)
-    tab.press(command.keys.replace("mod", "ctrl"))
-    expect tab.count(role(:menu)) == 0
-    wait(if command.id is :send(:sing_out(_)) { 5s } else { 2s })
-    match command.id {
-      :send(:slide(semitones)) =>
-        expect headline(tab).contains(" {pitch.hertz(76 + semitones)} Hz ")
-      :send(:sing_out(true)) => expect headline(tab) == "E5 · 659 Hz breaks it"
-      :send(:use(_)) => expect tab.attribute(command.label, "aria-pressed") == "true"
-      :send(:start_drawing) => expect headline(tab) == "Draw in molten glass"
-      :toggle_notebook => expect tab.is_visible("Close the notebook")
-
-      // She hums, and there's nothing for the other keys to do to a whole glass.
-      else => expect headline(tab) == "E5 · 659 Hz · 1 of 8 notes found"
-    }
+    expect_key_to_work(tab, command, humming)
   }
 }
 
@@ -69,7 +57,7 @@ test "straight after a drawing is picked in any way, its keys work, and none ope
   wait(200ms)
   for command in commands {
     pick(tab, "Drawing 1", way)
-    tab.press(command.keys.replace("mod", "ctrl"))
+    tab.press(chord_of(command))
     expect tab.count(role(:menu)) == 0
     wait(200ms)
     match command.id {

@@ -4,6 +4,7 @@ import test_tabs { BoundingBox, BrowserTab, becomes_true, css, wait }
 import ./camera { Camera }
 import ./controls { commands }
 import ./rules/pitch
+import ./typist { Scene, expect_key_to_work }
 import ./visitor {
   Color, choose, color_at, colors_along, comparison, expect_break, headline, holds, is_glassy,
   is_red, is_resting, is_vivid, is_whole, look, make_fragile, on_screen, open_stage, pixel,
@@ -340,20 +341,21 @@ test "a trial's chart shows only as far as it was explored, through Watch, until
 test "straight after a trial is set up, every key does what Help says" {
   set_time_limit(15m)
   tab = open_with_fragile_trial()
-  sung = trial(tab, 1)[2]
+  tab.click("Set up again: trial 1")
+  wait(200ms)
+  expect headline(tab).starts_with(trial(tab, 1)[2])
+  resting = Scene {
+    note: 76,
+    headline: headline(tab),
+    is_resting: true,
+    is_fragile: true,
+    has_notebook_open: true,
+  }
+
   for command in commands {
     if not tab.is_visible("Trials") { tab.press("n") }
     tab.press_in("Set up again: trial 1", "space")
-    tab.press(command.keys.replace("mod", "ctrl"))
-    wait(200ms)
-    match command.id {
-      :send(:slide(_)) => expect not headline(tab).starts_with(sung) and not is_resting(tab)
-      :send(:sing_out(_)) => expect_break(tab, 3s)
-      :send(:use(_)) => expect tab.attribute(command.label, "aria-pressed") == "true"
-      :send(:start_drawing) => expect headline(tab) == "Draw in molten glass"
-      :toggle_notebook => expect not tab.is_visible("Trials") and is_resting(tab)
-      else => expect headline(tab).starts_with(sung) and is_resting(tab)
-    }
+    expect_key_to_work(tab, command, resting)
   }
 }
 

@@ -3,6 +3,7 @@ import shading { vec2 }
 import test_tabs { BoundingBox, BrowserTab, becomes_true, css, role, wait }
 import ./controls { commands }
 import ./rules/pitch
+import ./typist { Scene, chord_of, expect_key_to_work }
 import ./visitor {
   choose, color_at, comparison, expect_break, headline, holds, is_resting, look, make_fragile,
   open_stage, press_until_focused, sing_out_on, slide_on_keys_to, slide_to, stroke, titles,
@@ -38,6 +39,9 @@ fn refusal_of(tab: BrowserTab, name: Str) -> Text {
   expect is_box_open(tab) and tab.value("Name") == name and tab.is_focused("Name")
   tab.texts(role(:alert)).join("")
 }
+
+// It's the strongest note of the rod that `draw_rod` draws.
+const rod_note = pitch.from_hertz(963.0)
 
 fn draw_rod(tab: BrowserTab) {
   tab.click("Draw")
@@ -152,7 +156,7 @@ fn name_second_drawing(tab: BrowserTab) {
 fn break_named_rod(tab: BrowserTab) {
   choose(tab, "Tall rod")
   cool(tab)
-  sing_out_on(tab, pitch.from_hertz(963.0))
+  sing_out_on(tab, rod_note)
   tab.click("Notebook")
   tab.click("Compare trial 1")
   expect titles(tab) == ["Trial 1 · Tall rod"] and copied_names(tab) == ["Tall rod"]
@@ -224,7 +228,7 @@ test "a student names two drawings, and breaks them" {
 test "renaming a broken drawing leaves its trial as it was, and the next has the new name" {
   set_time_limit(10m)
   tab = open_with_rod()
-  sing_out_on(tab, pitch.from_hertz(963.0))
+  sing_out_on(tab, rod_note)
   tab.click("Notebook")
   tab.click("Compare trial 1")
   rename(tab, "Post")
@@ -275,7 +279,7 @@ fn leave_box(tab: BrowserTab, exit: Exit) {
 // Trial 1 is the rod, which is whole again, and she rests on its strongest note.
 fn open_with_rod_set_up() -> BrowserTab {
   tab = open_with_rod()
-  sing_out_on(tab, pitch.from_hertz(963.0))
+  sing_out_on(tab, rod_note)
   tab.click("Notebook")
   tab.click("Set up again: trial 1")
   wait(200ms)
@@ -299,24 +303,19 @@ test "only Save and Enter rename it, and any way out of the box leaves her resti
 test "straight after the box is closed, every key does what Help says" {
   set_time_limit(20m)
   (tab, exit) = (open_with_rod_set_up(), each(Exit.enter, :escape))
+  resting = Scene {
+    note: rod_note,
+    headline: headline(tab),
+    is_resting: true,
+    has_notebook_open: true,
+  }
+
   for command in commands {
     tab.click("Set up again: trial 1")
     wait(200ms)
-    resting = headline(tab)
     choose(tab, "Rename")
     leave_box(tab, exit)
-    tab.press(command.keys.replace("mod", "ctrl"))
-    expect tab.count(role(:menu)) == 0
-    wait(500ms)
-    match command.id {
-      :send(:slide(_)) => expect headline(tab) != resting and not is_resting(tab)
-      :send(:sing_out(true)) => expect_break(tab, 5s)
-      :send(:sing_out(false)) => expect headline(tab) == resting and not is_resting(tab)
-      :send(:use(_)) => expect tab.attribute(command.label, "aria-pressed") == "true"
-      :send(:start_drawing) => expect headline(tab) == "Draw in molten glass"
-      :toggle_notebook => expect not tab.is_visible("Trials") and is_resting(tab)
-      else => expect headline(tab) == resting and is_resting(tab)
-    }
+    expect_key_to_work(tab, command, resting)
   }
 }
 
@@ -328,7 +327,7 @@ test "keys in the Shelf's menu and in the box don't reach the stage or the noteb
     open_box_by_keys(tab, key)
     expect tab.value("Name") == "Drawing 1"
     for target in ["Name", "Cancel"] {
-      for command in commands { tab.press_in(target, command.keys.replace("mod", "ctrl")) }
+      for command in commands { tab.press_in(target, chord_of(command)) }
     }
 
     tab.press("escape")
