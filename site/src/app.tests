@@ -7,8 +7,8 @@ import ./rules/piece { Piece }
 import ./rules/pitch
 import ./rules/shapes { Shape }
 import ./visitor {
-  advice, breaking_note, color_at, colors_along, headline, is_glassy, is_red, is_vivid, look,
-  open_stage, pixel, shatter, slide_to, stroke, window,
+  advice, breaking_note, color_at, colors_along, headline, is_brass, is_glassy, is_red, is_vivid,
+  look, open_stage, pixel, shatter, slide_to, stroke, window,
 }
 
 with test_tabs
@@ -40,7 +40,7 @@ test "the goblet stands on brass, is mirrored in the lid, and shows colors when 
     (colors_along(tab, vec2(1, -8), vec2(1, -28)), colors_along(tab, vec2(-8, -48), vec2(8, -48)))
   expect stem.count(is_glassy) > 10 and not stem.any(is_vivid)
   expect not bowl.any(is_glassy)
-  expect color_at(tab, 7, -0.8).r > color_at(tab, 7, -0.8).b + 60
+  expect is_brass(color_at(tab, 7, -0.8))
   expect color_at(tab, 8, 4).g > color_at(tab, 28, 4).g + 10
 
   slide_to(tab, breaking_note())

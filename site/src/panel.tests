@@ -9,15 +9,10 @@ import ./visitor {
   Color, choose, color_at, colors_along, comparison, expect_break, headline, holds, is_glassy,
   is_red, is_resting, is_vivid, is_whole, look, make_fragile, on_screen, open_stage, pixel,
   press_until_focused, reassemble, scratch_stem, sing_out_on, slide_on_keys_to, slide_to, stroke,
-  titles, window,
+  titles, trial, window,
 }
 
 with test_tabs
-
-// What a trial says, from its title to its shards.
-fn trial(tab: BrowserTab, number: Int) -> List<Text> {
-  tab.texts(css("#trial-{number} :is(h3, p, dd)"))
-}
 
 // Where a trial's picture has this circle, in the stage's units.
 fn pictured(tab: BrowserTab, number: Int, part: Str) -> Vec2 {

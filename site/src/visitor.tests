@@ -65,6 +65,8 @@ pub fn colors_along(tab: BrowserTab, from: Vec2, to: Vec2) -> List<Color> {
 // Nothing in the hall has as much green in it as glass does.
 pub fn is_glassy(color: Color) -> Bool { color.g > 70 and color.b > color.r }
 
+pub fn is_brass(color: Color) -> Bool { color.r > color.b + 60 }
+
 pub fn is_vivid(color: Color) -> Bool { max(color.r, color.b) > color.g + 60 }
 
 pub fn shatter(tab: BrowserTab) {
@@ -139,6 +141,11 @@ pub fn reassemble(tab: BrowserTab) {
 }
 
 pub fn titles(tab: BrowserTab) -> List<Text> { tab.texts(css("#trials h3")) }
+
+// What a trial says, from its title to its shards.
+pub fn trial(tab: BrowserTab, number: Int) -> List<Text> {
+  tab.texts(css("#trial-{number} :is(h3, p, dd)"))
+}
 
 pub fn comparison(tab: BrowserTab) -> List<Text> { tab.texts(css(".compared span")) }
 

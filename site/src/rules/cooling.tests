@@ -3,17 +3,11 @@ import math { pi, tau }
 import random
 import shading { Vec2, direction, modulo, vec2 }
 import ./lattice { Lattice }
-import ./pen { Line, closed, cooled, line, sketch_of }
+import ./pen { Line, closed, cooled, hole_count, line, sketch_of }
 import ./shapes { stand_y }
 import ./sketch { Sketch }
 
 fn middle_of(glass: Outline) -> Vec2 { glass.bounds().low.mix(glass.bounds().high, 0.5) }
-
-// This is Euler's formula. It goes by the bonds, so a joint that's too thin to hold counts as open.
-fn hole_count(glass: Outline) -> Int {
-  lattice = Lattice.of(glass)
-  1 - lattice.specks.size + lattice.bonds.size - lattice.triangles.size
-}
 
 test "a small frame of four lines is hollow, and joined at every corner" {
   square = line([(-6.9, -23.1), (6.9, -23.1), (6.9, -36.9), (-6.9, -36.9)])

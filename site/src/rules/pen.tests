@@ -1,5 +1,6 @@
-// How the tests draw lines, and cool them.
+// How the tests draw lines, cool them, and count the holes in what they get.
 import shading { Vec2, vec2 }
+import ./lattice { Lattice }
 import ./outline { Outline }
 import ./sketch { Sketch }
 
@@ -24,4 +25,10 @@ pub fn sketch_of(lines: [Line], is_mirrored: Bool = false) -> Sketch {
 
 pub fn cooled(lines: [Line], is_mirrored: Bool = false) -> Outline {
   sketch_of(lines, is_mirrored).cool() else panic("it's large enough to cool")
+}
+
+// This is Euler's formula. It goes by the bonds, so a joint that's too thin to hold counts as open.
+pub fn hole_count(glass: Outline) -> Int {
+  lattice = Lattice.of(glass)
+  1 - lattice.specks.size + lattice.bonds.size - lattice.triangles.size
 }
