@@ -31,17 +31,20 @@ pub fn Stroke.segment_count(self) -> Int {
   if @is_filled { @beads.size } else { @beads.size - 1 }
 }
 
-// Cuts off every corner, which is Chaikin's way to round a path. A rod keeps its ends.
-pub fn Stroke.rounded(self) -> Stroke {
+// Cuts off every corner, which is Chaikin's way to round a path. A rod keeps its ends, and
+// so does a loop if it's asked to.
+pub fn Stroke.rounded(self, keeps_ends: Bool = false) -> Stroke {
+  has_ends = keeps_ends or not @is_filled
+  segments = if has_ends { @beads.size - 1 } else { @beads.size }
   var beads = List<Bead>()
-  if not @is_filled and @beads.first() is some(first) { beads.push(first) }
-  for i in 0..@segment_count() {
+  if has_ends and @beads.first() is some(first) { beads.push(first) }
+  for i in 0..segments {
     (from, to) = (@beads[i], @beads[(i + 1) % @beads.size])
     beads.push(from.mix(to, 0.25))
     beads.push(from.mix(to, 0.75))
   }
 
-  if not @is_filled and @beads.last() is some(last) { beads.push(last) }
+  if has_ends and @beads.last() is some(last) { beads.push(last) }
   Stroke { beads, is_filled: @is_filled }
 }
 

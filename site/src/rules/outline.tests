@@ -31,3 +31,8 @@ test "rounding a rod cuts its corners and keeps its ends" {
   rounded = through([(0, 0), (8, 0), (8, 8)], false).rounded()
   expect rounded == through([(0, 0), (2, 0), (6, 0), (8, 2), (8, 6), (8, 8)], false)
 }
+
+test "a loop that's rounded with its ends kept has a rod's beads, and is still filled" {
+  rounded = through(square, true).rounded(keeps_ends: true)
+  expect rounded.is_filled and rounded.beads == through(square, false).rounded().beads
+}

@@ -1,10 +1,9 @@
 // A drawing in molten glass, which cools into an outline.
 import shading { Vec2, vec2 }
 import ./cooling { plugs, weld }
+import ./figures { mirrored_strokes_along, radius, stroke_along }
 import ./outline { Bead, Outline, Stroke }
 import ./shapes { stand_y }
-
-const radius: F32 = 2.1
 
 // The pen stays between these corners.
 pub const top_left = vec2(-42, -70)
@@ -13,10 +12,6 @@ pub const bottom_right = vec2(42, stand_y - radius)
 // The pen lays a point each time it has gone this far, until it has run out of glass.
 const point_gap: F32 = 2
 const most_points = 400
-
-// A long line is a loop if it ends this near to where it began.
-const closing_gap: F32 = 7
-const most_short_points = 10
 
 // A drawing that's smaller than `least_size` can't be cooled, and one that's smaller than
 // `blown_size` is blown up to that, so that it has notes in the singer's range.
@@ -52,45 +47,14 @@ pub fn Sketch.strokes(self) -> List<Stroke> {
 
   var strokes = List<Stroke>()
   for line in @lines {
-    image = line.reversed().map(at => at * vec2(-1, 1))
-    meets_image = @is_mirrored and is_loop(line + image) and is_loop(image + line)
-    if meets_image and not is_loop(line) {
-      strokes.push(stroke_along(line + image))
+    if @is_mirrored {
+      strokes.append(mirrored_strokes_along(line))
     } else {
       strokes.push(stroke_along(line))
-      if @is_mirrored { strokes.push(stroke_along(image)) }
-      if meets_image { strokes.push(waist(line[0], line[line.size - 1])) }
     }
   }
 
   strokes
-}
-
-// What lies between a loop's ends and their images, when they're all near the mirror.
-fn waist(start: Vec2, end: Vec2) -> Stroke {
-  claim result.beads.size > 0
-
-  corners = [start, end, end * vec2(-1, 1), start * vec2(-1, 1)]
-  Stroke { beads: corners.map(at => Bead { at, radius }), is_filled: true }.rounded()
-}
-
-fn is_loop(line: [Vec2]) -> Bool {
-  if line.is_empty() { return false }
-  (start, end) = (line[0], line[line.size - 1])
-  gap = (end - start).length()
-  if line.size > most_short_points { return gap < closing_gap }
-
-  // A short line's ends are never far apart, so it has to have turned back until they touch.
-  gap < 2 * radius and line.any(at => max((at - start).length(), (at - end).length()) > gap)
-}
-
-fn stroke_along(line: [Vec2]) -> Stroke {
-  claim if line.size > 0 { result.beads.size > 0 }
-
-  // A short loop keeps its ends, since rounding them off could leave it too small to cool.
-  (beads, is_filled) = (line.map(at => Bead { at, radius }), is_loop(line))
-  path = Stroke { beads, is_filled: is_filled and line.size > most_short_points }
-  Stroke { ..path.rounded(), is_filled }
 }
 
 pub fn Sketch.can_cool(self) -> Bool { size_of(Outline { strokes: @strokes() }) >= least_size }
