@@ -3,7 +3,7 @@ import math { pi, tau }
 import random
 import shading { Vec2, direction, modulo, vec2 }
 import ./lattice { Lattice }
-import ./pen { Line, closed, cooled, hole_count, line, sketch_of }
+import ./pen { Line, Scribble, closed, cooled, hole_count, line, scaled, sketch_of }
 import ./shapes { stand_y }
 import ./sketch { Sketch }
 
@@ -314,4 +314,63 @@ test "a closed line and its image keep the air between them, unless they meet at
   expect hole_count(ring) == 1 and ring.depth_at(middle_of(ring)) < -5
   wing = line([(3, -38), (9, -41), (9, -29), (3, -32)])
   expect_solid(sketch_of([wing], is_mirrored: true), [vec2(0, -35), vec2(6, -35)])
+}
+
+type Scribbles = List<Scribble> where it.size <= 5
+
+fn gap_between(a: Stroke, b: Stroke) -> F32 {
+  gaps = a.beads.flat_map(from => b.beads.map(to => (to.at - from.at).length()))
+  gaps.min() else panic("a stroke has beads")
+}
+
+// The strokes that can be reached from a bead, by crossing only gaps that are narrower than this.
+fn reached_from(bead: Bead, strokes: [Stroke], widest: F32) -> List<Stroke> {
+  var reached: List<Stroke> = [Stroke { beads: [bead] }], waiting: List<Stroke> = strokes
+  while waiting.find_where(it => reached.any(near => gap_between(it, near) < widest)) is some(i) {
+    reached.push(waiting.remove(i))
+  }
+
+  reached
+}
+
+fn expect_only_needed_rods(sketch: Sketch) {
+  outline = sketch.cool() else return
+  drawn = Outline { strokes: sketch.strokes() }
+  glass = Cooled.of(drawn)
+  expect outline.strokes == glass.lines + glass.rods.map(rod => rod.stroke())
+  expect glass.lines.size == drawn.strokes.size
+
+  scale = max(45 / size_of(drawn), 1)
+  for rod in glass.rods {
+    span = rod.to.at - rod.from.at
+    match rod.purpose {
+      :bridge => {
+        reached = reached_from(rod.from, glass.lines, span.length() - 0.001)
+        expect not reached[1..].any(stroke => stroke.beads.has(rod.to))
+      }
+
+      // It spans a gap that showed as fused.
+      :weld => expect span.length() < 4.2 * scale
+      :filling => expect glass.lines.any(stroke => stroke.is_filled) and span.y.abs() < 0.2
+    }
+  }
+
+  // The bridges alone make it one piece, and there are no more of them than that takes.
+  joined = glass.lines + glass.rods.filter(rod => rod.purpose == :bridge).map(rod => rod.stroke())
+  expect reached_from(joined[0].beads[0], joined, 0.001)[1..].size == joined.size
+  expect glass.rods.count(rod => rod.purpose == :bridge) == glass.lines.size - 1
+}
+
+test "a rod is only added where lines touched, or where they leave no narrower way across" (
+  lines: Scribbles,
+  is_mirrored: Bool,
+) {
+  set_time_limit(300s)
+  expect_only_needed_rods(sketch_of(lines.map(scribble => scaled(scribble, 0.2)), is_mirrored))
+}
+
+test "a loop that shuts in some air has level fillings" {
+  sketch = sketch_of([closed(tangle(29, 21))])
+  expect Cooled.of(Outline { strokes: sketch.strokes() }).rods.any(rod => rod.purpose == :filling)
+  expect_only_needed_rods(sketch)
 }

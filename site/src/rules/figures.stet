@@ -3,7 +3,7 @@ import shading { Vec2, vec2 }
 import ./outline { Bead, Stroke }
 
 // Half of the thickness of the glass that the pen lays.
-pub const radius: F32 = 2.1
+pub const pen_radius: F32 = 2.1
 
 // A long line is a loop if it ends this near to where it began.
 const closing_gap: F32 = 7
@@ -20,7 +20,7 @@ pub fn stroke_along(line: [Vec2]) -> Stroke {
 
   // A short loop keeps its ends, since rounding them off could leave it too small to cool.
   figure = figure_of(line)
-  path = Stroke { beads: line.map(at => Bead { at, radius }), is_filled: figure != :rod }
+  path = Stroke { beads: line.map(at => Bead { at, radius: pen_radius }), is_filled: figure != :rod }
   path.rounded(keeps_ends: figure == :short_loop)
 }
 
@@ -32,7 +32,7 @@ fn figure_of(line: [Vec2]) -> Figure {
 
   // A short line's ends are never far apart, so it has to have turned back until they touch.
   has_turned_back = line.any(at => max((at - start).length(), (at - end).length()) > gap)
-  if gap < 2 * radius and has_turned_back { :short_loop } else { :rod }
+  if gap < 2 * pen_radius and has_turned_back { :short_loop } else { :rod }
 }
 
 pub fn mirrored_strokes_along(line: [Vec2]) -> List<Stroke> {
@@ -61,5 +61,5 @@ fn waist(start: Vec2, end: Vec2) -> Stroke {
   claim result.beads.size > 0
 
   corners = [start, end, end * vec2(-1, 1), start * vec2(-1, 1)]
-  Stroke { beads: corners.map(at => Bead { at, radius }), is_filled: true }.rounded()
+  Stroke { beads: corners.map(at => Bead { at, radius: pen_radius }), is_filled: true }.rounded()
 }

@@ -12,6 +12,12 @@ pub fn line(pairs: [(F32, F32)]) -> Line { pairs.map(((x, y)) => vec2(x, y)) }
 // It goes through the corners, and back to the first.
 pub fn closed(corners: [Vec2]) -> Line { corners + [corners[0]] }
 
+pub type Scribble = List<(i8, i8)> where it.size <= 5
+
+pub fn scaled(scribble: Scribble, scale: F32) -> Line {
+  scribble.map(((x, y)) => vec2(F32(x), F32(y)) * scale - vec2(0, 37))
+}
+
 pub fn sketch_of(lines: [Line], is_mirrored: Bool = false) -> Sketch {
   var drawing = Sketch.new()
   drawing.is_mirrored = is_mirrored

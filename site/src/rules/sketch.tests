@@ -1,6 +1,6 @@
 import ./glass { Glass }
 import ./notes { most_stretching_mode }
-import ./pen { Line, cooled, line, sketch_of }
+import ./pen { Scribble, cooled, line, scaled, sketch_of }
 import ./piece { Piece }
 import ./ringing { Voice }
 
@@ -26,12 +26,6 @@ test "the pen runs out, and undoing a line gives the glass back" {
   expect sketch.is_full() and cooled([zigzag]).bounds().high.x < 45
   sketch.undo()
   expect not sketch.is_full() and not sketch.can_cool()
-}
-
-type Scribble = List<(i8, i8)> where it.size <= 5
-
-fn scaled(scribble: Scribble, scale: F32) -> Line {
-  scribble.map(((x, y)) => vec2(F32(x), F32(y)) * scale - vec2(0, 37))
 }
 
 test "any scribble becomes one glass, which can be sung at and put back" (
@@ -65,47 +59,5 @@ test "an H is still an H when its bar is drawn last" {
   ])
   for y in -70..0 {
     expect (outline.depth_at(vec2(0, F32(y))) > 0) == (-36 <= y <= -32)
-  }
-}
-
-type Scribbles = List<Scribble> where it.size <= 5
-
-fn gap_between(a: Stroke, b: Stroke) -> F32 {
-  gaps = a.beads.flat_map(from => b.beads.map(to => (to.at - from.at).length()))
-  gaps.min() else panic("a stroke has beads")
-}
-
-// The strokes that can be reached from a bead, by crossing only gaps that are narrower than this.
-fn reached_from(bead: Bead, strokes: [Stroke], widest: F32) -> List<Stroke> {
-  var reached: List<Stroke> = [Stroke { beads: [bead] }], waiting: List<Stroke> = strokes
-  while waiting.find_where(it => reached.any(near => gap_between(it, near) < widest)) is some(i) {
-    reached.push(waiting.remove(i))
-  }
-
-  reached
-}
-
-test "a rod is only added where lines touched, or where they leave no narrower way across" (
-  lines: Scribbles,
-  is_mirrored: Bool,
-) {
-  set_time_limit(300s)
-  sketch = sketch_of(lines.map(scribble => scaled(scribble, 0.2)), is_mirrored)
-  (strokes, count) = ((sketch.cool() else return).strokes, sketch.strokes().size)
-  (bridged, others) = (strokes[..2 * count - 1], strokes[2 * count - 1..])
-  for rod in bridged[count..] {
-    (from, to) = (rod.beads[0], rod.beads[1])
-    reached = reached_from(from, strokes[..count], (to.at - from.at).length() - 0.001)
-    expect not reached[1..].any(stroke => stroke.beads.has(to))
-  }
-
-  expect reached_from(strokes[0].beads[0], bridged, 0.001)[1..].size == bridged.size
-
-  // Any other rod spans a gap that showed as fused, or is one of the level ones that plug a loop.
-  scale = max(45 / size_of(Outline { strokes: sketch.strokes() }), 1)
-  has_loop = strokes.any(stroke => stroke.is_filled)
-  for rod in others {
-    span = rod.beads[1].at - rod.beads[0].at
-    expect span.length() < 4.2 * scale or (has_loop and span.y.abs() < 0.2)
   }
 }
