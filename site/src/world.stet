@@ -176,7 +176,13 @@ pub fn World.handle(edit self, input: Input) {
     }
   }
 
-  if @sketch is none { @handle_glass(input) } else { @handle_sketch(input) }
+  // A pick from the shelf or the notebook does the same whatever is on the stage.
+  match input {
+    :choose(shape) => @bring_fresh_glass(Piece.new(shape.outline()), :shape(shape))
+    :set_up(trial) => @restore_trial(trial)
+    :reopen(index) => if @drawings.get(index) is some(drawing) { @open(copy drawing) }
+    else => if @sketch is none { @handle_glass(input) } else { @handle_sketch(input) }
+  }
 }
 
 fn World.handle_sketch(edit self, input: Input) {
@@ -187,59 +193,60 @@ fn World.handle_sketch(edit self, input: Input) {
       drawing.begin(@camera.point_under(place))
     }
     :move(place) if @is_pressed => drawing.extend(@camera.point_under(place))
-    :release => @is_pressed = false
+    :release => @end_drag()
     :mirror => drawing.is_mirrored = not drawing.is_mirrored
-    :undo => drawing.undo()
+    :undo => {
+      drawing.undo()
+      @end_drag()
+    }
     :cool => if drawing.cool() is some(outline) {
       // It's about to go on the end of the shelf, unless it's there already.
-      @set_out(Piece.new(outline), :drawing(@drawings.find(drawing) else @drawings.size))
+      @bring_fresh_glass(Piece.new(outline), :drawing(@drawings.find(drawing) else @drawings.size))
     }
-    :choose(shape) => @set_out(Piece.new(shape.outline()), :shape(shape))
-    :set_up(trial) => @set_up(trial)
-    :reopen(index) => @reopen(index)
-    :stop_drawing => @shelve_drawing()
+    :stop_drawing => {
+      @shelve_drawing()
+      @end_drag()
+    }
     else => {}
   }
-
-  // The line under the pen has gone, so the rest of that drag does nothing.
-  if input is :undo | :stop_drawing { @is_pressed = false }
 }
+
+// Once the line under the pen is finished or gone, the rest of that drag does nothing.
+fn World.end_drag(edit self) { @is_pressed = false }
 
 fn World.handle_glass(edit self, input: Input) {
   match input {
     :press(place) => @press(place)
     :move(place) => @move(place)
     :release => @release()
-    :slide(semitones) => @singer.aim(@singer.wanted_pitch + semitones)
-    :sing_out(is_loud) => @is_singing_out = is_loud
-    :use(tool) => @tool = tool
+    :slide(semitones) => {
+      @singer.aim(@singer.wanted_pitch + semitones)
+      @end_rest()
+    }
+    :sing_out(is_loud) => {
+      @is_singing_out = is_loud
+      @end_rest()
+    }
+    :use(tool) => {
+      @tool = tool
+      if tool == :voice { @end_rest() }
+    }
     :polish => @work(:polish)
-    :choose(shape) => @set_out(Piece.new(shape.outline()), :shape(shape))
     :gather => @glass.touch(:gather)
     :trace(count) => @replay.stop_at(count)
     :melt => @melt()
-    :set_up(trial) => @set_up(trial)
     :start_drawing => @open(Sketch.new())
-    :reopen(index) => @reopen(index)
-    :mirror | :undo | :cool | :stop_drawing => {}
-  }
-
-  // Asking her to sing ends her rest, but only leading her with the pointer doesn't.
-  match input {
-    :slide(_) | :sing_out(_) => @is_resting = false
-    :use(_) | :press(_) if @tool == :voice => @is_resting = false
     else => {}
   }
 }
+
+// Asking her to sing ends her rest, but only leading her with the pointer doesn't.
+fn World.end_rest(edit self) { @is_resting = false }
 
 fn World.open(edit self, take drawing: Sketch) {
   @release()
   @shelve_drawing()
   @sketch = drawing
-}
-
-fn World.reopen(edit self, index: Size) {
-  if @drawings.get(index) is some(drawing) { @open(copy drawing) }
 }
 
 fn World.shelve_drawing(edit self) {
@@ -253,6 +260,7 @@ fn World.shelve_drawing(edit self) {
 
 fn World.press(edit self, place: Vec2) {
   (@pointer, @is_pressed) = (place, true)
+  if @tool == :voice { @end_rest() }
   if @tool == :putty { @work(:dab(@camera.point_under(place))) }
   @glass.touch(:pick_up(@camera.point_under(place)))
   @move(place)
@@ -276,33 +284,31 @@ fn World.work(edit self, touch: Touch) {
   @survey.follow(@glass.piece)
 }
 
-fn World.set_out(edit self, take piece: Piece, source: Source) {
+// None of its notes have been found, and she starts to hum at it.
+fn World.bring_fresh_glass(edit self, take piece: Piece, source: Source) {
   (@survey, @source) = (Survey.new(piece), source)
-  @cast(piece)
-  @is_resting = false
+  @replace_glass(piece, is_resting: false)
 }
 
 // The same piece is made whole, so its scratches, its putty and the notes that were found all stay.
 // The note that broke it would break it again, so she rests.
 fn World.melt(edit self) {
-  if not @is_mended() { return }
-  @cast(copy @glass.piece)
-  @is_resting = true
+  if @is_mended() { @replace_glass(copy @glass.piece, is_resting: true) }
 }
 
-// If her voice only died away, it could find notes that the trial hadn't.
-fn World.set_up(edit self, trial: Trial) {
+// She falls silent at once. If her voice only died away, it could find notes that the trial hadn't.
+fn World.restore_trial(edit self, trial: Trial) {
   (@survey, @source) = (trial.survey, trial.source)
-  @cast(trial.piece)
   @singer.rest_on(trial.sung)
-  @is_resting = true
+  @replace_glass(trial.piece, is_resting: true)
 }
 
-fn World.cast(edit self, take piece: Piece) {
+// Every new glass comes by way of this, which clears the stage for it.
+fn World.replace_glass(edit self, take piece: Piece, is_resting: Bool) {
   claim @has_new_glass(old self) and identical(@glass.piece, piece)
   claim @glass.damage.breaks.is_empty()
 
-  @glass = Glass.new(piece)
+  (@glass, @is_resting) = (Glass.new(piece), is_resting)
   (@replay, @glitter) = (Replay.new(), Glitter.new())
   @glass_number = @glass_number +% 1
   (@tool, @heat) = (:voice, 1)
