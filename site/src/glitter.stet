@@ -36,7 +36,7 @@ pub fn Glitter.step(edit self, seconds: F32) {
   @glints.retain(glint => glint.life > 0)
 }
 
-test "glitter scatters, stays above the table, and goes out" {
+test "glitter scatters, stays above the piano's lid, and goes out" {
   var glitter = Glitter.new()
   glitter.burst(Vec2 { x: 0, y: -5 }, 7)
   glitter.step(0.1)

@@ -5,7 +5,7 @@ import ./controls { pick }
 import ./notebook { Entry }
 import ./report
 import ./stage
-import ./status { note_text, place_text }
+import ./status { note_text, scratch_text }
 import ./thumbnail { Thumbnail }
 import ./trial { Trial }
 
@@ -86,7 +86,7 @@ view Card(entry: Entry) {
       <dt>"Own note"</dt>
       <dd>{note_text(trial.own_note)}</dd>
       <dt>"Began"</dt>
-      <dd>{place_text(trial.first)}</dd>
+      <dd>{scratch_text(trial.first)}</dd>
       <dt>"Shards"</dt>
       <dd>
         if entry.shards is some(count) { "{count}" }

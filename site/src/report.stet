@@ -1,7 +1,7 @@
 // The trials as lines for a lab report, with tabs between their cells.
 import ./notebook { Entry }
 import ./rules/pitch { hertz }
-import ./status { place_text }
+import ./status { scratch_text }
 
 const headings: List<Text> = [
   "Trial", "Glass", "Scratched", "Putty", "Sung (Hz)", "Own note (Hz)", "Began", "Shards",
@@ -22,7 +22,7 @@ fn cells_of(entry: Entry) -> List<Text> {
     "{trial.putty_presses()}",
     "{hertz(trial.sung)}",
     "{hertz(trial.own_note)}",
-    place_text(trial.first),
+    scratch_text(trial.first),
     if entry.shards is some(count) { "{count}" } else { "" },
   ]
 }

@@ -72,7 +72,7 @@ fn of_inquest(world: World) -> Status {
   first = world.glass.damage.origin() else panic("a glass only shatters once a bond has failed")
   Status {
     act: :mended,
-    headline: "The first crack began {place_text(first)}, on {note_text(world.glass.last_pitch)}",
+    headline: "The first crack began {scratch_text(first)}, on {note_text(world.glass.last_pitch)}",
     advice: "The marked bond was stretched by {percent(first.strain)}, and could bear {percent(first.strength)}.",
     traced: world.replay.front.to_int_clamped(),
     break_count: world.glass.damage.breaks.size,
@@ -82,7 +82,8 @@ fn of_inquest(world: World) -> Status {
 // It rounds up, so that a strain that's only just past a strength doesn't read as equal to it.
 fn percent(strain: Int) -> Text { "{(F64(strain.ceil_div(100)) / 100.0).to_fixed(2)}%" }
 
-pub fn place_text(first: Break) -> Str {
+// Whether the first crack began at a scratch.
+pub fn scratch_text(first: Break) -> Str {
   if first.strength < full_strength { "at a scratch" } else { "in unscratched glass" }
 }
 

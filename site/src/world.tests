@@ -14,7 +14,7 @@ test "the pointer sets the pitch, and pressing it raises the voice" {
   expect pitch.name(world.singer.voice.pitch) == "C8" and world.singer.voice.loudness > 0.99
 }
 
-test "the scratcher only cuts while it's pressed, and the singer rests meanwhile" {
+test "the scratcher only cuts while it's pressed, and the singer is silent meanwhile" {
   var world = World.new()
   load_before = world.survey.notes[0].load
   world.handle(:use(:scratcher))

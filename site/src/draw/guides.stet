@@ -6,7 +6,8 @@ import ../ring
 import ./ink { Lens, bell, ice, mint }
 import ./pose { Pose }
 
-const ring_radius: F32 = 3.4
+// The origin's mark is a circle that's this large, with ticks across it.
+const origin_radius: F32 = 3.4
 
 // A speck that has left its home leaves a faint dot there.
 pub fn draw_homes(edit pass: RenderPass, poses: gpu.Buffer<Pose>, strength: F32) {
@@ -32,7 +33,7 @@ pub fn draw_origin(edit pass: RenderPass, lens: Lens, origin: Vec2) {
   )
 }
 
-// Beside the origin's mark, it's small, plain and still.
+// This is the compared trial's ring. Beside the origin's mark, it's small, plain and still.
 pub fn draw_ring(edit pass: RenderPass, lens: Lens, center: Vec2) {
   pass.draw_quads(
     gpu.Buffer.of([center]),
@@ -47,9 +48,9 @@ pub fn draw_ring(edit pass: RenderPass, lens: Lens, center: Vec2) {
 
 fn sights(out: Vec2, lens: Lens) -> Rgba {
   (distance, width, beat) = (out.length(), 0.08 + lens.pixel * 0.7, fract(lens.time * 0.5))
-  ring = bell(distance - ring_radius, width) + bell(distance, 0.4)
-  ticks =
-    bell(min(out.x.abs(), out.y.abs()), width) * lens.cover(1 - (distance - ring_radius - 1).abs())
-  ripple = bell(distance - ring_radius - beat * 6, width) * (1 - beat).powi(3) * 0.4
-  rgb(4, 0.25, 0.2).with_alpha(min(ring + ticks + ripple, 1))
+  circle = bell(distance - origin_radius, width) + bell(distance, 0.4)
+  ticks = bell(min(out.x.abs(), out.y.abs()), width)
+    * lens.cover(1 - (distance - origin_radius - 1).abs())
+  ripple = bell(distance - origin_radius - beat * 6, width) * (1 - beat).powi(3) * 0.4
+  rgb(4, 0.25, 0.2).with_alpha(min(circle + ticks + ripple, 1))
 }

@@ -18,21 +18,21 @@ const total_height: F32 = 16
 data Keyboard { voice: Voice, pixel: Vec2, shown: F32 }
 
 // Each sample has a load, and how well that's known.
-fn samples_of(hunt: Survey) -> List<Vec2> {
+fn samples_of(survey: Survey) -> List<Vec2> {
   List.filled_by(sample_count, i => {
-    vec2(hunt.answer_to(pitch_of(i))?.load_at(pitch_of(i)) else 0, hunt.heard[i])
+    vec2(survey.answer_to(pitch_of(i))?.load_at(pitch_of(i)) else 0, survey.heard[i])
   })
 }
 
 pub fn draw(
   edit pass: RenderPass,
   lens: Lens,
-  hunt: Survey,
+  survey: Survey,
   earlier: read Survey?,
   voice: Voice,
   shown: F32,
 ) {
-  samples = gpu.Buffer.of(samples_of(hunt))
+  samples = gpu.Buffer.of(samples_of(survey))
   faint =
     gpu.Buffer.of(earlier.map(it => samples_of(it)) else List.filled(sample_count, Vec2.zero()))
   span = vec2(pitch.highest - pitch.lowest, 100)

@@ -1,12 +1,12 @@
-// A shard as a rigid body, which falls, bounces and comes to rest on the table.
+// A shard as a rigid body, which falls, bounces and comes to rest on the piano's lid.
 import math { pi, tau }
 import shading { Vec2, clamp, direction, modulo, vec2 }
 
 const gravity: F32 = 60
 const bounce: F32 = 0.35
-const table_friction: F32 = 0.5
+const lid_friction: F32 = 0.5
 
-// A speck is this far from the table when its glass touches it.
+// A speck is this far from the lid when its glass touches it.
 const speck_radius: F32 = 0.6
 
 // A shard that strays further than this from the stand is slowed. Its center never passes `edge`,
@@ -73,18 +73,18 @@ pub fn Body.fall(edit self, seconds: F32) {
   sunk = @center.y + @shift.y + foot.y
   if sunk > 0 {
     @shift.y -= sunk
-    @strike_table(foot)
+    @strike_lid(foot)
   }
 }
 
-fn Body.strike_table(edit self, foot: Vec2) {
+fn Body.strike_lid(edit self, foot: Vec2) {
   motion = @velocity + foot.perpendicular() * @spin
   if motion.y <= 0 { return }
 
   // A gentle touch doesn't bounce, or the shard would never lie still.
   rebound = if motion.y > 4 { 1 + bounce } else { 1 }
   push = motion.y * rebound / (1 + foot.x * foot.x / @inertia)
-  grip = push * table_friction
+  grip = push * lid_friction
   impulse = vec2(clamp(-motion.x / (1 + foot.y * foot.y / @inertia), -grip, grip), -push)
   @velocity += impulse
   @spin = (@spin + foot.cross(impulse) / @inertia) * 0.96

@@ -23,7 +23,7 @@ fn check_throw(x: i8, y: i8, spin: i8) {
   expect body.shift.x.abs() < 48
 }
 
-test "however a stick is thrown, it ends up lying on the table, in sight" (x: i8, y: i8, spin: i8) {
+test "however a stick is thrown, it ends up lying on the lid, in sight" (x: i8, y: i8, spin: i8) {
   check_throw(x, y, spin)
 }
 

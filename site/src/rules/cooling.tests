@@ -191,7 +191,7 @@ fn mean_of(stroke: Stroke) -> Vec2 {
   vec2(stroke.beads.sum(bead => bead.at.x), stroke.beads.sum(bead => bead.at.y)) / count
 }
 
-test "so is half of a small outline, which closes with its image" (
+test "half of an outline that closes with its image is filled in, however small it is" (
   size: SmallTenths,
   corners: Corners,
 ) {
@@ -264,7 +264,7 @@ test "one closed line has no hole, however it crosses or touches itself" (
   expect trapped_air(sketch_of([closed(tangle(seed, size))]).cool() else return) == []
 }
 
-test "nor has half of an outline, however it crosses its image" (seed: u32, size: Percent) {
+test "half of an outline has no hole, however it crosses its image" (seed: u32, size: Percent) {
   set_time_limit(10m)
 
   // Its ends are too far apart for it to be closed by itself.

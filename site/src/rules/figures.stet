@@ -20,7 +20,11 @@ pub fn stroke_along(line: [Vec2]) -> Stroke {
 
   // A short loop keeps its ends, since rounding them off could leave it too small to cool.
   figure = figure_of(line)
-  path = Stroke { beads: line.map(at => Bead { at, radius: pen_radius }), is_filled: figure != :rod }
+  path = Stroke {
+    beads: line.map(at => Bead { at, radius: pen_radius }),
+    is_filled: figure != :rod,
+  }
+
   path.rounded(keeps_ends: figure == :short_loop)
 }
 
@@ -28,7 +32,9 @@ fn figure_of(line: [Vec2]) -> Figure {
   if line.is_empty() { return :rod }
   (start, end) = (line[0], line[line.size - 1])
   gap = (end - start).length()
-  if line.size > most_short_points { return if gap < closing_gap { :long_loop } else { :rod } }
+  if line.size > most_short_points {
+    return if gap < closing_gap { :long_loop } else { :rod }
+  }
 
   // A short line's ends are never far apart, so it has to have turned back until they touch.
   has_turned_back = line.any(at => max((at - start).length(), (at - end).length()) > gap)

@@ -121,7 +121,10 @@ test "a comb's notes are its lowest eight in her range, however it's weighted" (
   expect_lowest_eight(lattice, weighted(lattice, weights))
 }
 
-test "so are those of a glass from the shelf" (shape: Shape, weights: Weights) {
+test "a ready-made glass's notes are its lowest eight in her range, however it's weighted" (
+  shape: Shape,
+  weights: Weights,
+) {
   set_time_limit(10m)
   lattice = Lattice.of(shape.outline())
   expect_lowest_eight(lattice, weighted(lattice, weights))

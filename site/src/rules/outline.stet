@@ -1,5 +1,5 @@
 // The shape of a piece of glass. It's made as a lampworker would make it, from strokes of molten
-// rod that fuse where they meet. The table is at y = 0, and y runs down.
+// rod that fuse where they meet. The piano's lid is at y = 0, and y runs down.
 import shading { Vec2, mix, saturate, vec2 }
 
 // Where two strokes meet, the corner between them is filled in over about this distance.

@@ -17,7 +17,7 @@ fn run(edit wreck: Wreck, steps: Int) {
   for _ in 0..steps { wreck.step(1.0 / 60.0) }
 }
 
-test "loose shards fall to the table, and the one in the stand stays" {
+test "loose shards fall to the piano's lid, and the one in the stand stays" {
   wreck = fallen_fork()
   expect wreck.shards.map(shard => shard.state) == [:loose, :loose, :home]
   for speck, home in wreck.homes {
