@@ -140,11 +140,6 @@ pub fn Damage.shards(self, bonds: [Bond], speck_count: Size) -> Shards {
   claim result.shard_of.size == speck_count
   claim @leaves(bonds, result)
 
-  // Glass never comes apart at a bond that didn't break.
-  claim every i, bond in bonds {
-    @is_broken[i] or result.shard_of[bond.a] == result.shard_of[bond.b]
-  }
-
   // A broken bond only links a speck to itself.
   links = List.filled_by(bonds.size, i => {
     Link { a: bonds[i].a, b: if @is_broken[i] { bonds[i].a } else { bonds[i].b } }

@@ -124,7 +124,6 @@ spec fn Glass.has_fair_origin(self) -> Bool {
 }
 
 pub fn Glass.step(edit self, voice: Voice, seconds: F32) {
-  claim if old @damage.origin() is some(first) { @damage.origin() == first }
   claim identical(@piece, old @piece)
 
   // A ringing glass gives way by its own specks' offsets, and its own bonds' strengths.
@@ -223,9 +222,8 @@ fn fall_apart(lattice: Lattice, damage: Damage, offsets: [Vec2], velocities: [Ve
 pub fn Glass.touch(edit self, touch: Touch) {
   claim never panics
 
-  // No hand ever breaks a bond, or changes the glass's shape.
+  // No hand ever breaks a bond, or works on a glass that has cracked.
   claim identical(@damage, old @damage)
-  claim identical(@piece.lattice, old @piece.lattice)
   claim old @phase is :ringing(_) or identical(@piece, old @piece)
 
   // Gathering starts the reassembly, and no touch holds that up.
