@@ -5,13 +5,14 @@ import graphics
 import shading { Vec2, vec2 }
 import ./clicks
 import ./draw/painter { Painter }
+import ./metronome { Metronome }
 import ./names { Names, Refusal }
 import ./notebook { Notebook }
 import ./recital { Recital }
 import ./ring { Ring }
 import ./status { Status }
 import ./trial { step_and_observe }
-import ./world { Input, World, step_seconds }
+import ./world { Input, World }
 
 // The page opens with a recital that any input ends. One that was asked for carries on while the
 // pointer only moves.
@@ -74,13 +75,9 @@ task play {
 
   var world = World.new(), recital: Recital? = none, painter: Painter? = none
   var losses_seen = 0
-  var last_frame = await Window.next_frame(), unspent = step_seconds / 4.0
+  var metronome = Metronome.new(await Window.next_frame())
   loop {
-    now = await Window.next_frame()
-
-    // Steps are all the same length. A hidden tab gets no frames, so the gap is limited.
-    unspent = min(unspent + (now - last_frame) / 1000.0, 6.25 * step_seconds)
-    last_frame = now
+    metronome.advance_to(await Window.next_frame())
 
     // The GPU may have gone and come back between two frames.
     if losses_seen != @gpus_lost { (painter, losses_seen) = (none, @gpus_lost) }
@@ -90,7 +87,7 @@ task play {
     world.camera.aspect = F32(max(canvas.width, 1)) / F32(max(canvas.height, 1))
     hand_over(edit world, edit recital)
     for input in replace(edit @inputs, []) { world.handle(input) }
-    while unspent >= step_seconds {
+    while metronome.take_step() {
       if edit recital is some(show) and show.next_input(world) is some(input) {
         world.handle(input)
       }
@@ -98,8 +95,6 @@ task play {
       if step_and_observe(edit world, @names) is some(finding) {
         @notebook.take_down(finding, @lead == :person)
       }
-
-      unspent -= step_seconds
     }
 
     latest = Status.of(world)
