@@ -5,6 +5,7 @@ import widgets/toasts
 import widgets/tooltips
 import ./clicks
 import ./controls { NextSteps, Toolbar, carry_out, commands }
+import ./inputs
 import ./legend { Legend }
 import ./panel { NotebookPanel }
 import ./renaming { RenameBox }
@@ -52,9 +53,9 @@ view Page() {
 view Caption() {
   <section class="caption" class.low={stage.status.act == :cracking}>
     <h2>{stage.status.headline}</h2>
-    if stage.lead == :person or stage.status.act != :hunting {
+    if inputs.lead == :person or stage.status.act != :hunting {
       <p>{stage.status.advice}</p>
-    } else if stage.lead == :opening {
+    } else if inputs.lead == :opening {
       <p>"She's warming up. Slide left and right to lead her, or draw a glass of your own."</p>
     } else {
       <p>"She's hunting by herself. Press anywhere to take over."</p>

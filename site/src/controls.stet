@@ -3,10 +3,11 @@ import icons { Icon }
 import widgets/menus
 import widgets/shortcuts { Command }
 import ./help { Help }
+import ./inputs { send }
 import ./panel
 import ./renaming
 import ./rules/shapes { Shape }
-import ./stage { send }
+import ./stage
 import ./world { Input, Tool }
 
 // What a key does. The notebook's key sends nothing to the world.
@@ -80,9 +81,9 @@ pub view Toolbar() {
     <button
       class="ghost"
       aria-label="Watch"
-      aria-pressed={stage.lead != :person}
+      aria-pressed={inputs.lead != :person}
       data-tip="Let her work through the shelf by herself"
-      on.click={stage.toggle_recital()}
+      on.click={inputs.toggle_recital()}
     >
       <Icon name={icons.play}/><span>"Watch"</span>
     </button>

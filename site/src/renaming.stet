@@ -1,6 +1,7 @@
 // The box that gives a drawing a name.
 import browser
 import widgets/dialog
+import ./inputs
 import ./names { Refusal }
 import ./stage
 
@@ -26,8 +27,8 @@ fn save(index: Size) {
 
 pub view RenameBox() {
   // Nothing that's done in the box sends the world an input, or changes who is leading her.
-  claim never uses stage.send
-  claim never uses stage.toggle_recital
+  claim never uses inputs.send
+  claim never uses inputs.toggle_recital
 
   if @drawing is some(index) {
     <dialog.Dialog aria-labelledby="rename-title" on.close={close()}>
