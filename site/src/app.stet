@@ -1,24 +1,22 @@
 // The page: the stage, with its words and controls on top.
 import browser
-import widgets/shortcuts
 import widgets/toasts
 import widgets/tooltips
 import ./clicks
-import ./controls { NextSteps, Toolbar, carry_out, commands }
+import ./controls { NextSteps, Toolbar }
 import ./inputs
+import ./keys
 import ./legend { Legend }
 import ./panel { NotebookPanel }
 import ./renaming { RenameBox }
 import ./stage { Stage }
 
-var keys = shortcuts.Listener()
-
 view Page() {
   <main
     class="dark"
     on.mount={clicks.listen_in(element)}
-    on.keydown={if @keys.press(event, commands) is some(order) { carry_out(order) }}
-    on.keydown.escape={if panel.is_open { panel.toggle() }}
+    on.keydown={keys.press(event)}
+    on.keydown.escape={keys.escape()}
   >
     <Stage/>
     if stage.ring_label is some((number, place)) {

@@ -1,48 +1,14 @@
-// The buttons, and the keys that do the same.
+// The buttons.
 import icons { Icon }
 import widgets/menus
-import widgets/shortcuts { Command }
+import ./focus { pick }
 import ./help { Help }
 import ./inputs { send }
 import ./panel
 import ./renaming
 import ./rules/shapes { Shape }
 import ./stage
-import ./world { Input, Tool }
-
-// What a key does. The notebook's key sends nothing to the world.
-pub type Order = send(Input) | toggle_notebook
-
-pub const commands: List<Command<Order>> = [
-  Command { id: :send(:slide(0.5)), label: "Sing higher", keys: "right" },
-  Command { id: :send(:slide(-0.5)), label: "Sing lower", keys: "left" },
-  Command { id: :send(:slide(0.1)), label: "Sing a little higher", keys: "shift+right" },
-  Command { id: :send(:slide(-0.1)), label: "Sing a little lower", keys: "shift+left" },
-  Command { id: :send(:sing_out(true)), label: "Sing out", keys: "up" },
-  Command { id: :send(:sing_out(false)), label: "Hum", keys: "down" },
-  Command { id: :send(:use(:voice)), label: "Sing", keys: "v" },
-  Command { id: :send(:use(:scratcher)), label: "Scratch", keys: "s" },
-  Command { id: :send(:use(:putty)), label: "Putty", keys: "p" },
-  Command { id: :send(:gather), label: "Reassemble", keys: "r" },
-  Command { id: :send(:melt), label: "Melt it whole", keys: "m" },
-  Command { id: :send(:start_drawing), label: "Draw", keys: "d" },
-  Command { id: :send(:undo), label: "Undo a line", keys: "mod+z" },
-  Command { id: :send(:cool), label: "Cool the drawing", keys: "c" },
-  Command { id: :toggle_notebook, label: "Open or close the notebook", keys: "n" },
-]
-
-pub fn carry_out(order: Order) {
-  match order {
-    :send(input) => send(input)
-    :toggle_notebook => panel.toggle()
-  }
-}
-
-// Up and Down would open the Shelf again, or scroll the notebook, if the focus stayed there.
-pub fn pick(input: Input) {
-  send(input)
-  stage.take_focus()
-}
+import ./world { Tool }
 
 pub view Toolbar() {
   <div class="toolbar">
@@ -94,7 +60,7 @@ pub view Toolbar() {
       data-tip="Your trials, to compare and to set up again"
       on.click={
         panel.toggle()
-        panel.return_keys_after(event)
+        focus.after_notebook_click(event)
       }
     >
       <Icon name={icons.notebook_text}/><span>"Notebook"</span>
@@ -139,7 +105,7 @@ pub view NextSteps() {
           min="1"
           max={stage.status.break_count}
           value={stage.status.traced}
-          on.keydown={if event.key.starts_with("Arrow") { event.stop_propagation() }}
+          on.keydown={focus.keep_arrows(event)}
           on.input={send(:trace(value))}
         />
         <span class="count">"Bond {stage.status.traced} of {stage.status.break_count}"</span>

@@ -2,7 +2,7 @@
 import icons { Icon }
 import widgets/dialog
 import widgets/shortcuts
-import ./controls { commands }
+import ./keys { commands }
 
 pub view Help() {
   var is_open = false

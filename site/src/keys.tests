@@ -1,9 +1,11 @@
 // The keys do what Help says.
 import shading { vec2 }
 import test_tabs { BrowserTab, becomes_true, css, role, wait }
-import ./controls { commands }
 import ./typist { Scene, chord_of, expect_key_to_work }
-import ./visitor { advice, headline, open_stage, press_until_focused, slide_to, stroke }
+import ./visitor {
+  advice, headline, is_resting, make_fragile, open_stage, press_until_focused, reassemble,
+  sing_out_on, slide_to, stroke,
+}
 
 with test_tabs
 
@@ -115,4 +117,16 @@ test "with Shift, Left and Right move her by a tenth of a semitone, within her r
   slide_to(tab, 36.2)
   expect pitch_after(tab, ["left", "shift+left", "shift+left"]) == "C2 · 65"
   expect pitch_after(tab, ["shift+right"]) == "C2 · 66"
+}
+
+test "the arrow keys don't sing while they're the slider's" {
+  set_time_limit(5m)
+  tab = open_stage()
+  make_fragile(tab)
+  sing_out_on(tab, 76)
+  reassemble(tab)
+  for _ in 0..2 { tab.press_in("Trace the cracks", "right") }
+  tab.press("m")
+  wait(2s)
+  expect headline(tab).starts_with("E5 · 659 Hz · ") and is_resting(tab)
 }

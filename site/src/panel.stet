@@ -1,7 +1,7 @@
 // The notebook as the page shows it. It isn't modal, so the stage can be played beside it.
 import icons { Icon }
 import widgets/toasts
-import ./controls { pick }
+import ./focus { pick }
 import ./notebook { Entry }
 import ./report
 import ./stage
@@ -13,17 +13,7 @@ pub var is_open = false
 
 pub fn toggle() {
   @is_open = not @is_open
-  if @is_open { Window.focus("trials") } else { stage.take_focus() }
-}
-
-// The arrow keys scroll the trials. If they sang too, reading the notebook could break the glass.
-fn keep_arrows(event: KeyEvent) {
-  if event.key.starts_with("Arrow") { event.stop_propagation() }
-}
-
-// Someone who's using the pointer can go on singing with the keys.
-pub fn return_keys_after(click: PointerEvent) {
-  if click.click_count > 0 { stage.take_focus() }
+  focus.move_for(if @is_open { :notebook_opened } else { :notebook_closed })
 }
 
 fn copy_trials() {
@@ -43,8 +33,8 @@ pub view NotebookPanel() {
     <aside
       class="notebook"
       aria-labelledby="notebook-title"
-      on.keydown={keep_arrows(event)}
-      on.click={return_keys_after(event)}
+      on.keydown={focus.keep_arrows(event)}
+      on.click={focus.after_notebook_click(event)}
     >
       <header>
         <h2 id="notebook-title">"Trials"</h2>

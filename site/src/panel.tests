@@ -2,7 +2,7 @@
 import shading { Vec2, vec2 }
 import test_tabs { BoundingBox, BrowserTab, becomes_true, css, wait }
 import ./camera { Camera }
-import ./controls { commands }
+import ./keys { commands }
 import ./rules/pitch
 import ./typist { Scene, expect_key_to_work }
 import ./visitor {

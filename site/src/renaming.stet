@@ -1,6 +1,7 @@
 // The box that gives a drawing a name.
 import browser
 import widgets/dialog
+import ./focus
 import ./inputs
 import ./names { Refusal }
 import ./stage
@@ -14,15 +15,14 @@ pub fn open(index: Size) {
   (@drawing, @typed, @refusal) = (index, stage.names.of(:drawing(index)), none)
 }
 
-// Up and Down would open the Shelf again, if the focus went back there.
 fn close() {
   @drawing = none
-  stage.take_focus()
+  focus.move_for(:rename_box_closed)
 }
 
 fn save(index: Size) {
   @refusal = stage.rename(index, @typed)
-  if @refusal is none { close() } else { Window.focus("new-name") }
+  if @refusal is none { close() } else { focus.move_for(:name_refused) }
 }
 
 pub view RenameBox() {

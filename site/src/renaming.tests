@@ -1,7 +1,7 @@
 // Naming a drawing on the page.
 import shading { vec2 }
 import test_tabs { BoundingBox, BrowserTab, becomes_true, css, role, wait }
-import ./controls { commands }
+import ./keys { commands }
 import ./rules/pitch
 import ./typist { Scene, chord_of, expect_key_to_work }
 import ./visitor {

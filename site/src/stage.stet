@@ -29,8 +29,6 @@ pub fn remove_trial(number: Int) { @notebook.remove(number) }
 
 pub fn rename(drawing: Size, typed: Str) -> Refusal? { @names.rename(drawing, typed) }
 
-pub fn take_focus() { Window.focus("stage") }
-
 task play {
   run while @screen is some(canvas)
 

@@ -1,6 +1,6 @@
 import shading { vec2 }
-import ./controls { commands }
 import ./driver { run, send }
+import ./keys { commands }
 import ./rules/shapes { Shape }
 
 test "the advice leads toward a note, and then says what that can do" {

@@ -1,7 +1,7 @@
 // What each key in Help should do, for the tests that try them all after the focus has moved.
 import test_tabs { BrowserTab, role, wait }
 import widgets/shortcuts { Command }
-import ./controls { Order }
+import ./keys { Order }
 import ./rules/pitch { hertz }
 import ./visitor { expect_break, headline, is_resting }
 
