@@ -8,6 +8,7 @@ import ./inputs
 import ./keys
 import ./legend { Legend }
 import ./panel { NotebookPanel }
+import ./readout
 import ./renaming { RenameBox }
 import ./stage { Stage }
 
@@ -19,7 +20,7 @@ view Page() {
     on.keydown.escape={keys.escape()}
   >
     <Stage/>
-    if stage.ring_label is some((number, place)) {
+    if readout.ring_label is some((number, place)) {
       <span
         class="ring-number"
         role="img"
@@ -39,7 +40,7 @@ view Page() {
     <Legend/>
     <Caption/>
     <ul class="notes" aria-label="Notes found">
-      for label in stage.status.labels key label.name {
+      for label in readout.status.labels key label.name {
         <li style.--along="{label.percent}%" class.breaks-it={label.breaks_it}>{label.name}</li>
       }
     </ul>
@@ -49,10 +50,10 @@ view Page() {
 }
 
 view Caption() {
-  <section class="caption" class.low={stage.status.act == :cracking}>
-    <h2>{stage.status.headline}</h2>
-    if inputs.lead == :person or stage.status.act != :hunting {
-      <p>{stage.status.advice}</p>
+  <section class="caption" class.low={readout.status.act == :cracking}>
+    <h2>{readout.status.headline}</h2>
+    if inputs.lead == :person or readout.status.act != :hunting {
+      <p>{readout.status.advice}</p>
     } else if inputs.lead == :opening {
       <p>"She's warming up. Slide left and right to lead her, or draw a glass of your own."</p>
     } else {

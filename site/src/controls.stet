@@ -5,9 +5,9 @@ import ./focus { pick }
 import ./help { Help }
 import ./inputs { send }
 import ./panel
+import ./readout
 import ./renaming
 import ./rules/shapes { Shape }
-import ./stage
 import ./world { Tool }
 
 pub view Toolbar() {
@@ -21,7 +21,7 @@ pub view Toolbar() {
       class="ghost"
       aria-label="Polish"
       data-tip="Take off the scratches and the putty"
-      disabled={not stage.status.can_polish}
+      disabled={not readout.status.can_polish}
       on.click={send(:polish)}
     >
       <Icon name={icons.sparkles}/><span>"Polish"</span>
@@ -34,12 +34,12 @@ pub view Toolbar() {
       for shape in Shape.all {
         <menus.MenuItem on.click={pick(:choose(shape))}>{shape.label}</menus.MenuItem>
       }
-      for index in 0..stage.status.drawing_count {
+      for index in 0..readout.status.drawing_count {
         <menus.MenuItem on.click={pick(:reopen(index))}>
-          {stage.names.of(:drawing(index))}
+          {renaming.names.of(:drawing(index))}
         </menus.MenuItem>
       }
-      if stage.status.cooled_drawing is some(index) {
+      if readout.status.cooled_drawing is some(index) {
         <hr/>
         <menus.MenuItem on.click={renaming.open(index)}>"Rename"</menus.MenuItem>
       }
@@ -70,11 +70,11 @@ pub view Toolbar() {
 }
 
 view ToolButton(tool: Tool, label: Str, children: view()) {
-  live can_use = stage.status.act == :hunting
+  live can_use = readout.status.act == :hunting
 
   <button
     aria-label={label}
-    aria-pressed={@can_use and stage.status.tool == tool}
+    aria-pressed={@can_use and readout.status.tool == tool}
     disabled={not @can_use}
     on.click={send(:use(tool))}
   >
@@ -86,14 +86,14 @@ view ToolButton(tool: Tool, label: Str, children: view()) {
 // What can be done with a drawing, or with a broken glass.
 pub view NextSteps() {
   <div class="next-steps">
-    match stage.status.act {
+    match readout.status.act {
       :drawing => {
         <button class="ghost" on.click={send(:stop_drawing)}>"Cancel"</button>
         <button class="ghost" on.click={send(:undo)}>"Undo"</button>
-        <button class="ghost" aria-pressed={stage.status.is_mirrored} on.click={send(:mirror)}>
+        <button class="ghost" aria-pressed={readout.status.is_mirrored} on.click={send(:mirror)}>
           "Mirror"
         </button>
-        <button class="primary" disabled={not stage.status.can_cool} on.click={send(:cool)}>
+        <button class="primary" disabled={not readout.status.can_cool} on.click={send(:cool)}>
           "Cool it"
         </button>
       }
@@ -103,12 +103,12 @@ pub view NextSteps() {
           type="range"
           aria-label="Trace the cracks"
           min="1"
-          max={stage.status.break_count}
-          value={stage.status.traced}
+          max={readout.status.break_count}
+          value={readout.status.traced}
           on.keydown={focus.keep_arrows(event)}
           on.input={send(:trace(value))}
         />
-        <span class="count">"Bond {stage.status.traced} of {stage.status.break_count}"</span>
+        <span class="count">"Bond {readout.status.traced} of {readout.status.break_count}"</span>
         <button class="primary" on.click={send(:melt)}>"Melt it whole"</button>
       }
       else => {}

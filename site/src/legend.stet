@@ -1,27 +1,20 @@
 // What the colors on the stage stand for.
-import icons { Icon }
 import shading { Rgb }
 import ./draw/crystal { fringes }
 import ./draw/finish { expose }
 import ./draw/marks { traced_tint }
-import ./stage
+import ./panel { Comparison }
+import ./readout
 
 const swatch_count = 40
 
 pub view Legend() {
   <div class="legend">
-    if stage.notebook.compared_entry() is some(entry) {
-      <p class="compared">
-        <span>"Comparing trial {entry.number} · {entry.trial.name}"</span>
-        <button class="ghost icon small" aria-label="Stop comparing" on.click={stage.compare(none)}>
-          <Icon name={icons.x}/>
-        </button>
-      </p>
-    }
-    if stage.shows_strain {
+    <Comparison/>
+    if readout.shows_strain {
       <Key title="Strain" from="low" to="high" colors={swatches(share => fringes(share * 1.2))}/>
     }
-    if stage.status.act == :mended {
+    if readout.status.act == :mended {
       <Key title="Cracks" from="first" to="last" colors={swatches(traced_tint)}/>
     }
   </div>

@@ -1,15 +1,20 @@
-// The notebook as the page shows it. It isn't modal, so the stage can be played beside it.
+// The page's notebook, and the panel that shows it. That isn't modal, so the stage can be played
+// beside it.
 import icons { Icon }
 import widgets/toasts
 import ./focus { pick }
-import ./notebook { Entry }
+import ./inputs
+import ./notebook { Entry, Notebook }
 import ./report
-import ./stage
 import ./status { note_text, scratch_text }
 import ./thumbnail { Thumbnail }
-import ./trial { Trial }
+import ./trial { Finding, Trial }
 
+pub var notebook = Notebook.new()
 pub var is_open = false
+
+// A glass that she breaks by herself isn't a trial.
+pub fn take_down(finding: Finding) { @notebook.take_down(finding, inputs.lead == :person) }
 
 pub fn toggle() {
   @is_open = not @is_open
@@ -17,7 +22,7 @@ pub fn toggle() {
 }
 
 fn copy_trials() {
-  entries = stage.notebook.entries()
+  entries = @notebook.entries()
   done = "Copied {entries.size.with_noun("trial", "trials")}."
   if await Clipboard.write(report.of(entries)) {
     toasts.show(done, kind: :success)
@@ -27,7 +32,7 @@ fn copy_trials() {
 }
 
 pub view NotebookPanel() {
-  live entries = stage.notebook.entries().reversed()
+  live entries = @notebook.entries().reversed()
 
   if @is_open {
     <aside
@@ -62,7 +67,7 @@ pub view NotebookPanel() {
 }
 
 view Card(entry: Entry) {
-  live is_compared = stage.notebook.compared == entry.number
+  live is_compared = @notebook.compared == entry.number
 
   trial = entry.trial
 
@@ -94,19 +99,35 @@ view Card(entry: Entry) {
         class="small"
         aria-label="Compare trial {entry.number}"
         aria-pressed={@is_compared}
-        on.click={stage.compare(if @is_compared { none } else { entry.number })}
+        on.click={@notebook.compare(if @is_compared { none } else { entry.number })}
       >
         "Compare"
       </button>
       <button
         class="ghost small"
         aria-label="Remove trial {entry.number}"
-        on.click={stage.remove_trial(entry.number)}
+        on.click={@notebook.remove(entry.number)}
       >
         "Remove"
       </button>
     </footer>
   </li>
+}
+
+// It stays in sight while the notebook is closed.
+pub view Comparison() {
+  if @notebook.compared_entry() is some(entry) {
+    <p class="compared">
+      <span>"Comparing trial {entry.number} · {entry.trial.name}"</span>
+      <button
+        class="ghost icon small"
+        aria-label="Stop comparing"
+        on.click={@notebook.compare(none)}
+      >
+        <Icon name={icons.x}/>
+      </button>
+    </p>
+  }
 }
 
 fn handiwork_text(trial: Trial) -> Text {

@@ -1,10 +1,11 @@
-// The box that gives a drawing a name.
+// The names that the page gives its drawings, and the box that changes one.
 import browser
 import widgets/dialog
 import ./focus
 import ./inputs
-import ./names { Refusal }
-import ./stage
+import ./names { Names, Refusal }
+
+pub var names = Names.new()
 
 // Watch may move on while the box is open, so this needn't be the glass that's on the stage.
 var drawing: Size? = none
@@ -12,7 +13,7 @@ var typed = ""
 var refusal: Refusal? = none
 
 pub fn open(index: Size) {
-  (@drawing, @typed, @refusal) = (index, stage.names.of(:drawing(index)), none)
+  (@drawing, @typed, @refusal) = (index, @names.of(:drawing(index)), none)
 }
 
 fn close() {
@@ -21,13 +22,14 @@ fn close() {
 }
 
 fn save(index: Size) {
-  @refusal = stage.rename(index, @typed)
+  @refusal = @names.rename(index, @typed)
   if @refusal is none { close() } else { focus.move_for(:name_refused) }
 }
 
 pub view RenameBox() {
   // Nothing that's done in the box sends the world an input, or changes who is leading her.
   claim never uses inputs.send
+  claim never uses inputs.pause
   claim never uses inputs.toggle_recital
 
   if @drawing is some(index) {
