@@ -7,14 +7,34 @@ import ./rules/piece { Piece }
 import ./rules/pitch
 import ./rules/shapes { Shape }
 import ./visitor {
-  advice, breaking_note, color_at, colors_along, headline, is_brass, is_glassy, is_red, is_vivid,
-  look, open_stage, pixel, shatter, slide_to, stroke, window,
+  advice, breaking_note, choose, color_at, colors_along, expect_break, headline, is_brass,
+  is_glassy, is_red, is_vivid, look, open_stage, pixel, reassemble, shatter, slide_to, stroke,
+  window,
 }
 
 with test_tabs
 
 test "without a GPU, the page says what it needs" {
   expect open_tab("/").is_visible("This page needs a browser that has WebGPU.")
+}
+
+test "the steps in README.md break a first glass" {
+  set_time_limit(5m)
+  tab = open_stage()
+  choose(tab, "Goblet")
+  for pixels in 400..480 {
+    if headline(tab).starts_with("E5 · ") { break }
+    tab.point_at(css("canvas"), F64(pixels), 250.0)
+    wait(100ms)
+  }
+
+  expect headline(tab).starts_with("E5 · ")
+  expect advice(tab).starts_with("This is a note that breaks it.")
+  tab.pointer_down()
+  expect_break(tab, 5s)
+  tab.pointer_up()
+  reassemble(tab)
+  expect headline(tab).starts_with("The first crack began in unscratched glass, on E5")
 }
 
 test "the singer is dark against a red glow, and her song crosses the air" {
